@@ -1,0 +1,31 @@
+// One moment in a grid city: where everyone is, and what it takes for a driver to reach a rider.
+
+pub const meters_per_block = 200
+pub const seconds_per_block = 30
+
+pub type Street = Int where 0 <= it <= 99, "must be a whole number from 0 to 99"
+pub type Seconds = Int where 0 <= it <= 7200, "must be a whole number from 0 to 7200"
+
+pub data Corner { x: Street, y: Street }
+
+pub data Rider { name: Text, at: Corner, waited: Seconds = 0 }
+
+// A driver who is still dropping someone off can only set out after `free_in` seconds.
+pub data Driver { name: Text, at: Corner, free_in: Seconds = 0 }
+
+pub data City { riders: List<Rider>, drivers: List<Driver> }
+
+pub fn blocks_between(a: Corner, b: Corner) -> Int { (a.x - b.x).abs() + (a.y - b.y).abs() }
+
+// How far the driver goes with nobody in the car, in meters.
+pub fn empty_drive(rider: Rider, driver: Driver) -> Int {
+  blocks_between(driver.at, rider.at) * meters_per_block
+}
+
+// The seconds from now until the driver is at the rider's corner.
+pub fn arrival(rider: Rider, driver: Driver) -> Int {
+  driver.free_in + blocks_between(driver.at, rider.at) * seconds_per_block
+}
+
+// The rider's whole wait in seconds, from asking for a car to getting in.
+pub fn wait(rider: Rider, driver: Driver) -> Int { rider.waited + arrival(rider, driver) }

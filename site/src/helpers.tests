@@ -1,6 +1,9 @@
-// Ways to make plans for tests.
+// Plans and cities for tests.
+import random
 import ./chains { Plans }
+import ./city { City, Corner, Driver, Rider, Seconds, Street }
 import ./plan { Plan }
+import ./study { Study }
 
 // There are few drivers, so that generated plans often want the same one.
 pub type FewDrivers = Size where it < 8
@@ -24,4 +27,48 @@ pub fn plans_of(old_drivers: [Size?], new_drivers: [Size?]) -> Plans {
 
 pub fn plans_from(wishes: [Wish]) -> Plans {
   plans_of(wishes.map(wish => wish.old_driver), wishes.map(wish => wish.new_driver))
+}
+
+// A city of any shape for those plans, with every driver that a Wish can name.
+pub fn study_from(wishes: [Wish], seed: u16) -> Study {
+  var rng = random.new(seed)
+  riders =
+    List.filled_by(wishes.size, n => rider("R{n}", rng.below(9), rng.below(9), rng.below(200)))
+  drivers = List.filled_by(8, n => driver("D{n}", rng.below(9), rng.below(9), rng.below(3) * 45))
+  plans = plans_from(wishes)
+  Study(City { riders, drivers }, plans.old_plan, plans.new_plan)
+}
+
+// A town that's small enough to work out by hand. Cy keeps his driver, and Jo never has one.
+//
+//   Chain  Riders    Verdict          Waiting   Empty driving
+//   A      Ana, Ben  clear gain       -240 s    -1600 m
+//   B      Dee, Eli  strands Dee      none      -2200 m
+//   C      Fay, Gus  picks up Gus     +60 s     +800 m
+//   D      Hal       trade-off        -90 s     +400 m
+//   E      Ivy       clear loss       +105 s    +600 m
+pub fn small_town() -> Study {
+  riders = [
+    rider("Ana", 0, 0, 60), rider("Ben", 6, 0, 30), rider("Cy", 9, 9, 0), rider("Dee", 0, 4, 300),
+    rider("Eli", 8, 4, 10), rider("Fay", 2, 8, 0), rider("Gus", 0, 9, 120), rider("Hal", 12, 2, 0),
+    rider("Ivy", 12, 8, 0), rider("Jo", 5, 6, 20),
+  ]
+  drivers = [
+    driver("C1", 5, 0, 0), driver("C2", 1, 0, 0), driver("C3", 9, 8, 0), driver("C4", 7, 4, 0),
+    driver("C5", 8, 9, 0), driver("C6", 1, 8, 0), driver("C7", 4, 9, 0), driver("C8", 12, 3, 150),
+    driver("C9", 12, 5, 0), driver("C10", 11, 8, 0), driver("C11", 10, 6, 15),
+  ]
+  Study(
+    City { riders: riders.list(), drivers: drivers.list() },
+    plan_of([0, 1, 2, 3, 4, 5, none, 7, 9, none]),
+    plan_of([1, 0, 2, none, 3, 6, 5, 8, 10, none]),
+  )
+}
+
+pub fn rider(name: Str, x: Street, y: Street, waited: Seconds) -> Rider {
+  Rider { name, at: Corner { x, y }, waited }
+}
+
+pub fn driver(name: Str, x: Street, y: Street, free_in: Seconds) -> Driver {
+  Driver { name, at: Corner { x, y }, free_in }
 }

@@ -1,0 +1,72 @@
+// What accepting a chain does, and the verdict that the page gives it.
+import ./study { Study, Swap }
+
+// The changes are new minus old, so a saving is negative.
+pub type Effect {
+  pub readonly stranded: Int,
+  pub readonly picked_up: Int,
+  pub readonly wait_change: Int?,
+  pub readonly meters_change: Int,
+}
+  // A stranded rider's wait has no end, so there's no figure that anyone could show as a saving.
+  claim (@wait_change is none) == (@stranded > 0)
+
+// Whether the chain leaves someone with no driver who has one in the old plan.
+pub spec fn strands_a_rider(study: Study, chain: Size) -> Bool {
+  plans = study.untangled.plans
+  any rider in study.untangled.chains[chain] {
+    plans.old_plan.drivers[rider] is not none and plans.new_plan.drivers[rider] is none
+  }
+}
+
+pub spec fn summed_wait_change(study: Study, chain: Size) -> Int {
+  study.swaps(chain).sum(swap => swap.wait_change() else 0)
+}
+
+pub fn Effect.of(study: Study, chain: Size) -> Effect {
+  claim (result.stranded > 0) == strands_a_rider(study, chain)
+  claim if result.wait_change is some(change) { change == summed_wait_change(study, chain) }
+
+  swaps = study.swaps(chain)
+  stranded = swaps.count(swap => swap.strands())
+  Effect {
+    stranded,
+    picked_up: swaps.count(swap => swap.picks_up()),
+    wait_change: if stranded > 0 { none } else { swaps.sum(swap => swap.wait_change() else 0) },
+    meters_change: swaps.sum(swap => swap.meters_change()),
+  }
+}
+
+pub table Verdict | label: Str {
+  gain            | "Clear gain"
+  pickup          | "Extra pickup"
+  trade_off       | "Trade-off"
+  neutral         | "No net change"
+  loss            | "Clear loss"
+  strands         | "Strands a rider"
+}
+
+pub fn Effect.verdict(self) -> Verdict {
+  claim (result == :strands) == (@stranded > 0)
+  claim if result == :gain {
+    @wait_change is some(wait) and wait <= 0 and @meters_change <= 0
+  }
+
+  wait = @wait_change else return :strands
+  if @picked_up > 0 { return :pickup }
+  is_better = wait < 0 or @meters_change < 0
+  is_worse = wait > 0 or @meters_change > 0
+  match (is_better, is_worse) {
+    (true, false) => :gain
+    (true, true) => :trade_off
+    (false, false) => :neutral
+    (false, true) => :loss
+  }
+}
+
+// The chains that are easy to accept, since each is a clear gain or gives one more rider a driver.
+pub fn easy_wins(study: Study) -> List<Size> {
+  claim every chain in result { not strands_a_rider(study, chain) }
+
+  study.chains().filter(chain => Effect.of(study, chain).verdict() is :gain | :pickup)
+}

@@ -1,0 +1,74 @@
+import ./helpers { Wish, driver, plan_of, rider, small_town, study_from }
+
+fn city_mistake(rows: Str) -> Text {
+  _ = read_city("kind,name,x,y,seconds\n{rows}") catch mistake { return mistake.sentence() }
+  "none"
+}
+
+fn plan_mistake(text: Str) -> Text {
+  _ = read_plan(text, small_town().city) catch mistake { return mistake.sentence() }
+  "none"
+}
+
+test "a city is read whatever its column order, spacing and separator" {
+  text = "\u{feff}Name; Kind ;Y;X;Seconds\r\n\r\n Ana ;Rider;2;1;45\r\n;;;;\r\nC1;driver;4;3\r\n"
+  expect read_city(text)
+    == City { riders: [rider("Ana", 1, 2, 45)], drivers: [driver("C1", 3, 4, 0)] }
+}
+
+test "a mistake in a city is reported with its line" {
+  expect city_mistake("") == "Line 1: the city needs at least one rider."
+  expect city_mistake("bus,Ana,1,1,0") == "Line 2: the kind must be rider or driver."
+  expect city_mistake("rider,,1,1,0") == "Line 2: a name must have 1 to 30 characters."
+  expect city_mistake("rider,Ana,1,1\n\nrider,Ana,2,2")
+    == "Line 4: there's already a rider called Ana."
+  expect city_mistake("rider,Ana,100,1") == "Line 2: x must be a whole number from 0 to 99."
+  expect city_mistake("rider,Ana,1,1.5") == "Line 2: y must be a whole number from 0 to 99."
+  expect city_mistake("rider,Ana,1,1,-1")
+    == "Line 2: seconds must be a whole number from 0 to 7200."
+  expect city_mistake("rider,Ana,1,1,0,9") == "Line 2: there are more cells than columns."
+  expect city_mistake("rider,\"Ana,1,1").starts_with("Line 2: ")
+}
+
+test "a city may have 500 riders, and no more" {
+  rows = List.filled_by(500, n => "rider,R{n},1,1\n").join("")
+  expect city_mistake(rows) == "none"
+  expect city_mistake("{rows}rider,Last,1,1") == "Line 502: a city can have at most 500 riders."
+}
+
+test "a rider who is left out of a plan, or left blank, has no driver" {
+  plan = read_plan("rider,driver\nCy,C2\nAna,\nBen\n", small_town().city)
+  expect plan == plan_of([none, none, 1, none, none, none, none, none, none, none])
+}
+
+test "a mistake in a plan is reported with its line" {
+  expect plan_mistake("") == "Line 1: the first row must name one column “rider”."
+  expect plan_mistake("rider,driver,driver")
+    == "Line 1: the first row must name one column “driver”."
+  expect plan_mistake("rider,driver\n,C1") == "Line 2: the rider is missing."
+  expect plan_mistake("rider,driver\nZed,C1") == "Line 2: the city has no rider called Zed."
+  expect plan_mistake("rider,driver\nAna,C99") == "Line 2: the city has no driver called C99."
+  expect plan_mistake("rider,driver\nAna,\nAna,C2") == "Line 3: Ana is listed twice."
+  expect plan_mistake("rider,driver\nAna,C1\nBen,C1") == "Line 3: C1 is already sent to Ana."
+}
+
+test "what's written reads back" (wishes: List<Wish>, seed: u16) {
+  if wishes.is_empty() { return }
+  study = study_from(wishes, seed)
+  plan = study.untangled.plans.new_plan
+  expect read_city(write_city(study.city)) == study.city
+  expect read_plan(write_plan(plan, study.city), study.city) == plan
+}
+
+test "an awkward name reads back, and can't run as a formula" {
+  name = each("=1+1", "'=1", "a;b;c;d;e", "Lee, \"Jo\"", "-", "Zoë")
+  city = City { riders: [rider(name, 0, 0, 0)], drivers: [driver(name, 1, 1, 0)] }
+  expect read_city(write_city(city)) == city
+  expect read_plan(write_plan(plan_of([0]), city), city) == plan_of([0])
+  expect not write_plan(plan_of([0]), city).contains("\n=")
+}
+
+test "no text makes the readers panic" (text: Text) {
+  _ = city_mistake(text)
+  _ = plan_mistake("rider,driver\n{text}")
+}

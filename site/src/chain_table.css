@@ -1,0 +1,6 @@
+.chains { display: flex; flex-direction: column; gap: 0.6rem; min-height: 0; }
+header { display: flex; flex-wrap: wrap; gap: 0.5rem; align-items: center; justify-content: space-between; }
+h2 { margin: 0; font-size: 1rem; }
+.chain-table { min-height: 0; font-size: 0.85rem; }
+.chain-table :global(:is(td, th)) { height: auto; padding: 0.3rem 0.5rem; }
+.chain-name { display: flex; gap: 0.5rem; align-items: center; }

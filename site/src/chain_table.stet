@@ -1,0 +1,89 @@
+// Every chain in a table, with a switch to accept each.
+import fields
+import extra/data_table
+import ./effect { Effect, Verdict, easy_wins }
+import ./session
+import ./study { Study }
+import ./words { Figure }
+
+// The table sorts by these fields. It puts a blank last either way, so a chain that strands a rider
+// is never ranked among the savings.
+data Row { chain: Size, verdict: Verdict, riders: Size, wait: Int?, meters: Int }
+Row is fields.Fields
+
+fn row_of(study: Study, chain: Size) -> Row {
+  effect = Effect.of(study, chain)
+  Row {
+    chain,
+    verdict: effect.verdict(),
+    riders: study.untangled.chains[chain].size,
+    wait: effect.wait_change,
+    meters: effect.meters_change,
+  }
+}
+
+pub view ChainTable() {
+  live rows = session.study.chains().map(chain => row_of(session.study, chain))
+  live columns = [
+    data_table.column("chain", "Chain"),
+    data_table.column("riders", "Riders"),
+    data_table.column("wait", "Waiting"),
+    data_table.column("meters", "Empty driving"),
+    data_table.column("accept", "Accept", has_data: false),
+  ]
+  live table = data_table.table(@rows, row => "{row.chain}", @columns, is_paged: false)
+
+  <section class="chains">
+    <header>
+      <h2>"{session.accepted.size} of {@rows.size.with_noun("chain", "chains")} accepted"</h2>
+      <div class="segmented" role="group" aria-label="Accept">
+        <Preset chains={[]}>"All old"</Preset>
+        <Preset chains={easy_wins(session.study)}>"Easy wins"</Preset>
+        <Preset chains={session.study.chains()}>"All new"</Preset>
+      </div>
+    </header>
+    <data_table.Table
+      table={@table}
+      label="Chains"
+      class="chain-table"
+      cards={false}
+      empty="The two plans agree on every rider."
+    >
+      view cell(row, field) { <Cell row={row} field={field}/> }
+    </data_table.Table>
+  </section>
+}
+
+view Preset(chains: List<Size>, children: view()) {
+  <button
+    class="small"
+    aria-pressed={session.accepted == chains}
+    on.click={session.accept_only(chains)}
+  >
+    children()
+  </button>
+}
+
+view Cell(row: Row, field: Str) {
+  effect = Effect.of(session.study, row.chain)
+  is_accepted = session.accepted.has(row.chain)
+
+  match field {
+    "chain" => <span class="chain-name">
+      <span class="letter" class.accepted={is_accepted}>{words.letter(row.chain)}</span>
+      <span class="verdict verdict-{row.verdict.name}">{row.verdict.label}</span>
+    </span>
+    "riders" => "{row.riders}"
+    "wait" => <Toned figure={words.wait_figure(effect)}/>
+    "meters" => <Toned figure={words.driving_figure(effect.meters_change, effect.stranded)}/>
+    else => <input
+      type="checkbox"
+      role="switch"
+      aria-label="Accept chain {words.letter(row.chain)}"
+      checked={is_accepted}
+      on.change={session.flip(row.chain)}
+    />
+  }
+}
+
+pub view Toned(figure: Figure) { <span class="tone-{figure.tone.name}">{figure.text}</span> }

@@ -1,0 +1,24 @@
+// Opens the page on a moment of the test's choosing, and reads it back.
+import json
+import test_tabs { BrowserTab, css, open_blank_tab }
+import ./helpers { small_town }
+import ./study { Study }
+import ./work { Work }
+
+pub fn open_on(study: Study) -> BrowserTab {
+  tab = open_blank_tab()
+  tab.store(:local, "work", json.encode(Work.on("Small town", study)))
+  tab.visit("/")
+  tab
+}
+
+pub fn open_small_town() -> BrowserTab { open_on(small_town()) }
+
+// The riders who have a car, the change in waiting, and the change in empty driving.
+pub fn figures(tab: BrowserTab) -> List<Text> { tab.texts(css(".scoreboard .figure")) }
+
+pub fn listed_letters(tab: BrowserTab) -> Text { tab.texts(css(".chain-table .letter")).join("") }
+
+pub fn accepted_letters(tab: BrowserTab) -> Text {
+  tab.texts(css(".chain-table .letter.accepted")).join("")
+}

@@ -1,0 +1,43 @@
+// The blended plan's figures, against the old plan's.
+import ./session
+import ./words
+
+pub view Scoreboard() {
+  totals = session.totals
+  driving = words.driving_figure(totals.meters_change, totals.stranded)
+
+  // A blend that strands someone gets no praise, even for the chains that do save time.
+  wait_tone = if totals.stranded > 0 { words.Tone.plain } else { words.tone_of(totals.wait_change) }
+
+  <dl class="scoreboard" aria-live="polite">
+    <div id="served">
+      <dt>"Riders with a car"</dt>
+      <dd class="figure">"{totals.served} of {session.study.city.riders.size}"</dd>
+      <dd>
+        if totals.stranded > 0 {
+          <span class="badge danger">"{totals.stranded} stranded"</span>
+        }
+        if totals.picked_up > 0 {
+          <span class="badge success">"{totals.picked_up} picked up"</span>
+        }
+        if totals.stranded + totals.picked_up == 0 { "The same riders as the old plan" }
+      </dd>
+    </div>
+    <div id="waiting">
+      <dt>"Waiting, against the old plan"</dt>
+      <dd class="figure tone-{wait_tone.name}">{words.signed_duration(totals.wait_change)}</dd>
+      if totals.stranded > 0 {
+        <dd class="tone-bad">"Chains that strand a rider aren’t counted"</dd>
+      } else {
+        <dd>"Summed over riders with a car in both"</dd>
+      }
+    </div>
+    <div id="driving">
+      <dt>"Empty driving, against the old plan"</dt>
+      <dd class="figure tone-{driving.tone.name}">{driving.text}</dd>
+      <dd>
+        "{words.distance(totals.meters - totals.meters_change)} → {words.distance(totals.meters)}"
+      </dd>
+    </div>
+  </dl>
+}

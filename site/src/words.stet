@@ -1,0 +1,50 @@
+// How figures are worded and colored, on the page and in what it exports.
+import ./effect { Effect }
+
+pub type Tone = good | bad | plain
+
+pub data Figure { text: Text, tone: Tone }
+
+// A chain's change in waiting is only ever shown through this.
+pub fn wait_figure(effect: Effect) -> Figure {
+  claim if effect.stranded > 0 { result.text == "Not a saving" and result.tone == :bad }
+  claim (result.tone == :good) == (effect.wait_change is some(change) and change < 0)
+
+  change = effect.wait_change else return Figure { text: "Not a saving", tone: :bad }
+  Figure { text: signed_duration(change), tone: tone_of(change) }
+}
+
+// Driving less is nothing to praise if it comes of leaving someone behind.
+pub fn driving_figure(meters_change: Int, stranded: Int) -> Figure {
+  claim if stranded > 0 { result.tone != :good }
+
+  tone = if stranded > 0 and meters_change < 0 { Tone.plain } else { tone_of(meters_change) }
+  Figure { text: signed(meters_change, distance(meters_change.abs())), tone }
+}
+
+pub fn tone_of(change: Int) -> Tone {
+  if change < 0 { :good } else if change > 0 { :bad } else { :plain }
+}
+
+pub fn duration(seconds: Int) -> Text {
+  match (seconds / 60, seconds % 60) {
+    (0, rest) => "{rest} s"
+    (minutes, 0) => "{minutes} min"
+    (minutes, rest) => "{minutes} min {rest} s"
+  }
+}
+
+pub fn signed_duration(change: Int) -> Text { signed(change, duration(change.abs())) }
+
+// Every distance is a whole number of blocks, so one decimal place is exact.
+pub fn distance(meters: Int) -> Text { "{meters / 1000}.{meters % 1000 / 100} km" }
+
+fn signed(change: Int, amount: Str) -> Text {
+  if change < 0 { "−{amount}" } else if change > 0 { "+{amount}" } else { amount }
+}
+
+// Chains are lettered as a spreadsheet's columns are, so that none is mistaken for a car's number.
+pub fn letter(chain: Size) -> Text {
+  last = "{Char(u8('A' + chain % 26))}"
+  if chain < 26 { last } else { letter(chain / 26 - 1) + last }
+}

@@ -1,0 +1,50 @@
+// What the analyst has loaded and decided. This is what the browser keeps between visits.
+import json { Json }
+import ./invent { Setting }
+import ./sheets
+import ./study { Study }
+
+// A moment, as the CSV text of its city and of each plan.
+pub data Source { city: Text, old_plan: Text, new_plan: Text }
+
+pub fn Source.of(study: Study) -> Source {
+  Source {
+    city: sheets.write_city(study.city),
+    old_plan: sheets.write_plan(study.untangled.plans.old_plan, study.city),
+    new_plan: sheets.write_plan(study.untangled.plans.new_plan, study.city),
+  }
+}
+
+pub fn Source.study(self) -> Study? {
+  {
+    city = sheets.read_city(@city)
+    Study(city, sheets.read_plan(@old_plan, city), sheets.read_plan(@new_plan, city))
+  } catch _ {
+    none
+  }
+}
+
+pub data Work { title: Text, source: Source, accepted: List<Size> = [] }
+pub Work is Json
+
+pub fn Work.on(title: Str, study: Study) -> Work { Work { title, source: Source.of(study) } }
+
+pub fn Work.sample(setting: Setting) -> Work {
+  Work.on(setting.title, invent.invent(setting, setting.seed))
+}
+
+// Saved text may have been edited by hand, so it's only used if it names real chains, each once.
+pub fn Work.from_saved(text: Str) -> Work? {
+  work = try json.try_decode<Work>(text)
+  chains = (try work.source.study()).chains()
+  if work.accepted == chains.filter(chain => work.accepted.has(chain)) { work } else { none }
+}
+
+// Returns the chains in order, with this one added or taken away.
+pub fn toggled(chains: [Size], chain: Size) -> List<Size> {
+  if chains.has(chain) {
+    chains.filter(it => it != chain)
+  } else {
+    (chains.list() + [chain]).sorted()
+  }
+}

@@ -1,4 +1,5 @@
 import ./chain_table { ChainTable }
+import ./city_map { CityMap }
 import ./scoreboard { Scoreboard }
 import ./session
 
@@ -9,7 +10,7 @@ view Page() {
       <p>{session.title}</p>
     </header>
     <main>
-      <div class="stage"><Scoreboard/></div>
+      <div class="stage"><Scoreboard/><CityMap/></div>
       <div class="side"><ChainTable/></div>
     </main>
   </div>

@@ -24,7 +24,7 @@ test "flipping chains changes the blend's figures, and flipping back restores th
   tab.click("Accept chain C")
   tab.click("Accept chain A")
   expect figures(tab) == ["9 of 10", "−3 min", "−0.8 km"]
-  expect tab.is_visible("1 picked up") and tab.is_visible("5.2 km → 4.4 km")
+  expect tab.is_visible("1 newly served") and tab.is_visible("5.2 km → 4.4 km")
   expect tab.is_visible("2 of 5 chains accepted")
   tab.click("Accept chain A")
   tab.click("Accept chain C")
@@ -87,4 +87,23 @@ test "saved work that makes no sense gives way to the first moment" {
   tab.store(:local, "work", saved.replace(right, wrong))
   tab.reload()
   expect tab.is_visible("Weekday morning")
+}
+
+test "the map draws the blend's routes solid, and marks whoever is stranded" {
+  tab = open_small_town()
+
+  // A block is 70 long, and the corner at 0, 0 is drawn at 80, 55. C8 is one block south of Hal,
+  // and C9 is three.
+  solid = css("#chain-3 .route.driven")
+  expect tab.attribute(solid, "d")
+    == "M917.5 262.5 L917.5 262.5 Q917.5 262.5 917.5 253.5 L917.5 192.5"
+  tab.click("Accept chain D")
+  expect tab.attribute(solid, "d")
+    == "M922.5 407.5 L922.5 407.5 Q922.5 407.5 922.5 398.5 L922.5 197.5"
+  expect tab.count(css("#chain-3 .route.new_plan.driven")) == 1
+
+  expect (tab.count(css(".frame .stranded")), tab.count(css(".frame .unserved"))) == (0, 2)
+  tab.click("All new")
+  expect tab.attribute(css(".frame .stranded"), "transform") == "translate(80 335) scale(1.2)"
+  expect (tab.count(css(".frame .unserved")), tab.count(css(".frame .idle"))) == (1, 3)
 }

@@ -25,11 +25,11 @@ fn row_of(study: Study, chain: Size) -> Row {
 pub view ChainTable() {
   live rows = session.study.chains().map(chain => row_of(session.study, chain))
   live columns = [
-    data_table.column("chain", "Chain"),
-    data_table.column("riders", "Riders"),
-    data_table.column("wait", "Waiting"),
-    data_table.column("meters", "Empty driving"),
-    data_table.column("accept", "Accept", has_data: false),
+    data_table.column("chain", "Chain", width: 165),
+    data_table.column("riders", "Riders", width: 70),
+    data_table.column("wait", "Waiting", width: 105),
+    data_table.column("meters", "Empty driving", width: 120),
+    data_table.column("accept", "Accept", width: 62, has_data: false),
   ]
   live table = data_table.table(@rows, row => "{row.chain}", @columns, is_paged: false)
 

@@ -18,7 +18,7 @@ pub view Scoreboard() {
           <span class="badge danger">"{totals.stranded} stranded"</span>
         }
         if totals.picked_up > 0 {
-          <span class="badge success">"{totals.picked_up} picked up"</span>
+          <span class="badge success">"{totals.picked_up} newly served"</span>
         }
         if totals.stranded + totals.picked_up == 0 { "The same riders as the old plan" }
       </dd>

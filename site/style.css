@@ -21,6 +21,8 @@
 /* With enough room, the page fills the window and only its panels scroll. */
 @media (min-width: 1050px) and (min-height: 620px) {
   .app { height: 100dvh; }
+  .side > .chains { max-height: 50%; }
+  .side > .panel { flex: 1 1 0; overflow-y: auto; }
   .app > main { grid-template: minmax(0, 1fr) / minmax(0, 1fr) 35rem; min-height: 0; }
 }
 
@@ -42,3 +44,9 @@
 .verdict-gain, .verdict-pickup { color: var(--good); }
 .verdict-neutral { color: var(--muted-foreground); }
 .verdict-strands { color: var(--bad); font-weight: 650; }
+
+/* The card under the table, which has either a chain or the introduction. */
+.panel {
+  display: flex; flex-direction: column; gap: 0.6rem; padding: 0.9rem 1rem;
+  border: 1px solid var(--border); border-radius: 0.9rem; background: var(--card);
+}

@@ -1,3 +1,4 @@
+import ./chain_panel { ChainPanel }
 import ./chain_table { ChainTable }
 import ./city_map { CityMap }
 import ./scoreboard { Scoreboard }
@@ -11,7 +12,10 @@ view Page() {
     </header>
     <main>
       <div class="stage"><Scoreboard/><CityMap/></div>
-      <div class="side"><ChainTable/></div>
+      <div class="side">
+        <ChainTable/>
+        if session.selected is some(chain) { <ChainPanel key={chain} chain={chain}/> }
+      </div>
     </main>
   </div>
 }

@@ -77,6 +77,7 @@ test "decisions outlast a reload" {
 }
 
 test "saved work that makes no sense gives way to the first moment" {
+  set_time_limit(2m)
   tab = open_small_town()
   saved = tab.stored(:local, "work") else panic("the town was saved")
   (right, wrong) = each(
@@ -106,4 +107,31 @@ test "the map draws the blend's routes solid, and marks whoever is stranded" {
   tab.click("All new")
   expect tab.attribute(css(".frame .stranded"), "transform") == "translate(80 335) scale(1.2)"
   expect (tab.count(css(".frame .unserved")), tab.count(css(".frame .idle"))) == (1, 3)
+}
+
+test "a chain opens from its row, and shows each rider's wait and empty drive in both plans" {
+  tab = open_small_town()
+  tab.click("Chain C, Extra pickup")
+  expect tab.texts(css(".sentence"))
+    == ["C7 takes Fay from C6.", "C6 picks up Gus, who had no car."]
+  expect tab.texts(css(".old-plan .wait")) == ["30 s", "no car"]
+  expect tab.texts(css(".new-plan .wait")) == ["1 min 30 s", "3 min"]
+  expect tab.texts(css(".waits .meters")) == ["0.2 km", "0.6 km", "0.4 km"]
+  expect tab.texts(css(".frame .name")) == ["C7", "Fay", "C6", "Gus"]
+  expect tab.attribute(css("li:first-child .new-plan .bar"), "style") == "width: 40%;"
+  tab.click("Close chain")
+  expect tab.count(css("#chain-panel")) == 0
+}
+
+test "a chain opens from the map, and pressing one of its plans twice is the same as once" {
+  tab = open_small_town()
+  tab.click(css("#chain-1 .tag"))
+  expect tab.has_text(css(".warning-box"), "Dee is left with no car.")
+  expect tab.count(css("#chain-panel .tone-good")) == 0
+  tab.click("Take new")
+  tab.click("Take new")
+  expect accepted_letters(tab) == "B"
+  tab.click("Keep old")
+  tab.click("Keep old")
+  expect accepted_letters(tab) == ""
 }

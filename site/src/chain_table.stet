@@ -25,9 +25,9 @@ fn row_of(study: Study, chain: Size) -> Row {
 pub view ChainTable() {
   live rows = session.study.chains().map(chain => row_of(session.study, chain))
   live columns = [
-    data_table.column("chain", "Chain", width: 165),
-    data_table.column("riders", "Riders", width: 70),
-    data_table.column("wait", "Waiting", width: 105),
+    data_table.column("chain", "Chain", width: 155),
+    data_table.column("riders", "Riders", width: 80),
+    data_table.column("wait", "Waiting", width: 108),
     data_table.column("meters", "Empty driving", width: 120),
     data_table.column("accept", "Accept", width: 62, has_data: false),
   ]
@@ -69,10 +69,15 @@ view Cell(row: Row, field: Str) {
   is_accepted = session.accepted.has(row.chain)
 
   match field {
-    "chain" => <span class="chain-name">
+    "chain" => <button
+      class="plain row-link chain-name"
+      aria-label="Chain {words.letter(row.chain)}, {row.verdict.label}"
+      aria-current={session.selected == row.chain}
+      on.click={session.select(row.chain)}
+    >
       <span class="letter" class.accepted={is_accepted}>{words.letter(row.chain)}</span>
       <span class="verdict verdict-{row.verdict.name}">{row.verdict.label}</span>
-    </span>
+    </button>
     "riders" => "{row.riders}"
     "wait" => <Toned figure={words.wait_figure(effect)}/>
     "meters" => <Toned figure={words.driving_figure(effect.meters_change, effect.stranded)}/>
@@ -86,4 +91,4 @@ view Cell(row: Row, field: Str) {
   }
 }
 
-pub view Toned(figure: Figure) { <span class="tone-{figure.tone.name}">{figure.text}</span> }
+view Toned(figure: Figure) { <span class="tone-{figure.tone.name}">{figure.text}</span> }

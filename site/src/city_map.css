@@ -28,6 +28,20 @@
 :is(.idle, .unserved) .detail { fill: var(--ink); }
 .stranded .body { stroke: #ff547066; stroke-width: 14; }
 
+.chain { cursor: pointer; }
+.halo { fill: none; stroke: #fff; stroke-width: 20; stroke-linecap: round; opacity: 0; transition: opacity 0.2s; }
+.chain:is(:hover, .selected) .halo { opacity: 0.1; }
+.everything > g { transition: opacity 0.3s; }
+.dimmed > g { opacity: 0.22; }
+.dimmed > .chain:hover { opacity: 0.7; }
+.name { fill: #fff; stroke: var(--night); stroke-width: 4; stroke-linejoin: round; paint-order: stroke; font-size: 15px; font-weight: 600; text-anchor: middle; }
+
+/* The selected chain's routes flow from car to rider. */
+@media (prefers-reduced-motion: no-preference) {
+  .selected .route.driven { stroke-dasharray: 22 7; animation: flow 0.9s linear infinite; }
+}
+@keyframes flow { to { stroke-dashoffset: -29; } }
+
 .tag rect { fill: var(--night); stroke: var(--old); stroke-width: 1.5; transition: fill 0.35s; }
 .tag text { fill: var(--old); font-size: 14px; font-weight: 700; text-anchor: middle; }
 .accepted .tag rect { fill: var(--new); stroke: var(--new); }

@@ -3,6 +3,7 @@
 import extra/zoomable { Zoomable }
 import ./drawing { Drawing, Sketch }
 import ./geometry { Grid, height, width }
+import ./labels { labels_for }
 import ./session
 import ./words
 
@@ -21,13 +22,17 @@ pub view CityMap() {
           aria-label="Both plans’ routes through the city"
         >
           <Streets grid={@drawing.grid}/>
-          <g class="unchanged"><Sketched sketch={@drawing.unchanged} scale={@scale}/></g>
-          for chain in session.study.chains() {
-            sketch = @drawing.chains[chain]
-            <g class="chain" id="chain-{chain}" class.accepted={session.accepted.has(chain)}>
-              <Sketched sketch={sketch} scale={@scale}/>
-              <Badge chain={chain} sketch={sketch}/>
-            </g>
+          <g class="everything" class.dimmed={session.selected is not none}>
+            <g class="unchanged"><Sketched sketch={@drawing.unchanged} scale={@scale}/></g>
+            for chain in session.study.chains() {
+              if session.selected != chain {
+                <Chain chain={chain} sketch={@drawing.chains[chain]} scale={@scale}/>
+              }
+            }
+          </g>
+          // The selected chain comes last, so that nothing is drawn over it.
+          if session.selected is some(chain) {
+            <Chain key={chain} chain={chain} sketch={@drawing.chains[chain]} scale={@scale}/>
           }
         </svg>
       </Zoomable>
@@ -57,7 +62,37 @@ view Streets(grid: Grid) {
       rx={street / 2.0}
     />
   </pattern>
-  <rect x={-width} y={-height} width={3.0 * width} height={3.0 * height} fill="url(#blocks)"/>
+  <rect
+    x={-width}
+    y={-height}
+    width={3.0 * width}
+    height={3.0 * height}
+    fill="url(#blocks)"
+    id="streets"
+    on.click={session.select(none)}
+  />
+}
+
+view Chain(chain: Size, sketch: Sketch, scale: F64) {
+  is_selected = session.selected == chain
+
+  <g
+    class="chain"
+    id="chain-{chain}"
+    class.accepted={session.accepted.has(chain)}
+    class.selected={is_selected}
+    on.click={session.select(chain)}
+  >
+    <path class="halo" d={sketch.routes.map(route => route.path()).join(" ")}/>
+    <Sketched sketch={sketch} scale={scale}/>
+    if is_selected {
+      for at, label in labels_for(sketch.pins, scale) key at {
+        <text class="name" x={label.at.x} y={label.at.y + 5.0}>{label.text}</text>
+      }
+    } else {
+      <Badge chain={chain} sketch={sketch}/>
+    }
+  </g>
 }
 
 view Sketched(sketch: Sketch, scale: F64) {

@@ -1,0 +1,40 @@
+// Finds room for each pin's name.
+import ./drawing { Pin }
+import ./geometry { Point }
+
+// `at` is the middle of the text.
+pub data Label { text: Text, at: Point }
+
+data Space { middle: Point, width: F64, height: F64 }
+
+// Each name goes on the side of its pin where it covers least, which is below if there's room.
+pub fn labels_for(pins: [Pin], scale: F64) -> List<Label> {
+  size = 22.0 * scale
+  var taken = pins.map(pin => Space { middle: pin.at, width: size, height: size })
+  var labels = List<Label>()
+  for pin in pins {
+    choices = spaces_around(pin, size)
+    best = choices.min_by(choice => taken.sum(other => overlap(choice, other)))
+      else panic("a pin has four sides")
+    taken.push(best)
+    labels.push(Label { text: pin.name, at: best.middle })
+  }
+
+  labels
+}
+
+fn spaces_around(pin: Pin, pin_size: F64) -> List<Space> {
+  (width, height) = (8.5 * F64(pin.name.char_count()), 16.0)
+  (across, down) = ((pin_size + width) / 2.0 + 3.0, (pin_size + height) / 2.0 + 2.0)
+  [(0.0, down), (0.0, -down), (across, 0.0), (-across, 0.0)].map(((x, y)) => Space {
+    middle: pin.at.moved(x, y),
+    width,
+    height,
+  })
+}
+
+fn overlap(a: Space, b: Space) -> Int {
+  across = (a.width + b.width) / 2.0 - (a.middle.x - b.middle.x).abs()
+  down = (a.height + b.height) / 2.0 - (a.middle.y - b.middle.y).abs()
+  across.to_int_clamped(0, 1000) * down.to_int_clamped(0, 1000)
+}

@@ -1,0 +1,38 @@
+import ./city { City }
+import ./helpers { driver, plan_of, rider, small_town }
+
+fn told(study: Study, chain: Size) -> List<Text> {
+  study.swaps(chain).map(swap => step(study, swap)) + [ending(study, chain) else ""]
+}
+
+test "each step begins with the driver that the one before displaced" {
+  town = small_town()
+  expect told(town, 0) == [
+    "C2 takes Ana from C1.",
+    "C1 takes Ben from C2.",
+    "C2 is where this began, so the loop closes.",
+  ]
+  expect told(town, 1)
+    == ["Dee loses C4, and gets no other.", "C4 takes Eli from C5.", "C5 is left idle."]
+  expect told(town, 2) == ["C7 takes Fay from C6.", "C6 picks up Gus, who had no car.", ""]
+}
+
+test "a summary says what the chain comes to" {
+  town = small_town()
+  expect summary(town, 0) == "Waiting is down 4 min, and empty driving is down 1.6 km."
+  expect summary(town, 1).starts_with("Dee is left with no car.")
+  expect summary(town, 2)
+    == "Gus gets a car, and has none in the old plan. Everyone else’s waiting is up 1 min."
+  expect summary(town, 3) == "Waiting is down 1 min 30 s, and empty driving is up 0.4 km."
+  expect summary(town, 4) == "Waiting is up 1 min 45 s, and empty driving is up 0.6 km."
+}
+
+test "a summary names the rider who pays for a saving" {
+  city = City {
+    riders: [rider("Ana", 3, 0, 0), rider("Ben", 0, 0, 0)],
+    drivers: [driver("C1", 2, 0, 0), driver("C2", 6, 0, 0)],
+  }
+
+  expect summary(Study(city, plan_of([0, 1]), plan_of([1, 0])), 0)
+    == "Waiting is down 1 min, and empty driving is down 0.4 km. But Ana waits 1 min longer."
+}

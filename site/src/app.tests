@@ -1,4 +1,4 @@
-import test_tabs { css, open_blank_tab, open_tab }
+import test_tabs { css, wait }
 import ./helpers { small_town }
 import ./page_helpers { accepted_letters, figures, listed_letters, open_on, open_small_town }
 import ./study { Study }
@@ -134,4 +134,23 @@ test "a chain opens from the map, and pressing one of its plans twice is the sam
   tab.click("Keep old")
   tab.click("Keep old")
   expect accepted_letters(tab) == ""
+}
+
+test "untangling puts each chain on a card, where it can be opened, and can be turned back halfway" {
+  tab = open_small_town()
+  in_the_city = tab.attribute(css("#chain-3 .driven"), "d")
+  tab.click("Untangled")
+  wait(2s)
+  expect tab.texts(css("#chain-1 .backing text")) == ["Strands a rider", "Dee", "C4", "Eli", "C5"]
+  expect tab.count(css(".unchanged")) == 0
+  tab.click(css("#chain-2 .tag"))
+  expect tab.has_text(css("#chain-panel"), "C7 takes Fay from C6.")
+  tab.click("In the city")
+  wait(400ms)
+  tab.click("Untangled")
+  wait(100ms)
+  tab.click("In the city")
+  wait(2s)
+  expect tab.attribute(css("#chain-3 .driven"), "d") == in_the_city
+  expect (tab.count(css(".backing")), tab.count(css(".unchanged"))) == (0, 1)
 }

@@ -31,7 +31,7 @@
 .chain { cursor: pointer; }
 .halo { fill: none; stroke: #fff; stroke-width: 20; stroke-linecap: round; opacity: 0; transition: opacity 0.2s; }
 .chain:is(:hover, .selected) .halo { opacity: 0.1; }
-.everything > g { transition: opacity 0.3s; }
+.chain, .unchanged { transition: opacity 0.3s; }
 .dimmed > g { opacity: 0.22; }
 .dimmed > .chain:hover { opacity: 0.7; }
 .name { fill: #fff; stroke: var(--night); stroke-width: 4; stroke-linejoin: round; paint-order: stroke; font-size: 15px; font-weight: 600; text-anchor: middle; }
@@ -46,6 +46,14 @@
 .tag text { fill: var(--old); font-size: 14px; font-weight: 700; text-anchor: middle; }
 .accepted .tag rect { fill: var(--new); stroke: var(--new); }
 .accepted .tag text { fill: var(--night); }
+
+.backing rect { fill: #151f36; stroke: #26334f; stroke-width: 1.5; transition: stroke 0.2s; }
+.chain:hover .backing rect { stroke: var(--faint); }
+.chain.selected .backing rect { stroke: #fff; }
+.title { fill: currentColor; font-size: 1.08em; font-weight: 600; }
+.caption { fill: #c9d3e6; text-anchor: middle; }
+
+.modes { position: absolute; top: 0.7rem; left: 0.9rem; }
 
 figcaption {
   display: flex; flex-wrap: wrap; gap: 0.2rem 1rem; justify-content: center; margin: 0; padding: 0.55rem 0.8rem;

@@ -1,44 +1,58 @@
 // The map, on which the blended plan's routes are solid and the ones that it passes over are
 // dotted.
 import extra/zoomable { Zoomable }
-import ./drawing { Drawing, Sketch }
+import ./board { Card, between }
+import ./drawing { Sketch }
+import ./effect { Effect }
 import ./geometry { Grid, height, width }
 import ./labels { labels_for }
+import ./picture
 import ./session
 import ./words
 
 pub view CityMap() {
-  live drawing = Drawing.of(session.study, session.accepted)
-
-  // Pins shrink with the blocks, but not so far that they can't be made out.
-  live scale = (@drawing.grid.block / 36.0).clamp(0.6, 1.2)
-
-  <figure class="map dark">
+  <figure class="map dark" id="map" class.untangled={picture.is_untangled}>
     <div class="frame">
-      <Zoomable label="Map" fills={true}>
-        <svg
-          viewBox="0 0 {width} {height}"
-          role="img"
-          aria-label="Both plans’ routes through the city"
-        >
-          <Streets grid={@drawing.grid}/>
-          <g class="everything" class.dimmed={session.selected is not none}>
-            <g class="unchanged"><Sketched sketch={@drawing.unchanged} scale={@scale}/></g>
-            for chain in session.study.chains() {
-              if session.selected != chain {
-                <Chain chain={chain} sketch={@drawing.chains[chain]} scale={@scale}/>
-              }
-            }
-          </g>
-          // The selected chain comes last, so that nothing is drawn over it.
-          if session.selected is some(chain) {
-            <Chain key={chain} chain={chain} sketch={@drawing.chains[chain]} scale={@scale}/>
-          }
-        </svg>
-      </Zoomable>
+      <Zoomable label="Map" fills={true}><Picture/></Zoomable>
+    </div>
+    <div class="segmented modes" role="group" aria-label="Picture">
+      <button
+        class="small"
+        aria-pressed={not picture.is_untangled}
+        on.click={picture.show_untangled(false)}
+      >
+        "In the city"
+      </button>
+      <button
+        class="small"
+        aria-pressed={picture.is_untangled}
+        on.click={picture.show_untangled(true)}
+      >
+        "Untangled"
+      </button>
     </div>
     <Legend/>
   </figure>
+}
+
+view Picture() {
+  <svg viewBox="0 0 {width} {height}" role="img" aria-label="Both plans’ routes, chain by chain">
+    <g opacity={1.0 - picture.share}><Streets grid={picture.tangled.grid}/></g>
+    <g class.dimmed={session.selected is not none and not picture.is_untangled}>
+      if picture.share < 1.0 {
+        <g class="unchanged">
+          <g opacity={1.0 - picture.share}>
+            <Sketched sketch={picture.tangled.unchanged} scale={picture.city_scale}/>
+          </g>
+        </g>
+      }
+      for chain in session.study.chains() {
+        if session.selected != chain { <Chain chain={chain}/> }
+      }
+    </g>
+    // The selected chain comes last, so that nothing is drawn over it.
+    if session.selected is some(chain) { <Chain key={chain} chain={chain}/> }
+  </svg>
 }
 
 // The blocks go on past the picture's edges, to fill a frame of any shape.
@@ -73,7 +87,9 @@ view Streets(grid: Grid) {
   />
 }
 
-view Chain(chain: Size, sketch: Sketch, scale: F64) {
+view Chain(chain: Size) {
+  card = picture.straight.cards[chain]
+  sketch = between(picture.tangled.chains[chain], card.sketch, picture.share)
   is_selected = session.selected == chain
 
   <g
@@ -83,15 +99,69 @@ view Chain(chain: Size, sketch: Sketch, scale: F64) {
     class.selected={is_selected}
     on.click={session.select(chain)}
   >
-    <path class="halo" d={sketch.routes.map(route => route.path()).join(" ")}/>
-    <Sketched sketch={sketch} scale={scale}/>
-    if is_selected {
-      for at, label in labels_for(sketch.pins, scale) key at {
-        <text class="name" x={label.at.x} y={label.at.y + 5.0}>{label.text}</text>
-      }
+    if picture.share == 0.0 {
+      <path class="halo" d={sketch.routes.map(route => route.path()).join(" ")}/>
     } else {
-      <Badge chain={chain} sketch={sketch}/>
+      <Backing chain={chain} card={card}/>
     }
+    <Sketched sketch={sketch} scale={picture.scale}/>
+    if is_selected and picture.share == 0.0 {
+      <Names sketch={sketch}/>
+    } else {
+      <Tag chain={chain} card={card}/>
+    }
+  </g>
+}
+
+// A chain's card, with its verdict and its names, which appears as the chain arrives.
+view Backing(chain: Size, card: Card) {
+  verdict = Effect.of(session.study, chain).verdict()
+  size = picture.straight.scale
+
+  <g class="backing" opacity={max(4.0 * picture.share - 3.0, 0.0)} font-size={13.0 * size}>
+    <rect
+      x={card.corner.x}
+      y={card.corner.y}
+      width={card.width}
+      height={card.height}
+      rx={10.0 * size}
+    />
+    <text
+      class="title verdict-{verdict.name}"
+      x={card.corner.x + 42.0 * size}
+      y={card.corner.y + 25.0 * size}
+    >
+      {verdict.label}
+    </text>
+    for at, pin in card.sketch.pins key at {
+      <text
+        class="caption"
+        x={pin.at.x}
+        y={pin.at.y + size * if pin.is_rider() { 26.0 } else { -14.0 }}
+      >
+        {words.shortened(pin.name, 11)}
+      </text>
+    }
+  </g>
+}
+
+view Names(sketch: Sketch) {
+  for at, label in labels_for(sketch.pins, picture.scale) key at {
+    <text class="name" x={label.at.x} y={label.at.y + 5.0}>{label.text}</text>
+  }
+}
+
+// A chain's letter is beside its first rider in the city, and in the corner of its card.
+view Tag(chain: Size, card: Card) {
+  rider = picture.tangled.chains[chain].pins.first_where(pin => pin.is_rider()) else return
+  at = rider.at.moved(-21.0 * picture.city_scale, -21.0 * picture.city_scale).toward(
+    card.corner.moved(22.0 * picture.straight.scale, 20.0 * picture.straight.scale),
+    picture.share,
+  )
+
+  <g class="tag" transform="translate({at.x} {at.y}) scale({picture.scale})">
+    <rect x="-12" y="-11" width="24" height="22" rx="6"/>
+    <text y="5">{words.letter(chain)}</text>
   </g>
 }
 
@@ -105,15 +175,6 @@ view Sketched(sketch: Sketch, scale: F64) {
       if pin.is_rider() { <Person/> } else { <Car/> }
     </g>
   }
-}
-
-view Badge(chain: Size, sketch: Sketch) {
-  rider = sketch.pins.first_where(pin => pin.is_rider()) else return
-
-  <g class="tag" transform="translate({rider.at.x - 21.0} {rider.at.y - 21.0})">
-    <rect x="-12" y="-11" width="24" height="22" rx="6"/>
-    <text y="5">{words.letter(chain)}</text>
-  </g>
 }
 
 view Person() {

@@ -48,3 +48,13 @@ pub fn letter(chain: Size) -> Text {
   last = "{Char(u8('A' + chain % 26))}"
   if chain < 26 { last } else { letter(chain / 26 - 1) + last }
 }
+
+pub fn shortened(name: Str, most: Size) -> Text {
+  if name.char_count() <= most { return name }
+  var kept = ""
+  for character in name.chars {
+    if kept.char_count() + 1 < most { kept.push_char(character) }
+  }
+
+  "{kept}…"
+}

@@ -6,3 +6,5 @@ expect [0, 25, 26, 499].map(it => letter(Size(it))) == ["A", "Z", "AA", "SF"]
 expect driving_figure(-400, 0) == Figure { text: "−0.4 km", tone: :good }
 expect driving_figure(-400, 1) == Figure { text: "−0.4 km", tone: :plain }
 expect driving_figure(400, 1) == Figure { text: "+0.4 km", tone: :bad }
+
+expect shortened("Zoë", 3) == "Zoë" and shortened("Zoë Lee", 4) == "Zoë…"

@@ -16,7 +16,14 @@
 .stage, .side { display: flex; flex-direction: column; gap: 0.8rem; min-width: 0; min-height: 0; }
 
 .top-bar { display: flex; flex-wrap: wrap; gap: 0.6rem; align-items: center; padding: 0.65rem 1.4rem; border-bottom: 1px solid var(--border); }
-.top-bar h1 { margin: 0; font-size: 1.15rem; letter-spacing: -0.01em; }
+.top-bar h1 { display: flex; gap: 0.6rem; align-items: center; margin: 0 0.4rem 0 0; font-size: 1.15rem; letter-spacing: -0.01em; }
+.top-bar h1 img { width: 1.9rem; }
+.top-bar > .row { --gap: 0.4rem; margin-left: auto; }
+#moment span { max-width: 16rem; overflow: hidden; text-overflow: ellipsis; white-space: nowrap; }
+[role="menuitem"] small { margin-left: auto; padding-left: 1rem; }
+
+dialog.wide-dialog { width: min(62rem, 100vw - 1.5rem); max-width: none; }
+.toasts { --toasts-inset: auto auto 4rem 2.2rem; }
 
 /* With enough room, the page fills the window and only its panels scroll. */
 @media (min-width: 1050px) and (min-height: 620px) {

@@ -1,15 +1,14 @@
+import widgets/toasts
 import ./chain_panel { ChainPanel }
 import ./chain_table { ChainTable }
 import ./city_map { CityMap }
 import ./scoreboard { Scoreboard }
 import ./session
+import ./top_bar { TopBar }
 
 view Page() {
   <div class="app">
-    <header class="top-bar">
-      <h1>"Two Dispatch Plans Untangled"</h1>
-      <p>{session.title}</p>
-    </header>
+    <TopBar/>
     <main>
       <div class="stage"><Scoreboard/><CityMap/></div>
       <div class="side">
@@ -17,5 +16,6 @@ view Page() {
         if session.selected is some(chain) { <ChainPanel key={chain} chain={chain}/> }
       </div>
     </main>
+    <toasts.ToastList/>
   </div>
 }

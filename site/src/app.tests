@@ -1,4 +1,4 @@
-import test_tabs { css, wait }
+import test_tabs { becomes_true, css, open_tab, wait }
 import ./helpers { small_town }
 import ./page_helpers { accepted_letters, figures, listed_letters, open_on, open_small_town }
 import ./study { Study }
@@ -153,4 +153,97 @@ test "untangling puts each chain on a card, where it can be opened, and can be t
   wait(2s)
   expect tab.attribute(css("#chain-3 .driven"), "d") == in_the_city
   expect (tab.count(css(".backing")), tab.count(css(".unchanged"))) == (0, 1)
+}
+
+const two_riders =
+  "kind,name,x,y,seconds\nrider,Ana,0,0,0\nrider,Ben,9,0,0\ndriver,C1,8,0,0\ndriver,C2,2,0,0\n"
+
+test "sheets can be typed or dropped, and then replace the moment and its decisions" {
+  tab = open_small_town()
+  tab.click("All new")
+  tab.click("Chain E, Clear loss")
+  tab.click("Load plans")
+  expect tab.texts(css(".check"))
+    == ["10 riders and 11 drivers", "Serves 8 of 10", "Serves 8 of 10"]
+  tab.type("City", two_riders)
+  tab.type("Old plan", "rider,driver\nAna,C1\nBen,C2")
+  tab.add_file("new.csv", "text/csv", "rider,driver\r\nAna,C2\r\nBen,C1\r\n".bytes)
+  tab.drop_files(css(".sheet:nth-child(3)"), ["new.csv"])
+  expect becomes_true(5s, () => tab.is_enabled("Untangle these"))
+  tab.type("Name of this moment", " ")
+  tab.click("Untangle these")
+  expect tab.texts(css("#moment")) == ["Untitled moment"]
+  expect (listed_letters(tab), accepted_letters(tab), tab.count(css("#chain-panel")))
+    == ("A", "", 0)
+  tab.click("Accept chain A")
+  expect figures(tab) == ["2 of 2", "−6 min", "−2.4 km"]
+}
+
+test "a sheet with a mistake can't be loaded, and the draft outlasts Escape but not Cancel" {
+  tab = open_small_town()
+  tab.click("Load plans")
+  tab.type("New plan", "rider,driver\nAna,C1\nBen,C1")
+  expect tab.is_visible("Line 3: C1 is already sent to Ana.") and tab.is_disabled("Untangle these")
+  tab.type("City", "")
+  expect tab.count(css(".check", text: "This is checked once the city is right.")) == 2
+  tab.press_in("Name of this moment", "escape")
+  expect listed_letters(tab) == "ABCDE"
+  tab.click("Load plans")
+  expect tab.value("City") == ""
+  tab.click("Cancel")
+  tab.click("Load plans")
+  expect tab.is_enabled("Untangle these")
+}
+
+test "a file that isn't text, or is huge, is refused and leaves the sheet as it was" {
+  tab = open_small_town()
+  tab.click("Load plans")
+  tab.add_file("photo.csv", "text/csv", [0xff, 0xd8, 0xff])
+  tab.drop_files(css(".sheet:nth-child(1)"), ["photo.csv"])
+  expect becomes_true(5s, () => tab.is_visible("photo.csv isn’t UTF-8 text."))
+  tab.add_file("huge.csv", "text/csv", "x".repeat(500_001).bytes)
+  tab.drop_files(css(".sheet:nth-child(1)"), ["huge.csv"])
+  expect becomes_true(5s, () => tab.is_visible("huge.csv is too large to be a sheet."))
+  expect tab.is_visible("10 riders and 11 drivers")
+}
+
+test "loading the same sheets again keeps the decisions" {
+  tab = open_small_town()
+  tab.click("Accept chain D")
+  tab.click("Load plans")
+  tab.click("Untangle these")
+  expect accepted_letters(tab) == "D"
+}
+
+test "Undo takes back flips and a change of moment, and Redo repeats them" {
+  tab = open_small_town()
+  tab.click("All old")
+  expect tab.is_disabled("Undo")
+  tab.click("Accept chain D")
+  tab.click("Small town")
+  tab.click("Invent another")
+  expect figures(tab)[0].ends_with("of 28")
+  tab.click("Undo")
+  expect (listed_letters(tab), accepted_letters(tab)) == ("ABCDE", "D")
+  tab.click("Undo")
+  expect accepted_letters(tab) == "" and tab.is_disabled("Undo")
+  tab.click("Redo")
+  expect accepted_letters(tab) == "D"
+}
+
+test "two tabs share the work, and neither can undo the other's" {
+  first = open_small_town()
+  second = open_tab("/")
+  first.click("Accept chain A")
+  first.click("Chain E, Clear loss")
+  expect becomes_true(5s, () => accepted_letters(second) == "A")
+  second.click("Accept chain C")
+  expect becomes_true(5s, () => accepted_letters(first) == "AC")
+  expect first.is_disabled("Undo")
+
+  // This moment has no chain E.
+  second.click("Small town")
+  second.click(css("[role=menuitem]", showing: "Quiet night"))
+  expect becomes_true(5s, () => listed_letters(first) == "ABCD")
+  expect first.count(css("#chain-panel")) == 0
 }

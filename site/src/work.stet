@@ -1,7 +1,8 @@
 // What the analyst has loaded and decided. This is what the browser keeps between visits.
 import json { Json }
+import ./city { City }
 import ./invent { Setting }
-import ./sheets
+import ./sheets { Mistake }
 import ./study { Study }
 
 // A moment, as the CSV text of its city and of each plan.
@@ -24,6 +25,32 @@ pub fn Source.study(self) -> Study? {
   }
 }
 
+// What reading one sheet found.
+pub type Check = passes(Text) | refused(Mistake) | needs_city
+
+pub data Checks { city: Check, old_plan: Check, new_plan: Check }
+
+pub fn Checks.all_pass(self) -> Bool { @old_plan is :passes(_) and @new_plan is :passes(_) }
+
+pub fn Source.check(self) -> Checks {
+  city = sheets.read_city(@city) catch mistake {
+    return Checks { city: :refused(mistake), old_plan: :needs_city, new_plan: :needs_city }
+  }
+
+  riders = city.riders.size.with_noun("rider", "riders")
+  drivers = city.drivers.size.with_noun("driver", "drivers")
+  Checks {
+    city: :passes("{riders} and {drivers}"),
+    old_plan: check_plan(@old_plan, city),
+    new_plan: check_plan(@new_plan, city),
+  }
+}
+
+fn check_plan(text: Str, city: City) -> Check {
+  plan = sheets.read_plan(text, city) catch mistake { return :refused(mistake) }
+  :passes("Serves {plan.drivers.count(driver => driver is not none)} of {city.riders.size}")
+}
+
 pub data Work { title: Text, source: Source, accepted: List<Size> = [] }
 pub Work is Json
 
@@ -31,6 +58,10 @@ pub fn Work.on(title: Str, study: Study) -> Work { Work { title, source: Source.
 
 pub fn Work.sample(setting: Setting) -> Work {
   Work.on(setting.title, invent.invent(setting, setting.seed))
+}
+
+pub fn Work.surprise(seed: Int) -> Work {
+  Work.on("Invented moment {seed}", invent.invent(:morning, seed))
 }
 
 // Saved text may have been edited by hand, so it's only used if it names real chains, each once.

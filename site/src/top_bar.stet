@@ -1,0 +1,49 @@
+import icons { Icon }
+import widgets/menus
+import ./invent { Setting }
+import ./load_dialog { LoadButton }
+import ./session
+import ./work { Work }
+
+pub view TopBar() {
+  <header class="top-bar">
+    <h1><img src="/icon.svg" alt=""/>"Two Dispatch Plans Untangled"</h1>
+    <MomentMenu/>
+    <div class="row end">
+      <button
+        class="ghost icon"
+        aria-label="Undo"
+        disabled={not session.can_undo}
+        on.click={session.undo()}
+      >
+        <Icon name={icons.undo_2}/>
+      </button>
+      <button
+        class="ghost icon"
+        aria-label="Redo"
+        disabled={not session.can_redo}
+        on.click={session.redo()}
+      >
+        <Icon name={icons.redo_2}/>
+      </button>
+      <LoadButton/>
+    </div>
+  </header>
+}
+
+view MomentMenu() {
+  <menus.Menu id="moment" class="ghost" popup_label="Invented moments">
+    view label() {
+      <span>{session.title}</span><Icon name={icons.chevron_down}/>
+    }
+    for setting in Setting.all {
+      <menus.MenuItem on.click={session.open(Work.sample(setting))}>
+        {setting.title}<small class="muted end">"{setting.riders} riders"</small>
+      </menus.MenuItem>
+    }
+    <hr/>
+    <menus.MenuItem on.click={session.open(Work.surprise(Random.below(100_000)))}>
+      "Invent another"
+    </menus.MenuItem>
+  </menus.Menu>
+}

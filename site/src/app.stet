@@ -5,6 +5,7 @@ import ./city_map { CityMap }
 import ./scoreboard { Scoreboard }
 import ./session
 import ./top_bar { TopBar }
+import ./welcome { Welcome }
 
 view Page() {
   <div class="app">
@@ -13,7 +14,11 @@ view Page() {
       <div class="stage"><Scoreboard/><CityMap/></div>
       <div class="side">
         <ChainTable/>
-        if session.selected is some(chain) { <ChainPanel key={chain} chain={chain}/> }
+        if session.selected is some(chain) {
+          <ChainPanel key={chain} chain={chain}/>
+        } else {
+          <Welcome/>
+        }
       </div>
     </main>
     <toasts.ToastList/>

@@ -247,3 +247,33 @@ test "two tabs share the work, and neither can undo the other's" {
   expect becomes_true(5s, () => listed_letters(first) == "ABCD")
   expect first.count(css("#chain-panel")) == 0
 }
+
+test "the welcome counts the differences, and leads to the chains that are worth a look" {
+  tab = open_small_town()
+  expect tab.is_visible("8 differences, in 5 chains")
+  expect tab.texts(css("#welcome small")) == [
+    "−4 min waiting, −1.6 km empty",
+    "Strands a rider, so it’s not a saving",
+    "+1 min waiting, +0.8 km empty",
+    "+1 min 45 s waiting, +0.6 km empty",
+  ]
+  tab.click("A false economy")
+  expect tab.has_text(css("#chain-panel"), "Dee loses C4")
+    and tab.is_checked("Export as an example")
+}
+
+test "a note stays with its own chain, through Undo, another moment and a reload" {
+  tab = open_small_town()
+  tab.click("Chain A, Clear gain")
+  tab.click("Take new")
+  tab.type("Note for the report", "Crossed routes")
+  tab.click("Chain B, Strands a rider")
+  expect tab.value("Note for the report") == ""
+  tab.click("Undo")
+  tab.click("Small town")
+  tab.click("Invent another")
+  tab.click("Undo")
+  tab.reload()
+  tab.click("Chain A, Clear gain")
+  expect (tab.value("Note for the report"), accepted_letters(tab)) == ("Crossed routes", "")
+}

@@ -34,11 +34,11 @@ pub fn Board.of(sketches: [Sketch]) -> Board {
   }
 }
 
-// Fills each row from edge to edge, as words are justified in a line.
+// Widens the cards to fill each row from edge to edge, unless it's nearly empty.
 fn deal(sketches: [Sketch], scale: F64) -> List<Card> {
   var cards = List<Card>(), top = top_margin
   for row in rows_of(sketches.map(sketch => shape_of(sketch, scale)), scale) {
-    spare = (room - row_width(row, scale)) / F64(row.size)
+    spare = min((room - row_width(row, scale)) / F64(row.size), scale * narrowest_card)
     height = scale * (title_height + F64(row.map(shape => shape.lines).max() else 1) * line_height)
     var left = margin
     for shape in row {

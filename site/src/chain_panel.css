@@ -23,6 +23,9 @@ li.stranded .sentence { color: var(--bad); font-weight: 600; }
 .bar.endless { background: repeating-linear-gradient(90deg, currentColor 0 5px, transparent 5px 9px); mask: linear-gradient(90deg, #000 55%, transparent); }
 .stranded .new-plan { color: var(--bad); font-weight: 600; }
 
+footer { display: flex; flex-wrap: wrap; gap: 0.4rem 0.9rem; align-items: center; min-height: 2.2rem; margin-top: auto; flex: none; font-size: 0.87rem; }
+footer > input { flex: 1 1 12rem; width: auto; }
+
 @media (max-width: 640px) {
   li { grid-template-columns: 1.4rem minmax(0, 1fr); }
   .waits { grid-column: 2; }

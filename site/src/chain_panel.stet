@@ -26,7 +26,28 @@ pub view ChainPanel(chain: Size) {
       for swap in swaps { <Step swap={swap} longest={longest}/> }
     </ol>
     if story.ending(session.study, chain) is some(ending) { <p class="ending">{ending}</p> }
+    <ExampleFields chain={chain}/>
   </section>
+}
+
+view ExampleFields(chain: Size) {
+  is_example = session.examples.has(chain)
+
+  <footer>
+    <label>
+      <input type="checkbox" checked={is_example} on.change={session.toggle_example(chain)}/>
+      "Export as an example"
+    </label>
+    if is_example {
+      <input
+        aria-label="Note for the report"
+        placeholder="Add a note for the report"
+        maxlength="300"
+        value={session.notes.get(chain) else ""}
+        on.input={session.write_note(chain, value)}
+      />
+    }
+  </footer>
 }
 
 view Heading(chain: Size, effect: Effect) {

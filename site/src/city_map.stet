@@ -83,10 +83,12 @@ view Streets(grid: Grid) {
     height={3.0 * height}
     fill="url(#blocks)"
     id="streets"
+    role="presentation"
     on.click={session.select(none)}
   />
 }
 
+// A click is a shortcut. The table has the button that selects a chain from the keyboard.
 view Chain(chain: Size) {
   card = picture.straight.cards[chain]
   sketch = between(picture.tangled.chains[chain], card.sketch, picture.share)
@@ -94,6 +96,7 @@ view Chain(chain: Size) {
 
   <g
     class="chain"
+    role="presentation"
     id="chain-{chain}"
     class.accepted={session.accepted.has(chain)}
     class.selected={is_selected}

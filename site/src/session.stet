@@ -2,6 +2,7 @@
 import storage
 import extra/undo { History }
 import widgets/toasts
+import ./lessons
 import ./totals { Totals }
 import ./work { Work, toggled }
 
@@ -20,6 +21,9 @@ pub live title = @saved.value.title
 pub live source = @saved.value.source
 pub live study = @source.study() else panic("only a source that reads is ever kept")
 pub live accepted = @saved.value.accepted
+pub live examples = @saved.value.examples
+pub live notes = @saved.value.notes
+pub live suggestions = lessons.suggestions(@study)
 pub live totals = Totals.of(@study, @accepted)
 pub live can_undo = @history.can_undo()
 pub live can_redo = @history.can_redo()
@@ -36,6 +40,13 @@ pub fn select(chain: Size?) { @chosen = chain }
 pub fn flip(chain: Size) { accept_only(toggled(@accepted, chain)) }
 
 pub fn accept_only(chains: [Size]) { commit(Work { ..@saved.value, accepted: chains.list() }) }
+
+pub fn toggle_example(chain: Size) {
+  commit(Work { ..@saved.value, examples: toggled(@examples, chain) })
+}
+
+// Typing isn't a step for Undo, since the field has an undo of its own.
+pub fn write_note(chain: Size, note: Text) { @saved.change(it => it.notes[chain] = copy note) }
 
 // Opening the moment that's already open keeps the decisions about it.
 pub fn open(next: Work) {
@@ -60,7 +71,9 @@ fn commit(next: Work) {
   show(next)
 }
 
+// Within a moment, the notes stay as they were last typed.
 fn show(next: Work) {
-  if next.source != @source { @chosen = none }
-  @saved.set(next)
+  is_same_moment = next.source == @source
+  if not is_same_moment { @chosen = none }
+  @saved.set(if is_same_moment { Work { ..next, notes: @notes } } else { next })
 }

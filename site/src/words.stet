@@ -22,6 +22,15 @@ pub fn driving_figure(meters_change: Int, stranded: Int) -> Figure {
   Figure { text: signed(meters_change, distance(meters_change.abs())), tone }
 }
 
+// A chain's effect in a few words.
+pub fn gist(effect: Effect) -> Text {
+  claim if effect.stranded > 0 { result == "Strands a rider, so it’s not a saving" }
+
+  if effect.stranded > 0 { return "Strands a rider, so it’s not a saving" }
+  driving = driving_figure(effect.meters_change, effect.stranded)
+  "{wait_figure(effect).text} waiting, {driving.text} empty"
+}
+
 pub fn tone_of(change: Int) -> Tone {
   if change < 0 { :good } else if change > 0 { :bad } else { :plain }
 }

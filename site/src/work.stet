@@ -2,6 +2,7 @@
 import json { Json }
 import ./city { City }
 import ./invent { Setting }
+import ./lessons
 import ./sheets { Mistake }
 import ./study { Study }
 
@@ -51,10 +52,21 @@ fn check_plan(text: Str, city: City) -> Check {
   :passes("Serves {plan.drivers.count(driver => driver is not none)} of {city.riders.size}")
 }
 
-pub data Work { title: Text, source: Source, accepted: List<Size> = [] }
+// `examples` are the chains that the report will show, and `notes` are the analyst's words on them.
+pub data Work {
+  title: Text,
+  source: Source,
+  accepted: List<Size> = [],
+  examples: List<Size> = [],
+  notes: Map<Size, Text> = Map(),
+}
+
 pub Work is Json
 
-pub fn Work.on(title: Str, study: Study) -> Work { Work { title, source: Source.of(study) } }
+pub fn Work.on(title: Str, study: Study) -> Work {
+  examples = lessons.suggestions(study).map(example => example.chain).sorted()
+  Work { title, source: Source.of(study), examples }
+}
 
 pub fn Work.sample(setting: Setting) -> Work {
   Work.on(setting.title, invent.invent(setting, setting.seed))
@@ -68,7 +80,8 @@ pub fn Work.surprise(seed: Int) -> Work {
 pub fn Work.from_saved(text: Str) -> Work? {
   work = try json.try_decode<Work>(text)
   chains = (try work.source.study()).chains()
-  if work.accepted == chains.filter(chain => work.accepted.has(chain)) { work } else { none }
+  is_sound = [work.accepted, work.examples].all(list => list == chains.filter(it => list.has(it)))
+  if is_sound { work } else { none }
 }
 
 // Returns the chains in order, with this one added or taken away.

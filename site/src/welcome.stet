@@ -1,0 +1,48 @@
+// What's shown until a chain is selected: what a chain is, and which ones to start with.
+import ./effect { Effect }
+import ./session
+import ./words
+
+pub view Welcome() {
+  changed = session.study.untangled.chains.sum(chain => chain.size)
+  chains = session.study.chains().size
+
+  <section class="panel" id="welcome">
+    if chains == 0 {
+      <h2>"Nothing to untangle"</h2>
+      <p>
+        "Both plans send the same cars. Load two that differ, or pick an invented moment above."
+      </p>
+    } else {
+      <h2>
+        "{changed.with_noun("difference", "differences")}, in {chains.with_noun("chain", "chains")}"
+      </h2>
+      <p>
+        "When the "
+        <b class="new-plan">"new plan"</b>
+        " gives a rider another car, the car from the "
+        <b class="old-plan">"old plan"</b>
+        " may go on to displace the next. No two chains share a rider or a car, so you can accept any mix of them."
+      </p>
+      <ul>
+        for example in session.suggestions {
+          <li>
+            <button
+              class="plain"
+              aria-label={example.lesson.title}
+              on.click={session.select(example.chain)}
+            >
+              <span class="letter" class.accepted={session.accepted.has(example.chain)}>
+                {words.letter(example.chain)}
+              </span>
+              <span>
+                <b>{example.lesson.title}</b>
+                <small>{words.gist(Effect.of(session.study, example.chain))}</small>
+              </span>
+            </button>
+          </li>
+        }
+      </ul>
+    }
+  </section>
+}

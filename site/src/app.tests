@@ -277,3 +277,21 @@ test "a note stays with its own chain, through Undo, another moment and a reload
   tab.click("Chain A, Clear gain")
   expect (tab.value("Note for the report"), accepted_letters(tab)) == ("Crossed routes", "")
 }
+
+test "the downloads have the blend, the chosen examples and the notes" {
+  tab = open_small_town()
+  tab.click("Accept chain B")
+  tab.click("Chain D, Trade-off")
+  tab.click("Export as an example")
+  tab.type("Note for the report", "Worth the detour")
+  tab.click("Export")
+  expect tab.is_visible("This blend strands 1 rider whom the old plan serves: Dee.")
+  tab.click("Include chain A")
+  tab.click("Download the plan (CSV)")
+  tab.click("Download the report (HTML)")
+  expect becomes_true(5s, () => tab.downloads().size == 2)
+  [plan, report] = tab.downloads().map(file => file.body.utf8_lossy()) else panic("there are two")
+  expect plan.contains("\nDee,,stranded,,,B,new\nEli,C4,served,40,200,B,new\n")
+  expect report.contains("Chain D: Trade-off") and report.contains("Worth the detour")
+  expect report.contains("Chain B: A false economy") and not report.contains("Chain A:")
+}

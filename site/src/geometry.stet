@@ -19,18 +19,18 @@ pub fn Point.text(self) -> Text { "{@x.to_fixed(1)} {@y.to_fixed(1)}" }
 // `origin` is where the corner at 0, 0 is drawn, and `block` is the length of a block.
 pub data Grid { origin: Point, block: F64 }
 
-// Centers these corners in the picture, as large as they fit.
-pub fn Grid.around(corners: [Corner]) -> Grid {
+// Centers these corners in a picture of that size, as large as they fit.
+pub fn Grid.around(corners: [Corner], across: F64 = width, down: F64 = height) -> Grid {
   (left, right) = extent(corners.map(corner => F64(corner.x)))
   (top, bottom) = extent(corners.map(corner => F64(corner.y)))
   fit = min(
-    (width - 2.0 * margin) / max(right - left, 1.0),
-    (height - 2.0 * margin) / max(bottom - top, 1.0),
+    (across - 2.0 * margin) / max(right - left, 1.0),
+    (down - 2.0 * margin) / max(bottom - top, 1.0),
   )
   block = min(fit, widest_block)
   origin = Point {
-    x: (width - (left + right) * block) / 2.0,
-    y: (height - (top + bottom) * block) / 2.0,
+    x: (across - (left + right) * block) / 2.0,
+    y: (down - (top + bottom) * block) / 2.0,
   }
 
   Grid { origin, block }

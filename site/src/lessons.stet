@@ -31,6 +31,14 @@ pub fn suggestions(study: Study) -> List<Example> {
   found
 }
 
+// A chain that wasn't suggested goes by its verdict.
+pub fn title_of(study: Study, chain: Size, suggested: [Example]) -> Text {
+  match suggested.first_where(example => example.chain == chain) {
+    some(example) => example.lesson.title
+    none => Effect.of(study, chain).verdict().label
+  }
+}
+
 // How well a chain shows a lesson. At zero or below, it doesn't show it at all.
 fn strength(study: Study, chain: Size, lesson: Lesson) -> Int {
   effect = Effect.of(study, chain)

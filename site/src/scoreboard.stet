@@ -5,9 +5,7 @@ import ./words
 pub view Scoreboard() {
   totals = session.totals
   driving = words.driving_figure(totals.meters_change, totals.stranded)
-
-  // A blend that strands someone gets no praise, even for the chains that do save time.
-  wait_tone = if totals.stranded > 0 { words.Tone.plain } else { words.tone_of(totals.wait_change) }
+  waiting = words.blend_wait_figure(totals)
 
   <dl class="scoreboard" aria-live="polite">
     <div id="served">
@@ -25,7 +23,7 @@ pub view Scoreboard() {
     </div>
     <div id="waiting">
       <dt>"Waiting, against the old plan"</dt>
-      <dd class="figure tone-{wait_tone.name}">{words.signed_duration(totals.wait_change)}</dd>
+      <dd class="figure tone-{waiting.tone.name}">{waiting.text}</dd>
       if totals.stranded > 0 {
         <dd class="tone-bad">"Chains that strand a rider aren’t counted"</dd>
       } else {

@@ -17,12 +17,13 @@ live saved = storage.slot(
   on.outside_change: @history.clear(),
 )
 
-pub live title = @saved.value.title
-pub live source = @saved.value.source
+pub live current = @saved.value
+pub live title = @current.title
+pub live source = @current.source
 pub live study = @source.study() else panic("only a source that reads is ever kept")
-pub live accepted = @saved.value.accepted
-pub live examples = @saved.value.examples
-pub live notes = @saved.value.notes
+pub live accepted = @current.accepted
+pub live examples = @current.examples
+pub live notes = @current.notes
 pub live suggestions = lessons.suggestions(@study)
 pub live totals = Totals.of(@study, @accepted)
 pub live can_undo = @history.can_undo()
@@ -39,10 +40,10 @@ pub fn select(chain: Size?) { @chosen = chain }
 
 pub fn flip(chain: Size) { accept_only(toggled(@accepted, chain)) }
 
-pub fn accept_only(chains: [Size]) { commit(Work { ..@saved.value, accepted: chains.list() }) }
+pub fn accept_only(chains: [Size]) { commit(Work { ..@current, accepted: chains.list() }) }
 
 pub fn toggle_example(chain: Size) {
-  commit(Work { ..@saved.value, examples: toggled(@examples, chain) })
+  commit(Work { ..@current, examples: toggled(@examples, chain) })
 }
 
 // Typing isn't a step for Undo, since the field has an undo of its own.
@@ -50,24 +51,24 @@ pub fn write_note(chain: Size, note: Text) { @saved.change(it => it.notes[chain]
 
 // Opening the moment that's already open keeps the decisions about it.
 pub fn open(next: Work) {
-  if next.source == @source { return commit(Work { ..@saved.value, title: next.title }) }
+  if next.source == @source { return commit(Work { ..@current, title: next.title }) }
   toasts.show("Opened {next.title}. Undo goes back to {@title}.")
   commit(next)
 }
 
 pub fn undo() {
-  var earlier = copy @saved.value
+  var earlier = copy @current
   if @history.undo(edit earlier) { show(earlier) }
 }
 
 pub fn redo() {
-  var later = copy @saved.value
+  var later = copy @current
   if @history.redo(edit later) { show(later) }
 }
 
 fn commit(next: Work) {
-  if next == @saved.value { return }
-  @history.record(@saved.value)
+  if next == @current { return }
+  @history.record(@current)
   show(next)
 }
 

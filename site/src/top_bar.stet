@@ -1,5 +1,6 @@
 import icons { Icon }
 import widgets/menus
+import ./export_dialog { ExportButton }
 import ./invent { Setting }
 import ./load_dialog { LoadButton }
 import ./session
@@ -27,6 +28,7 @@ pub view TopBar() {
         <Icon name={icons.redo_2}/>
       </button>
       <LoadButton/>
+      <ExportButton/>
     </div>
   </header>
 }

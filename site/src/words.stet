@@ -1,5 +1,6 @@
 // How figures are worded and colored, on the page and in what it exports.
 import ./effect { Effect }
+import ./totals { Totals }
 
 pub type Tone = good | bad | plain
 
@@ -11,14 +12,24 @@ pub fn wait_figure(effect: Effect) -> Figure {
   claim (result.tone == :good) == (effect.wait_change is some(change) and change < 0)
 
   change = effect.wait_change else return Figure { text: "Not a saving", tone: :bad }
-  Figure { text: signed_duration(change), tone: tone_of(change) }
+  Figure { text: signed_duration(change), tone: tone_of(change, effect.stranded) }
+}
+
+// A blend that strands someone gets no praise, even for its chains that do save time.
+pub fn blend_wait_figure(totals: Totals) -> Figure {
+  claim if totals.stranded > 0 { result.tone != :good }
+
+  Figure {
+    text: signed_duration(totals.wait_change),
+    tone: tone_of(totals.wait_change, totals.stranded),
+  }
 }
 
 // Driving less is nothing to praise if it comes of leaving someone behind.
 pub fn driving_figure(meters_change: Int, stranded: Int) -> Figure {
   claim if stranded > 0 { result.tone != :good }
 
-  tone = if stranded > 0 and meters_change < 0 { Tone.plain } else { tone_of(meters_change) }
+  tone = tone_of(meters_change, stranded)
   Figure { text: signed(meters_change, distance(meters_change.abs())), tone }
 }
 
@@ -31,8 +42,8 @@ pub fn gist(effect: Effect) -> Text {
   "{wait_figure(effect).text} waiting, {driving.text} empty"
 }
 
-pub fn tone_of(change: Int) -> Tone {
-  if change < 0 { :good } else if change > 0 { :bad } else { :plain }
+fn tone_of(change: Int, stranded: Int) -> Tone {
+  if change > 0 { :bad } else if change < 0 and stranded <= 0 { :good } else { :plain }
 }
 
 pub fn duration(seconds: Int) -> Text {

@@ -1,0 +1,64 @@
+// Where the analyst checks the blend, chooses its examples and downloads it.
+import icons { Icon }
+import widgets/dialog
+import ./blended
+import ./effect { Effect }
+import ./lessons
+import ./report { report }
+import ./session
+import ./words
+
+pub view ExportButton() {
+  var is_open = false
+
+  <button class="primary" on.click={@is_open = true}><Icon name={icons.download}/>"Export"</button>
+  if @is_open {
+    <dialog.Dialog class="export" aria-label="Export the blended plan" on.close={@is_open = false}>
+      <h2>"Export the blended plan"</h2>
+      <p class="muted">
+        "It follows the new plan on {session.accepted.size} of {session.study.chains().size.with_noun("chain", "chains")}, and the old plan everywhere else."
+      </p>
+      if blended.stranding_warning(session.study, session.accepted) is some(warning) {
+        <p class="alert danger">{warning}</p>
+      }
+      if not session.study.chains().is_empty() { <Examples/> }
+      <footer>
+        <button class="ghost" on.click={@is_open = false}>"Close"</button>
+        <button on.click={download_plan()}>"Download the plan (CSV)"</button>
+        <button class="primary" on.click={download_report()}>"Download the report (HTML)"</button>
+      </footer>
+    </dialog.Dialog>
+  }
+}
+
+view Examples() {
+  <h3>"Examples for the report"</h3>
+  <div class="examples">
+    for chain in session.study.chains() {
+      <label>
+        <input
+          type="checkbox"
+          aria-label="Include chain {words.letter(chain)}"
+          checked={session.examples.has(chain)}
+          on.change={session.toggle_example(chain)}
+        />
+        <span class="letter" class.accepted={session.accepted.has(chain)}>
+          {words.letter(chain)}
+        </span>
+        <span>{lessons.title_of(session.study, chain, session.suggestions)}</span>
+        <small>{words.gist(Effect.of(session.study, chain))}</small>
+      </label>
+    }
+  </div>
+}
+
+// The byte-order mark tells Excel that the names are in UTF-8.
+fn download_plan() {
+  sheet = "\u{feff}{blended.as_csv(session.study, session.accepted)}"
+  Files.download(Files.from_bytes("blended-plan.csv", "text/csv", sheet))
+}
+
+fn download_report() {
+  page = report(session.current, session.study)
+  Files.download(Files.from_bytes("blended-plan-report.html", "text/html", page))
+}

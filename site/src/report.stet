@@ -1,0 +1,156 @@
+// The report that's exported: one HTML file that needs nothing else, to send round or print.
+import markup
+import ./blended { Assignment }
+import ./drawing { Pin, sketch_chain }
+import ./effect { Effect }
+import ./geometry { Grid }
+import ./labels { labels_for }
+import ./lessons
+import ./story
+import ./strand { stops_of }
+import ./study { Study, Swap, Trip }
+import ./totals { Totals }
+import ./words { Figure }
+import ./work { Work }
+
+const style: Html = embed "report_style.html"
+const map_width = 460.0
+const map_height = 340.0
+
+pub fn report(work: Work, study: Study) -> Text {
+  suggested = lessons.suggestions(study)
+  examples = work.examples.map(chain => {
+    example(work, study, chain, lessons.title_of(study, chain, suggested))
+  })
+
+  examples_heading: Html = if examples.is_empty() { "" } else { "<h2>Instructive examples</h2>" }
+  chains = study.chains().map(chain => chain_row(work, study, chain))
+  riders = blended.assignments(study, work.accepted).map(line => rider_row(line))
+  page: Html = """
+    <!doctype html>
+    <html lang="en">
+    <meta charset="utf-8">
+    <meta name="viewport" content="width=device-width, initial-scale=1">
+    <title>{work.title}: blended dispatch plan</title>
+    {style}
+    <h1>{work.title}</h1>
+    {overview(work, study)}
+    {examples_heading}
+    {examples}
+    <h2>Every chain</h2>
+    <table>
+      <tr><th>Chain</th><th>Verdict</th><th>Waiting</th><th>Empty driving</th><th>Decision</th></tr>
+      {chains}
+    </table>
+    <h2>The blended plan</h2>
+    <table>
+      <tr><th>Rider</th><th>Driver</th><th>Wait and empty drive</th><th>Chain</th><th>Plan</th></tr>
+      {riders}
+    </table>
+    </html>
+    """
+  page.text()
+}
+
+fn overview(work: Work, study: Study) -> Html {
+  totals = Totals.of(study, work.accepted)
+  warning: Html = match blended.stranding_warning(study, work.accepted) {
+    some(text) => "<p class='warning'>{text} Chains that strand a rider aren’t counted in the change in waiting.</p>"
+    none => ""
+  }
+
+  """
+    <p>A blend of two dispatch plans, which accepts {work.accepted.size} of {study.chains().size.with_noun("chain", "chains")}.
+    Changes are against the old plan, and waiting is summed over the riders who have a car in both.</p>
+    <dl>
+      <div><dt>Riders with a car</dt><dd>{totals.served} of {study.city.riders.size}</dd></div>
+      <div><dt>Waiting</dt><dd>{toned(words.blend_wait_figure(totals))}</dd></div>
+      <div><dt>Empty driving</dt><dd>{toned(words.driving_figure(totals.meters_change, totals.stranded))}</dd></div>
+    </dl>
+    {warning}
+    """
+}
+
+fn example(work: Work, study: Study, chain: Size, title: Str) -> Html {
+  steps = study.swaps(chain).map(swap => step(study, swap))
+  written = work.notes.get(chain) else ""
+  note: Html = if written.is_blank() { "" } else { "<blockquote>{written}</blockquote>" }
+
+  """
+    <article>
+      {small_map(study, chain)}
+      <div>
+        <h3>Chain {words.letter(chain)}: {title} <small>{decision(work, chain)}</small></h3>
+        <p>{story.summary(study, chain)}</p>
+        <ol>{steps}</ol>
+        <p>{story.ending(study, chain) else ""}</p>
+        {note}
+      </div>
+    </article>
+    """
+}
+
+fn step(study: Study, swap: Swap) -> Html {
+  """
+    <li>{story.step(study, swap)}<br>
+    <small><span class="old">Old: {trip_text(swap.old_trip)}</span> <span class="new">New: {trip_text(swap.new_trip)}</span></small></li>
+    """
+}
+
+// The chain alone, as it would be if it were accepted.
+fn small_map(study: Study, chain: Size) -> Html {
+  corners = stops_of(study, chain).map(stop => stop.corner(study))
+  grid = Grid.around(corners, across: map_width, down: map_height)
+  sketch = sketch_chain(study, chain, study.untangled.plans.new_plan, grid)
+  var shapes = List<Html>()
+  for route in sketch.routes {
+    shapes.push("<path class='{route.side.name}' d='{route.path()}'/>")
+  }
+
+  for pin in sketch.pins { shapes.push(pin_shape(pin)) }
+  for label in labels_for(sketch.pins, 1.0) {
+    shapes.push(
+      "<text x='{label.at.x.to_fixed(1)}' y='{(label.at.y + 5.0).to_fixed(1)}'>{label.text}</text>"
+    )
+  }
+
+  """
+    <figure>
+      <svg viewBox="0 0 {map_width.to_fixed(0)} {map_height.to_fixed(0)}" role="img" aria-label="The chain’s routes">{shapes}</svg>
+      <figcaption>■ car ● rider <span class="old">┅ old route</span> <span class="new">━ new route</span></figcaption>
+    </figure>
+    """
+}
+
+fn pin_shape(pin: Pin) -> Html {
+  radius = if pin.is_rider() { 9 } else { 3 }
+  "<rect class='{pin.status.name}' transform='translate({pin.at.text()})' x='-9' y='-9' width='18' height='18' rx='{radius}'/>"
+}
+
+fn chain_row(work: Work, study: Study, chain: Size) -> Html {
+  effect = Effect.of(study, chain)
+  wait = toned(words.wait_figure(effect))
+  driving = toned(words.driving_figure(effect.meters_change, effect.stranded))
+  "<tr><td>{words.letter(chain)}</td><td>{effect.verdict().label}</td><td>{wait}</td><td>{driving}</td><td>{decision(work, chain)}</td></tr>\n"
+}
+
+fn rider_row(line: Assignment) -> Html {
+  driver = toned(
+    if line.is_stranded {
+      Figure { text: "Stranded", tone: :bad }
+    } else {
+      Figure { text: line.driver, tone: :plain }
+    }
+  )
+  "<tr><td>{line.rider}</td><td>{driver}</td><td>{trip_text(line.trip)}</td><td>{line.chain}</td><td>{line.plan}</td></tr>\n"
+}
+
+fn decision(work: Work, chain: Size) -> Str {
+  if work.accepted.has(chain) { "Accepted" } else { "Not accepted" }
+}
+
+fn trip_text(trip: Trip?) -> Text {
+  trip.map(it => "{words.duration(it.wait)} wait, {words.distance(it.meters)}") else "no car"
+}
+
+fn toned(figure: Figure) -> Html { "<span class='{figure.tone.name}'>{figure.text}</span>" }

@@ -57,3 +57,5 @@ dialog.wide-dialog { width: min(62rem, 100vw - 1.5rem); max-width: none; }
   display: flex; flex-direction: column; gap: 0.6rem; padding: 0.9rem 1rem;
   border: 1px solid var(--border); border-radius: 0.9rem; background: var(--card);
 }
+
+dialog.help { width: min(36rem, 100vw - 1.5rem); max-width: none; font-size: 0.92rem; }

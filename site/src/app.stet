@@ -1,14 +1,24 @@
+import widgets/shortcuts
 import widgets/toasts
 import ./chain_panel { ChainPanel }
 import ./chain_table { ChainTable }
 import ./city_map { CityMap }
+import ./commands
+import ./help { Help }
 import ./scoreboard { Scoreboard }
 import ./session
 import ./top_bar { TopBar }
 import ./welcome { Welcome }
 
 view Page() {
-  <div class="app">
+  var listener = shortcuts.Listener()
+
+  <div
+    class="app"
+    on.keydown={
+      if @listener.press(event, commands.commands) is some(action) { commands.run(action) }
+    }
+  >
     <TopBar/>
     <main>
       <div class="stage"><Scoreboard/><CityMap/></div>
@@ -21,6 +31,7 @@ view Page() {
         }
       </div>
     </main>
+    if commands.shows_help { <Help/> }
     <toasts.ToastList/>
   </div>
 }

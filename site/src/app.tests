@@ -295,3 +295,30 @@ test "the downloads have the blend, the chosen examples and the notes" {
   expect report.contains("Chain D: Trade-off") and report.contains("Worth the detour")
   expect report.contains("Chain B: A false economy") and not report.contains("Chain A:")
 }
+
+test "the keys step through the chains, flip one and undo that, but not while a note is typed" {
+  tab = open_small_town()
+  tab.press("f")
+  tab.press("k")
+  tab.press("f")
+  tab.press("j")
+  tab.press("f")
+  expect accepted_letters(tab) == "AE"
+  tab.press("ctrl+z")
+  tab.press_in("Note for the report", "f")
+  expect accepted_letters(tab) == "E"
+  tab.press_in("Take new", "escape")
+  expect tab.is_visible("8 differences, in 5 chains")
+  tab.press("?")
+  expect tab.is_visible("Flip the chain between old and new")
+}
+
+test "a chain that's selected by a key is scrolled into the table" {
+  tab = open_tab("/")
+  tab.resize(1280, 700)
+  tab.press("k")
+  expect becomes_true(5s, () => {
+    (row, table) = (tab.bounding_box("Accept chain J"), tab.bounding_box(css("#chain-table")))
+    row.y + row.height <= table.y + table.height
+  })
+}

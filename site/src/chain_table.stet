@@ -33,6 +33,13 @@ pub view ChainTable() {
   ]
   live table = data_table.table(@rows, row => "{row.chain}", @columns, is_paged: false)
 
+  // A chain that's selected on the map or by a key may be scrolled out of the table.
+  task reveal_selected {
+    restart on session.selected
+
+    if session.selected is some(chain) { Window.reveal_row("chain-table", "{chain}") }
+  }
+
   <section class="chains">
     <header>
       <h2>"{session.accepted.size} of {@rows.size.with_noun("chain", "chains")} accepted"</h2>
@@ -45,6 +52,7 @@ pub view ChainTable() {
     <data_table.Table
       table={@table}
       label="Chains"
+      id="chain-table"
       class="chain-table"
       cards={false}
       empty="The two plans agree on every rider."

@@ -38,6 +38,14 @@ pub live selected = if @chosen is some(chain) and @study.chains().has(chain) {
 
 pub fn select(chain: Size?) { @chosen = chain }
 
+// Steps through the chains by letter, and goes round at either end.
+pub fn select_neighbor(step: Int) {
+  count = @study.chains().size
+  if count == 0 { return }
+  start: Int = @selected.map(chain => Int(chain)) else (if step > 0 { -1 } else { 0 })
+  @chosen = Size((start + step).floor_mod(count))
+}
+
 pub fn flip(chain: Size) { accept_only(toggled(@accepted, chain)) }
 
 pub fn accept_only(chains: [Size]) { commit(Work { ..@current, accepted: chains.list() }) }

@@ -1,5 +1,6 @@
 import icons { Icon }
 import widgets/menus
+import ./commands
 import ./export_dialog { ExportButton }
 import ./invent { Setting }
 import ./load_dialog { LoadButton }
@@ -26,6 +27,9 @@ pub view TopBar() {
         on.click={session.redo()}
       >
         <Icon name={icons.redo_2}/>
+      </button>
+      <button class="ghost icon" aria-label="How it works" on.click={commands.run(:help)}>
+        <Icon name={icons.circle_question_mark}/>
       </button>
       <LoadButton/>
       <ExportButton/>

@@ -1,0 +1,32 @@
+import widgets/dialog
+import widgets/shortcuts
+import ./city { meters_per_block, seconds_per_block }
+import ./commands { close_help, commands }
+
+pub view Help() {
+  <dialog.Dialog class="help" aria-label="How it works" on.close={close_help()}>
+    <h2>"How it works"</h2>
+    <p>
+      <b>"A wait"</b>
+      " is the time that a rider has waited so far, plus the time until their driver is free, plus the drive."
+      " A block is {meters_per_block} m, and takes {seconds_per_block} s."
+    </p>
+    <p>
+      <b>"A stranded rider"</b>
+      " has a car in the old plan and none in the new. Leaving out their wait would make the total look better,"
+      " so their chain gets no figure for waiting at all."
+    </p>
+    <p>
+      <b>"Easy wins"</b>
+      " are the chains that give one more rider a car, or that improve waiting or empty driving and worsen neither."
+      " None of them strands anyone."
+    </p>
+    <p>
+      <b>"In the invented moments,"</b>
+      " the old method gives the nearest car to whoever has waited longest."
+      " The new one matches everyone at once by estimated arrival, and gives up on a rider who would cost too much."
+    </p>
+    <shortcuts.Sheet commands={commands}/>
+    <footer><button on.click={close_help()}>"Close"</button></footer>
+  </dialog.Dialog>
+}

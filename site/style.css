@@ -13,6 +13,7 @@
 
 .app { display: flex; flex-direction: column; min-height: 100dvh; }
 .app > main { display: grid; flex: 1; grid-template-columns: minmax(0, 1fr); gap: 1.4rem; padding: 1rem 1.4rem 1.2rem; }
+.side > .panel { order: -1; }
 .stage, .side { display: flex; flex-direction: column; gap: 0.8rem; min-width: 0; min-height: 0; }
 
 .top-bar { display: flex; flex-wrap: wrap; gap: 0.6rem; align-items: center; padding: 0.65rem 1.4rem; border-bottom: 1px solid var(--border); }
@@ -29,12 +30,16 @@ dialog.wide-dialog { width: min(62rem, 100vw - 1.5rem); max-width: none; }
 @media (min-width: 1050px) and (min-height: 620px) {
   .app { height: 100dvh; }
   .side > .chains { max-height: 50%; }
-  .side > .panel { flex: 1 1 0; overflow-y: auto; }
+  .side > .panel { flex: 1 1 0; order: 0; overflow-y: auto; }
   .app > main { grid-template: minmax(0, 1fr) / minmax(0, 1fr) 35rem; min-height: 0; }
 }
 
 @media (max-width: 640px) {
   .app > main, .top-bar { padding-inline: 0.8rem; }
+  .top-bar { gap: 0.3rem; }
+  .top-bar h1 { font-size: 1rem; }
+  .top-bar > .row { --gap: 0.2rem; }
+  #moment { padding-inline: 0.2rem; }
 }
 
 .tone-good { color: var(--good); }
@@ -55,7 +60,8 @@ dialog.wide-dialog { width: min(62rem, 100vw - 1.5rem); max-width: none; }
 /* The card under the table, which has either a chain or the introduction. */
 .panel {
   display: flex; flex-direction: column; gap: 0.6rem; padding: 0.9rem 1rem;
-  border: 1px solid var(--border); border-radius: 0.9rem; background: var(--card);
+  border: 1px solid var(--border); border-radius: 0.9rem; background: var(--card); outline: none;
 }
 
 dialog.help { width: min(36rem, 100vw - 1.5rem); max-width: none; font-size: 0.92rem; }
+dialog.help p { color: inherit; }

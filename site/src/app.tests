@@ -37,8 +37,7 @@ test "accepting a chain that strands a rider saves no waiting, and turns nothing
   expect tab.count(css(".scoreboard .tone-good")) == 2
   tab.click("Accept chain B")
   expect figures(tab) == ["7 of 10", "−4 min", "−3.8 km"]
-  expect tab.is_visible("1 stranded")
-    and tab.is_visible("Chains that strand a rider aren’t counted")
+  expect tab.is_visible("1 stranded") and tab.is_visible("Stranding chains aren’t counted")
   expect tab.count(css(".scoreboard .tone-good")) == 0
 }
 
@@ -321,4 +320,19 @@ test "a chain that's selected by a key is scrolled into the table" {
     (row, table) = (tab.bounding_box("Accept chain J"), tab.bounding_box(css("#chain-table")))
     row.y + row.height <= table.y + table.height
   })
+}
+
+test "on a phone nothing runs off the side, and a chain that's opened comes into view" {
+  tab = open_tab("/")
+  tab.resize(390, 800)
+  switch = tab.bounding_box("Accept chain A")
+  expect switch.x + switch.width <= 390.0
+  tab.click("Chain J, Trade-off")
+  expect becomes_true(5s, () => 0.0 <= tab.bounding_box("Take new").y <= 780.0)
+  expect not tab.overflows_horizontally(css("html"))
+}
+
+test "no run of random steps breaks the page" {
+  set_time_limit(3m)
+  open_small_town().run_random_steps(80)
 }

@@ -12,8 +12,6 @@ const side_padding = 40.0
 const narrowest_card = 170.0
 const gap = 12.0
 
-// The top has room for the buttons that lie over the picture.
-const top_margin = 60.0
 const margin = 20.0
 const room = geometry.width - 2.0 * margin
 
@@ -36,9 +34,9 @@ pub fn Board.of(sketches: [Sketch]) -> Board {
 
 // Widens the cards to fill each row from edge to edge, unless it's nearly empty.
 fn deal(sketches: [Sketch], scale: F64) -> List<Card> {
-  var cards = List<Card>(), top = top_margin
+  var cards = List<Card>(), top = margin
   for row in rows_of(sketches.map(sketch => shape_of(sketch, scale)), scale) {
-    spare = min((room - row_width(row, scale)) / F64(row.size), scale * narrowest_card)
+    spare = min((room - row_width(row, scale)) / F64(row.size), 2.0 * scale * narrowest_card)
     height = scale * (title_height + F64(row.map(shape => shape.lines).max() else 1) * line_height)
     var left = margin
     for shape in row {

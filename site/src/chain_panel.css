@@ -1,6 +1,10 @@
-header { display: flex; gap: 0.4rem; align-items: center; }
+header {
+  position: sticky; top: -0.9rem; z-index: 1; display: flex; gap: 0.4rem; align-items: center;
+  margin: -0.6rem 0 -0.4rem; padding: 0.5rem 0 0.4rem; background: var(--card);
+}
 h2 { display: flex; flex: 1; gap: 0.55rem; align-items: center; margin: 0; font-size: 1.05rem; }
 p { margin: 0; text-wrap: pretty; }
+.summary { white-space: pre-line; }
 .warning-box { padding: 0.5rem 0.7rem; border-radius: 0.5rem; background: color-mix(in srgb, var(--bad) 11%, transparent); }
 
 ol { margin: 0; padding: 0; list-style: none; counter-reset: step; font-size: 0.87rem; }
@@ -29,4 +33,5 @@ footer > input { flex: 1 1 12rem; width: auto; }
 @media (max-width: 640px) {
   li { grid-template-columns: 1.4rem minmax(0, 1fr); }
   .waits { grid-column: 2; }
+  h2 { font-size: 0.9rem; }
 }

@@ -6,13 +6,19 @@ import ./story
 import ./study { Swap, Trip }
 import ./words
 
+// Moving the focus also scrolls to the panel, which may be out of sight on a phone.
+pub fn open_panel(chain: Size) {
+  session.select(chain)
+  Window.focus("chain-panel")
+}
+
 pub view ChainPanel(chain: Size) {
   effect = Effect.of(session.study, chain)
   swaps = session.study.swaps(chain)
   longest =
     swaps.map(swap => max(swap.old_trip?.wait else 0, swap.new_trip?.wait else 0)).max() else 0
 
-  <section class="panel" id="chain-panel" aria-label="Chain {words.letter(chain)}">
+  <section class="panel" id="chain-panel" tabindex="-1" aria-label="Chain {words.letter(chain)}">
     <Heading chain={chain} effect={effect}/>
     <p class="summary" class.warning-box={effect.stranded > 0}>
       {story.summary(session.study, chain)}

@@ -2,7 +2,9 @@
 header { display: flex; flex-wrap: wrap; gap: 0.5rem; align-items: center; justify-content: space-between; }
 h2 { margin: 0; font-size: 1rem; }
 .chain-table { min-height: 0; font-size: 0.85rem; }
-.chain-table :global(:is(td, th)) { height: auto; padding: 0.3rem 0.5rem; }
+@media (min-width: 641px) {
+  .chain-table :global(:is(td, th)) { height: auto; padding: 0.3rem 0.5rem; }
+}
 .chain-name { display: flex; gap: 0.5rem; align-items: center; }
 
 /* The first column sorts by a number, but what it shows is a name. */

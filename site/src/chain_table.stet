@@ -1,6 +1,7 @@
 // Every chain in a table, with a switch to accept each.
 import fields
 import extra/data_table
+import ./chain_panel { open_panel }
 import ./effect { Effect, Verdict, easy_wins }
 import ./session
 import ./study { Study }
@@ -22,14 +23,18 @@ fn row_of(study: Study, chain: Size) -> Row {
   }
 }
 
+// This is style.css's test for when the table scrolls by itself. Otherwise revealing a row would
+// scroll the whole page, away from the chain's panel.
+const fills_window = "(min-width: 1050px) and (min-height: 620px)"
+
 pub view ChainTable() {
   live rows = session.study.chains().map(chain => row_of(session.study, chain))
   live columns = [
-    data_table.column("chain", "Chain", width: 155),
-    data_table.column("riders", "Riders", width: 80),
+    data_table.column("chain", "Chain", width: 155, cell_class: "card-top"),
+    data_table.column("riders", "Riders", width: 80, cell_class: "wide-only"),
     data_table.column("wait", "Waiting", width: 108),
     data_table.column("meters", "Empty driving", width: 120),
-    data_table.column("accept", "Accept", width: 62, has_data: false),
+    data_table.column("accept", "Accept", width: 62, cell_class: "card-top", has_data: false),
   ]
   live table = data_table.table(@rows, row => "{row.chain}", @columns, is_paged: false)
 
@@ -37,7 +42,8 @@ pub view ChainTable() {
   task reveal_selected {
     restart on session.selected
 
-    if session.selected is some(chain) { Window.reveal_row("chain-table", "{chain}") }
+    chain = session.selected else return
+    if Window.matches_media(fills_window) { Window.reveal_row("chain-table", "{chain}") }
   }
 
   <section class="chains">
@@ -54,7 +60,6 @@ pub view ChainTable() {
       label="Chains"
       id="chain-table"
       class="chain-table"
-      cards={false}
       empty="The two plans agree on every rider."
     >
       view cell(row, field) { <Cell row={row} field={field}/> }
@@ -81,7 +86,7 @@ view Cell(row: Row, field: Str) {
       class="plain row-link chain-name"
       aria-label="Chain {words.letter(row.chain)}, {row.verdict.label}"
       aria-current={session.selected == row.chain}
-      on.click={session.select(row.chain)}
+      on.click={open_panel(row.chain)}
     >
       <span class="letter" class.accepted={is_accepted}>{words.letter(row.chain)}</span>
       <span class="verdict verdict-{row.verdict.name}">{row.verdict.label}</span>

@@ -5,15 +5,20 @@
   position: relative; display: flex; flex: 1; flex-direction: column; min-height: 0; margin: 0; overflow: hidden;
   border-radius: 0.9rem; background: var(--night); color: #c9d3e6;
 }
-.frame { flex: 1 1 auto; min-height: 0; aspect-ratio: 1000 / 740; }
+.frame { flex: 1 1 auto; min-height: 0; aspect-ratio: 1000 / 830; }
 .frame svg { display: block; width: 100%; height: 100%; overflow: visible; user-select: none; }
+
+/* The buttons share a strip along the top, so that they cover nobody. */
+.frame svg { box-sizing: border-box; padding-top: 2.7rem; }
+.frame :global(.zoomable-buttons) { inset: 0.7rem 0.9rem auto auto; }
+
 .block { fill: #151f36; }
 
 .old_plan { color: var(--old); }
 .new_plan { color: var(--new); }
 .both { color: var(--faint); }
 .route {
-  fill: none; stroke: currentColor; stroke-width: 2.4; stroke-linecap: round; stroke-dasharray: 0.1 6.5; opacity: 0.75;
+  fill: none; stroke: currentColor; stroke-width: 2.8; stroke-linecap: round; stroke-dasharray: 0.1 6.5; opacity: 0.9;
   transition: stroke-width 0.35s, stroke-dasharray 0.35s, opacity 0.35s;
 }
 .route.driven { stroke-width: 4; stroke-dasharray: 6.6 0; opacity: 1; }
@@ -53,7 +58,10 @@
 .title { fill: currentColor; font-size: 1.08em; font-weight: 600; }
 .caption { fill: #c9d3e6; text-anchor: middle; }
 
-.modes { position: absolute; top: 0.7rem; left: 0.9rem; }
+.modes { position: absolute; top: 0.7rem; left: 0.9rem; background: #26334f; }
+.modes button { color: #e6ecf8; }
+.modes [aria-pressed="true"] { background: #f3f6fc; color: var(--night); }
+.frame :global(.zoomable-buttons button) { background: #26334f; }
 
 figcaption {
   display: flex; flex-wrap: wrap; gap: 0.2rem 1rem; justify-content: center; margin: 0; padding: 0.55rem 0.8rem;

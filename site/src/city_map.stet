@@ -13,7 +13,7 @@ import ./words
 pub view CityMap() {
   <figure class="map dark" id="map" class.untangled={picture.is_untangled}>
     <div class="frame">
-      <Zoomable label="Map" fills={true}><Picture/></Zoomable>
+      <Zoomable key={session.source} label="Map" fills={true}><Picture/></Zoomable>
     </div>
     <div class="segmented modes" role="group" aria-label="Picture">
       <button

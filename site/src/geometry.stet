@@ -3,7 +3,7 @@ import ./city { Corner }
 
 pub const width = 1000.0
 pub const height = 740.0
-const margin = 50.0
+const margin = 40.0
 const widest_block = 70.0
 
 pub data Point { x: F64, y: F64 }

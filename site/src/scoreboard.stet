@@ -22,16 +22,16 @@ pub view Scoreboard() {
       </dd>
     </div>
     <div id="waiting">
-      <dt>"Waiting, against the old plan"</dt>
+      <dt>"Change in waiting"</dt>
       <dd class="figure tone-{waiting.tone.name}">{waiting.text}</dd>
       if totals.stranded > 0 {
-        <dd class="tone-bad">"Chains that strand a rider aren’t counted"</dd>
+        <dd class="tone-bad">"Stranding chains aren’t counted"</dd>
       } else {
-        <dd>"Summed over riders with a car in both"</dd>
+        <dd>"For riders with a car in both"</dd>
       }
     </div>
     <div id="driving">
-      <dt>"Empty driving, against the old plan"</dt>
+      <dt>"Change in empty driving"</dt>
       <dd class="figure tone-{driving.tone.name}">{driving.text}</dd>
       <dd>
         "{words.distance(totals.meters - totals.meters_change)} → {words.distance(totals.meters)}"

@@ -60,7 +60,7 @@ pub fn write_note(chain: Size, note: Text) { @saved.change(it => it.notes[chain]
 // Opening the moment that's already open keeps the decisions about it.
 pub fn open(next: Work) {
   if next.source == @source { return commit(Work { ..@current, title: next.title }) }
-  toasts.show("Opened {next.title}. Undo goes back to {@title}.")
+  toasts.show("Opened {next.title}. Undo can bring back {@title}.")
   commit(next)
 }
 

@@ -20,7 +20,7 @@ pub fn summary(study: Study, chain: Size) -> Text {
   driving = compared(effect.meters_change, distance(effect.meters_change.abs()))
   overall = "Waiting is {waiting}, and empty driving is {driving}."
   (rider, delay) = hidden_delay(study, chain) else return overall
-  "{overall} But {study.rider_name(rider)} waits {duration(delay)} longer."
+  "{overall}\nBut {study.rider_name(rider)} waits {duration(delay)} longer."
 }
 
 // This has no figure for the other riders, since any figure would read as a saving.

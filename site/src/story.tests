@@ -34,5 +34,5 @@ test "a summary names the rider who pays for a saving" {
   }
 
   expect summary(Study(city, plan_of([0, 1]), plan_of([1, 0])), 0)
-    == "Waiting is down 1 min, and empty driving is down 0.4 km. But Ana waits 1 min longer."
+    == "Waiting is down 1 min, and empty driving is down 0.4 km.\nBut Ana waits 1 min longer."
 }

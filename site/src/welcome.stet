@@ -1,4 +1,5 @@
 // What's shown until a chain is selected: what a chain is, and which ones to start with.
+import ./chain_panel { open_panel }
 import ./effect { Effect }
 import ./session
 import ./words
@@ -30,7 +31,7 @@ pub view Welcome() {
             <button
               class="plain"
               aria-label={example.lesson.title}
-              on.click={session.select(example.chain)}
+              on.click={open_panel(example.chain)}
             >
               <span class="letter" class.accepted={session.accepted.has(example.chain)}>
                 {words.letter(example.chain)}

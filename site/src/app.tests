@@ -1,5 +1,5 @@
 import test_tabs { becomes_true, css, open_tab, wait }
-import ./helpers { small_town }
+import ./helpers { largest_city, small_town }
 import ./page_helpers { accepted_letters, figures, listed_letters, open_on, open_small_town }
 import ./study { Study }
 
@@ -335,4 +335,22 @@ test "on a phone nothing runs off the side, and a chain that's opened comes into
 test "no run of random steps breaks the page" {
   set_time_limit(3m)
   open_small_town().run_random_steps(80)
+}
+
+test "the largest city can be opened, blended, untangled and exported" {
+  set_time_limit(3m)
+
+  // Each loop of two adds two blocks.
+  tab = open_on(largest_city(2))
+  tab.set_frame_rate(4)
+  tab.click("All new")
+  expect figures(tab) == ["500 of 500", "+250 min", "+100.0 km"]
+  tab.click("Accept chain A")
+  expect figures(tab) == ["500 of 500", "+249 min", "+99.6 km"]
+  tab.click("Untangled")
+  wait(2s)
+  expect tab.count(css(".backing")) == 250
+  tab.click("Export")
+  tab.click("Download the report (HTML)")
+  expect becomes_true(5s, () => tab.downloads().size == 1)
 }

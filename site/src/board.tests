@@ -1,6 +1,5 @@
-import ./city { City }
 import ./drawing { Drawing }
-import ./helpers { Wish, driver, plan_of, rider, small_town, study_from }
+import ./helpers { Wish, largest_city, small_town, study_from }
 import ./study { Study }
 
 fn board_of(study: Study) -> Board { Board.of(Drawing.of(study, []).chains) }
@@ -30,14 +29,7 @@ test "every pin is on its own chain's card alone" (wishes: List<Wish>, seed: u16
 }
 
 test "the largest city fits, whether it's one chain or hundreds" {
-  city = City {
-    riders: List.filled_by(500, n => rider("R{n}", n % 100, n / 100, 0)),
-    drivers: List.filled_by(500, n => driver("D{n}", n % 100, 99 - n / 100, 0)),
-  }
-
   loop_size = each(500, 2)
-  in_order = List.filled_by(500, n => some(Size(n)))
-  shifted = List.filled_by(500, n => some(Size(n - n % loop_size + (n + 1) % loop_size)))
-  board = board_of(Study(city, plan_of(in_order), plan_of(shifted)))
+  board = board_of(largest_city(loop_size))
   expect board.cards.size == 500 / loop_size and is_tidy(board)
 }

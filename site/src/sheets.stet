@@ -128,12 +128,15 @@ fn read_lines(text: Str) -> List<Line> {
   while reader.next() catch e {
     fail Mistake { line: e.line, message: "{e.kind.message()}." }
   } {
-    cells = reader.row.map(cell => csv.unescape_formula(unicode.trim(cell)))
+    cells = reader.row.map(cell => cleaned(cell))
     if cells.any(cell => not cell.is_empty()) { lines.push(Line { number: reader.line, cells }) }
   }
 
   lines
 }
+
+// Taking off a spreadsheet's mark can uncover more spaces.
+fn cleaned(cell: Str) -> Text { unicode.trim(csv.unescape_formula(unicode.trim(cell))) }
 
 pub fn write_city(city: City) -> Text {
   var sheet = new_sheet(["kind", "name", "x", "y", "seconds"])

@@ -30,6 +30,11 @@ test "a mistake in a city is reported with its line" {
   expect city_mistake("rider,\"Ana,1,1").starts_with("Line 2: ")
 }
 
+test "a name is trimmed after a spreadsheet's mark is taken off" {
+  name = each("' 9", "'\u{feff}9")
+  expect read_city("kind,name,x,y\nrider,{name},0,0").riders[0].name == "9"
+}
+
 test "a city may have 500 riders, and no more" {
   rows = List.filled_by(500, n => "rider,R{n},1,1\n").join("")
   expect city_mistake(rows) == "none"

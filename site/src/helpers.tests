@@ -71,6 +71,7 @@ pub fn largest_city(loop_size: Int) -> Study {
     riders: List.filled_by(500, n => rider("R{n}", n % 100, n / 100, 0)),
     drivers: List.filled_by(500, n => driver("D{n}", n % 100, 99 - n / 100, 0)),
   }
+
   in_order = List.filled_by(500, n => some(Size(n)))
   shifted = List.filled_by(500, n => some(Size(n - n % loop_size + (n + 1) % loop_size)))
   Study(city, plan_of(in_order), plan_of(shifted))

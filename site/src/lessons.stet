@@ -39,7 +39,8 @@ pub fn title_of(study: Study, chain: Size, suggested: [Example]) -> Text {
   }
 }
 
-// How well a chain shows a lesson. At zero or below, it doesn't show it at all.
+// How well a chain shows a lesson, as a score that only ranks chains for that lesson. At zero or
+// below, it doesn't show it at all.
 fn strength(study: Study, chain: Size, lesson: Lesson) -> Int {
   effect = Effect.of(study, chain)
   riders: Int = study.untangled.chains[chain].size

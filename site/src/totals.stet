@@ -14,6 +14,7 @@ pub data Totals {
 // `accepted` names each accepted chain once.
 pub fn Totals.of(study: Study, accepted: [Size]) -> Totals {
   claim result.wait_change == wait_change_without_strandings(study, accepted)
+  claim (result.stranded > 0) == any chain in accepted { strands_a_rider(study, chain) }
 
   blend = study.untangled.blend(accepted)
   trips = List.filled_by(blend.drivers.size, rider => study.trip(blend, rider)).filter_map(it => it)
@@ -36,9 +37,6 @@ fn wait_change(study: Study, accepted: [Size]) -> Int {
 }
 
 spec fn wait_change_without_strandings(study: Study, accepted: [Size]) -> Int {
-  accepted.sum(chain => if strands_a_rider(study, chain) {
-    0
-  } else {
-    summed_wait_change(study, chain)
-  })
+  harmless = accepted.filter(chain => not strands_a_rider(study, chain))
+  harmless.sum(chain => summed_wait_change(study, chain))
 }

@@ -230,6 +230,14 @@ test "Undo takes back flips and a change of moment, and Redo repeats them" {
   expect accepted_letters(tab) == "D"
 }
 
+test "opening another moment closes the chain, though that moment has one of the same letter" {
+  tab = open_small_town()
+  tab.click("Chain A, Clear gain")
+  tab.click("Small town")
+  tab.click(css("[role=menuitem]", showing: "Stadium"))
+  expect (tab.count(css("#chain-panel")), tab.count(css("#welcome"))) == (0, 1)
+}
+
 test "two tabs share the work, and neither can undo the other's" {
   first = open_small_town()
   second = open_tab("/")

@@ -24,6 +24,19 @@ test "a card has its chain's stops from left to right, and a loop ends as it beg
     == ["C2", "Ana", "C1", "Ben", "C2"]
 }
 
+test "on its card, each of a chain's routes joins the same driver and rider as in the city" {
+  tangled = Drawing.of(small_town(), [1]).chains[1]
+  arrived = between(tangled, board_of(small_town()).cards[1].sketch, 1.0)
+  expect arrived.routes.map(
+    it => "{it.side.name} {name_at(arrived, it.from)} {name_at(arrived, it.to)}"
+  ) == ["old_plan C4 Dee", "new_plan C4 Eli", "old_plan C5 Eli"]
+  expect arrived.routes.map(it => it.is_driven) == [false, true, false]
+}
+
+fn name_at(sketch: Sketch, point: Point) -> Text {
+  sketch.pins.first_where(pin => pin.at.text() == point.text()).map(pin => pin.name) else "nobody"
+}
+
 test "every pin is on its own chain's card alone" (wishes: List<Wish>, seed: u16) {
   expect is_tidy(board_of(study_from(wishes, seed)))
 }

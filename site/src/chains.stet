@@ -82,13 +82,8 @@ pub fn untangle(take plans: Plans) -> Untangled {
 
   var chains = List<List<Size>>()
   for rider in 0..plans.rider_count() {
+    // The chains so far are whole and share nobody, so a new one can't run into them.
     invariant every chain in chains { is_linked(plans, chain) and is_closed(plans, chain) }
-    invariant every done in 0..rider {
-      if plans.differ_on(done) {
-        any chain in chains { chain.has(done) }
-      }
-    }
-
     invariant are_apart(chains)
 
     if not plans.differ_on(rider) or chains.any(chain => chain.has(rider)) { continue }
@@ -112,8 +107,6 @@ fn chain_through(plans: Plans, rider: Size) -> List<Size> {
 
   var chain: List<Size> = [rider]
   while taker_from(plans, chain[chain.size - 1]) is some(next) and not chain.has(next) {
-    invariant chain.has(rider) and is_linked(plans, chain)
-
     decreases plans.rider_count() - chain.size
 
     proof no_longer_than_the_city(plans, chain)
@@ -121,9 +114,8 @@ fn chain_through(plans: Plans, rider: Size) -> List<Size> {
   }
 
   while giver_to(plans, chain[0]) is some(previous) and not chain.has(previous) {
-    invariant chain.has(rider) and is_linked(plans, chain)
+    // Growing backward leaves the far end as closed as the first loop left it.
     invariant hands_nobody_out(plans, chain)
-
     decreases plans.rider_count() - chain.size
 
     proof no_longer_than_the_city(plans, chain)

@@ -19,6 +19,9 @@ pub fn Totals.of(study: Study, accepted: [Size]) -> Totals {
   blend = study.untangled.blend(accepted)
   trips = List.filled_by(blend.drivers.size, rider => study.trip(blend, rider)).filter_map(it => it)
   effects = accepted.map(chain => Effect.of(study, chain))
+
+  // One chain that strands a rider is enough to make the sum positive.
+  prove every at, chain in accepted { (effects[at].stranded > 0) == strands_a_rider(study, chain) }
   Totals {
     served: trips.size,
     stranded: effects.sum(effect => effect.stranded),

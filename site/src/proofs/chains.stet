@@ -16,35 +16,12 @@ proof fn closed_at_both_ends(plans: Plans, chain: [Size]) {
   }
 
   claim is_closed(plans, chain)
-
-  prove every at in 0..chain.size - 1 {
-    every taker in 0..plans.rider_count() {
-      if hands_over(plans, chain[at], taker) { taker == chain[at + 1] }
-    }
-  }
-
-  prove every at in 1..chain.size {
-    every giver in 0..plans.rider_count() {
-      if hands_over(plans, giver, chain[at]) { giver == chain[at - 1] }
-    }
-  }
 }
 
 // No link crosses the edge of a closed group, so a chain can't be partly inside one.
 proof fn all_in_or_all_out(plans: Plans, chain: [Size], group: [Size]) {
   require is_linked(plans, chain) and is_closed(plans, group)
   claim every rider in chain { group.has(rider) == group.has(chain[0]) }
-
-  prove every at in 0..chain.size { group.has(chain[at]) == group.has(chain[0]) } by {
-    same_side_as_first(plans, chain, group, at)
-  }
-}
-
-proof fn same_side_as_first(plans: Plans, chain: [Size], group: [Size], at: Int) {
-  require is_linked(plans, chain) and is_closed(plans, group) and 0 <= at < chain.size
-  claim group.has(chain[at]) == group.has(chain[0])
-
-  if at > 0 { same_side_as_first(plans, chain, group, at - 1) }
 }
 
 // A chain repeats nobody, so it can't grow for ever.

@@ -16,6 +16,8 @@
 .side > .panel { order: -1; }
 .stage, .side { display: flex; flex-direction: column; gap: 0.8rem; min-width: 0; min-height: 0; }
 
+.stage { container-type: inline-size; }
+
 .top-bar { display: flex; flex-wrap: wrap; gap: 0.6rem; align-items: center; padding: 0.65rem 1.4rem; border-bottom: 1px solid var(--border); }
 .top-bar h1 { display: flex; gap: 0.6rem; align-items: center; margin: 0 0.4rem 0 0; font-size: 1.15rem; letter-spacing: -0.01em; }
 .top-bar h1 img { width: 1.9rem; }

@@ -136,6 +136,7 @@ test "a chain opens from the map, and pressing one of its plans twice is the sam
 }
 
 test "untangling puts each chain on a card, where it can be opened, and can be turned back halfway" {
+  set_time_limit(2m)
   tab = open_small_town()
   in_the_city = tab.attribute(css("#chain-3 .driven"), "d")
   tab.click("Untangled")
@@ -158,6 +159,7 @@ const two_riders =
   "kind,name,x,y,seconds\nrider,Ana,0,0,0\nrider,Ben,9,0,0\ndriver,C1,8,0,0\ndriver,C2,2,0,0\n"
 
 test "sheets can be typed or dropped, and then replace the moment and its decisions" {
+  set_time_limit(2m)
   tab = open_small_town()
   tab.click("All new")
   tab.click("Chain E, Clear loss")

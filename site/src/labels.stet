@@ -24,7 +24,7 @@ pub fn labels_for(pins: [Pin], scale: F64) -> List<Label> {
 }
 
 fn spaces_around(pin: Pin, pin_size: F64) -> List<Space> {
-  (width, height) = (8.5 * F64(pin.name.char_count()), 16.0)
+  (width, height) = (8.5 * F64(pin.name.char_count()) + 8.0, 16.0)
   (across, down) = ((pin_size + width) / 2.0 + 3.0, (pin_size + height) / 2.0 + 2.0)
   [(0.0, down), (0.0, -down), (across, 0.0), (-across, 0.0)].map(((x, y)) => Space {
     middle: pin.at.moved(x, y),

@@ -6,5 +6,5 @@ test "a name goes below its pin, unless another pin or name is there" {
   })
 
   expect labels_for(pins, 1.0).map(label => label.at.text())
-    == ["100.0 79.0", "100.0 151.0", "169.5 130.0"]
+    == ["100.0 79.0", "100.0 151.0", "173.5 130.0"]
 }

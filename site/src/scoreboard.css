@@ -6,7 +6,7 @@ dt, dd:not([class]) { color: var(--muted-foreground); }
 dd { display: flex; flex-wrap: wrap; gap: 0.3rem; align-items: center; min-height: 1.5rem; }
 .figure { font-size: 1.7rem; font-weight: 650; line-height: 1.3; letter-spacing: -0.02em; font-variant-numeric: tabular-nums; }
 
-@media (max-width: 640px) {
+@container (max-width: 620px) {
   .scoreboard > div { display: grid; grid-row: span 3; grid-template-rows: subgrid; align-items: start; padding: 0 0.5rem; }
   dt, dd { font-size: 0.72rem; }
   .figure { font-size: 1.05rem; }

@@ -3,8 +3,8 @@ import ./study { Study, Swap }
 
 // The changes are new minus old, so a saving is negative.
 pub type Effect {
-  pub readonly stranded: Int,
-  pub readonly picked_up: Int,
+  pub readonly stranded: Size,
+  pub readonly picked_up: Size,
   pub readonly wait_change: Int?,
   pub readonly meters_change: Int,
 }

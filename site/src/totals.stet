@@ -19,17 +19,22 @@ pub fn Totals.of(study: Study, accepted: [Size]) -> Totals {
   blend = study.untangled.blend(accepted)
   trips = List.filled_by(blend.drivers.size, rider => study.trip(blend, rider)).filter_map(it => it)
   effects = accepted.map(chain => Effect.of(study, chain))
-
-  // One chain that strands a rider is enough to make the sum positive.
-  prove every at, chain in accepted { (effects[at].stranded > 0) == strands_a_rider(study, chain) }
   Totals {
     served: trips.size,
-    stranded: effects.sum(effect => effect.stranded),
+    stranded: stranded(study, accepted),
     picked_up: effects.sum(effect => effect.picked_up),
     meters: trips.sum(trip => trip.meters),
     meters_change: effects.sum(effect => effect.meters_change),
     wait_change: wait_change(study, accepted),
   }
+}
+
+fn stranded(study: Study, accepted: [Size]) -> Int {
+  claim (result > 0) == any chain in accepted { strands_a_rider(study, chain) }
+
+  var count = 0
+  for chain in accepted { count += Effect.of(study, chain).stranded }
+  count
 }
 
 // A chain that strands a rider adds nothing here, however much sooner its other riders are reached.

@@ -147,6 +147,9 @@ fn giver_to(plans: Plans, taker: Size) -> Size? {
 }
 
 pub fn Untangled.chain_of(self, rider: Size) -> Size? {
+  claim every number, chain in @chains { (result == number) == chain.has(rider) }
+  claim if result is some(number) { number < @chains.size }
+
   @chains.find_where(chain => chain.has(rider))
 }
 

@@ -15,10 +15,16 @@ pub data Driver { name: Text, at: Corner, free_in: Seconds = 0 }
 
 pub data City { riders: List<Rider>, drivers: List<Driver> }
 
-pub fn blocks_between(a: Corner, b: Corner) -> Int { (a.x - b.x).abs() + (a.y - b.y).abs() }
+pub fn blocks_between(a: Corner, b: Corner) -> Int {
+  claim result == max(a.x, b.x) - min(a.x, b.x) + max(a.y, b.y) - min(a.y, b.y)
+
+  (a.x - b.x).abs() + (a.y - b.y).abs()
+}
 
 // How far the driver goes with nobody in the car, in meters.
 pub fn empty_drive(rider: Rider, driver: Driver) -> Int {
+  claim result == 200 * blocks_between(rider.at, driver.at)
+
   blocks_between(driver.at, rider.at) * meters_per_block
 }
 
@@ -28,4 +34,8 @@ pub fn arrival(rider: Rider, driver: Driver) -> Int {
 }
 
 // The rider's whole wait in seconds, from asking for a car to getting in.
-pub fn wait(rider: Rider, driver: Driver) -> Int { rider.waited + arrival(rider, driver) }
+pub fn wait(rider: Rider, driver: Driver) -> Int {
+  claim result == rider.waited + driver.free_in + 30 * blocks_between(rider.at, driver.at)
+
+  rider.waited + arrival(rider, driver)
+}

@@ -3,7 +3,14 @@ import ./chains { Plans, Untangled, untangle }
 import ./city { City }
 import ./plan { Plan }
 
-pub data Study { city: City, untangled: Untangled }
+pub type Study { pub readonly city: City, pub readonly untangled: Untangled }
+  claim fits(@untangled.plans.old_plan, @city) and fits(@untangled.plans.new_plan, @city)
+
+// Whether the plan has a slot for each of the city's riders, and sends only the city's drivers.
+pub fn fits(plan: Plan, city: City) -> Bool {
+  plan.drivers.size == city.riders.size
+    and plan.drivers.all(slot => slot is none or (slot is some(it) and it < city.drivers.size))
+}
 
 // A driver's trip to a rider, with the rider's wait in seconds and the empty drive in meters.
 pub data Trip { driver: Size, wait: Int, meters: Int }
@@ -12,18 +19,33 @@ pub data Trip { driver: Size, wait: Int, meters: Int }
 pub data Swap { key rider: Size, old_trip: Trip?, new_trip: Trip? }
 
 pub fn Study.new(take city: City, take old_plan: Plan, take new_plan: Plan) -> Study {
-  require old_plan.drivers.size == city.riders.size and new_plan.drivers.size == city.riders.size
+  require fits(old_plan, city) and fits(new_plan, city)
+  claim result.city == old city
+  claim result.untangled.plans.old_plan == old old_plan
+  claim result.untangled.plans.new_plan == old new_plan
 
   Study { city, untangled: untangle(Plans { old_plan, new_plan }) }
 }
 
 // A chain is known by its position, and these are all of them.
-pub fn Study.chains(self) -> List<Size> { List.filled_by(@untangled.chains.size, at => Size(at)) }
+pub fn Study.chains(self) -> List<Size> {
+  claim result.size == @untangled.chains.size
+  claim every at, chain in result { chain == at }
+
+  List.filled_by(@untangled.chains.size, at => Size(at))
+}
 
 pub fn Study.rider_name(self, rider: Size) -> Str { @city.riders[rider].name }
 pub fn Study.driver_name(self, driver: Size) -> Str { @city.drivers[driver].name }
 
 pub fn Study.trip(self, plan: Plan, rider: Size) -> Trip? {
+  claim match result {
+    some(trip) => plan.drivers[rider] == trip.driver
+      and trip.wait == city.wait(@city.riders[rider], @city.drivers[trip.driver])
+      and trip.meters == city.empty_drive(@city.riders[rider], @city.drivers[trip.driver])
+    none => plan.drivers[rider] is none
+  }
+
   driver = try plan.drivers[rider]
   Trip {
     driver,
@@ -33,11 +55,18 @@ pub fn Study.trip(self, plan: Plan, rider: Size) -> Trip? {
 }
 
 pub fn Study.swap(self, rider: Size) -> Swap {
+  claim result.rider == rider
+  claim result.old_trip == @trip(@untangled.plans.old_plan, rider)
+  claim result.new_trip == @trip(@untangled.plans.new_plan, rider)
+
   plans = @untangled.plans
   Swap { rider, old_trip: @trip(plans.old_plan, rider), new_trip: @trip(plans.new_plan, rider) }
 }
 
 pub fn Study.swaps(self, chain: Size) -> List<Swap> {
+  claim result.size == @untangled.chains[chain].size
+  claim every at, rider in @untangled.chains[chain] { result[at] == @swap(rider) }
+
   @untangled.chains[chain].map(rider => @swap(rider))
 }
 

@@ -1,5 +1,6 @@
 // What accepting a chain does, and the verdict that the page gives it.
-import ./study { Study, Swap }
+import ./measures { chain_gains, chain_losses, chain_meters, chain_wait, strands_a_rider }
+import ./study { Study }
 
 // The changes are new minus old, so a saving is negative.
 pub type Effect {
@@ -11,21 +12,12 @@ pub type Effect {
   // A stranded rider's wait has no end, so there's no figure that anyone could show as a saving.
   claim (@wait_change is none) == (@stranded > 0)
 
-// Whether the chain leaves someone with no driver who has one in the old plan.
-pub spec fn strands_a_rider(study: Study, chain: Size) -> Bool {
-  plans = study.untangled.plans
-  any rider in study.untangled.chains[chain] {
-    plans.old_plan.drivers[rider] is not none and plans.new_plan.drivers[rider] is none
-  }
-}
-
-pub spec fn summed_wait_change(study: Study, chain: Size) -> Int {
-  study.swaps(chain).sum(swap => swap.wait_change() else 0)
-}
-
 pub fn Effect.of(study: Study, chain: Size) -> Effect {
   claim (result.stranded > 0) == strands_a_rider(study, chain)
-  claim if result.wait_change is some(change) { change == summed_wait_change(study, chain) }
+  claim result.stranded == chain_losses(study, chain)
+  claim result.picked_up == chain_gains(study, chain)
+  claim if result.wait_change is some(change) { change == chain_wait(study, chain) }
+  claim result.meters_change == chain_meters(study, chain)
 
   swaps = study.swaps(chain)
   stranded = swaps.count(swap => swap.strands())
@@ -46,10 +38,18 @@ pub table Verdict | label: Str {
   strands         | "Strands a rider"
 }
 
+claim every verdict: Verdict {
+  (verdict.label == "Strands a rider") == (verdict == :strands)
+}
+
 pub fn Effect.verdict(self) -> Verdict {
   claim (result == :strands) == (@stranded > 0)
-  claim if result == :gain {
-    @wait_change is some(wait) and wait <= 0 and @meters_change <= 0
+  claim (result == :pickup) == (@stranded == 0 and @picked_up > 0)
+  claim if @wait_change is some(wait) and @picked_up == 0 {
+    (least, most) = (min(wait, @meters_change), max(wait, @meters_change))
+    (result == :gain) == (least < 0 and most <= 0)
+      and (result == :loss) == (least >= 0 and most > 0)
+      and (result == :trade_off) == (least < 0 < most)
   }
 
   wait = @wait_change else return :strands
@@ -67,6 +67,11 @@ pub fn Effect.verdict(self) -> Verdict {
 // The chains that are easy to accept, since each is a clear gain or gives one more rider a driver.
 pub fn easy_wins(study: Study) -> List<Size> {
   claim every chain in result { not strands_a_rider(study, chain) }
+  claim every chain in study.chains() {
+    (wait, meters) = (chain_wait(study, chain), chain_meters(study, chain))
+    is_win = chain_gains(study, chain) > 0 or (wait <= 0 and meters <= 0 and wait + meters < 0)
+    result.has(chain) == (is_win and not strands_a_rider(study, chain))
+  }
 
   study.chains().filter(chain => Effect.of(study, chain).verdict() is :gain | :pickup)
 }

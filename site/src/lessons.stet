@@ -1,5 +1,6 @@
 // Picks out the chains that say most about how the two methods differ.
-import ./effect { Effect, strands_a_rider }
+import ./effect { Effect }
+import ./measures { strands_a_rider }
 import ./story { hidden_delay }
 import ./study { Study }
 

@@ -1,5 +1,6 @@
 // Tells a chain in plain sentences.
-import ./effect { Effect, strands_a_rider }
+import ./effect { Effect }
+import ./measures { strands_a_rider }
 import ./strand { is_loop, stops_of }
 import ./study { Study, Swap }
 import ./words { distance, duration }

@@ -1,5 +1,6 @@
 // The figures for a whole blend, measured against the old plan.
-import ./effect { Effect, strands_a_rider, summed_wait_change }
+import ./effect { Effect }
+import ./measures { chain_wait, strands_a_rider }
 import ./study { Study }
 
 pub data Totals {
@@ -46,5 +47,5 @@ fn wait_change(study: Study, accepted: [Size]) -> Int {
 
 spec fn wait_change_without_strandings(study: Study, accepted: [Size]) -> Int {
   harmless = accepted.filter(chain => not strands_a_rider(study, chain))
-  harmless.sum(chain => summed_wait_change(study, chain))
+  harmless.sum(chain => chain_wait(study, chain))
 }

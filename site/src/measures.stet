@@ -1,0 +1,69 @@
+// What the figures mean, rider by rider, for claims to use. None of this is built, and it reads the
+// city and the plans for itself, so that a slip in the code can't change it too.
+import ./plan { Plan }
+import ./study { Study }
+
+pub spec fn riders_of(study: Study, chain: Size) -> [Size] {
+  if chain < study.untangled.chains.size { study.untangled.chains[chain] } else { [] }
+}
+
+pub spec fn driver_in(plan: Plan, rider: Int) -> Size? {
+  if 0 <= rider < plan.drivers.size { plan.drivers[rider] } else { none }
+}
+
+pub spec fn has_car(plan: Plan, rider: Int) -> Bool { driver_in(plan, rider) is not none }
+
+// Whether the rider has a car in the old plan, and none in this one.
+pub spec fn loses_car(study: Study, plan: Plan, rider: Int) -> Bool {
+  has_car(study.untangled.plans.old_plan, rider) and not has_car(plan, rider)
+}
+
+pub spec fn gains_car(study: Study, plan: Plan, rider: Int) -> Bool {
+  not has_car(study.untangled.plans.old_plan, rider) and has_car(plan, rider)
+}
+
+// Whether the chain leaves someone with no driver who has one in the old plan.
+pub spec fn strands_a_rider(study: Study, chain: Size) -> Bool {
+  any rider in riders_of(study, chain) { loses_car(study, study.untangled.plans.new_plan, rider) }
+}
+
+// The blocks that the plan's driver covers to reach the rider, and the seconds before setting out.
+spec fn approach(study: Study, plan: Plan, rider: Int) -> (Int, Int) {
+  number = driver_in(plan, rider) else return (0, 0)
+  driver = study.city.drivers.get(number) else return (0, 0)
+  person = study.city.riders.get(rider) else return (0, 0)
+  ((driver.at.x - person.at.x).abs() + (driver.at.y - person.at.y).abs(), driver.free_in)
+}
+
+pub spec fn meters_in(study: Study, plan: Plan, rider: Int) -> Int {
+  200 * approach(study, plan, rider).0
+}
+
+pub spec fn extra_meters(study: Study, plan: Plan, rider: Int) -> Int {
+  meters_in(study, plan, rider) - meters_in(study, study.untangled.plans.old_plan, rider)
+}
+
+// How much later this plan reaches the rider than the old one does, if both send a car.
+pub spec fn extra_wait(study: Study, plan: Plan, rider: Int) -> Int {
+  old_plan = study.untangled.plans.old_plan
+  if not has_car(old_plan, rider) or not has_car(plan, rider) { return 0 }
+  (blocks, seconds) = approach(study, plan, rider)
+  (old_blocks, old_seconds) = approach(study, old_plan, rider)
+  seconds - old_seconds + 30 * (blocks - old_blocks)
+}
+
+pub spec fn chain_wait(study: Study, chain: Size) -> Int {
+  riders_of(study, chain).sum(rider => extra_wait(study, study.untangled.plans.new_plan, rider))
+}
+
+pub spec fn chain_meters(study: Study, chain: Size) -> Int {
+  riders_of(study, chain).sum(rider => extra_meters(study, study.untangled.plans.new_plan, rider))
+}
+
+pub spec fn chain_losses(study: Study, chain: Size) -> Int {
+  riders_of(study, chain).count(rider => loses_car(study, study.untangled.plans.new_plan, rider))
+}
+
+pub spec fn chain_gains(study: Study, chain: Size) -> Int {
+  riders_of(study, chain).count(rider => gains_car(study, study.untangled.plans.new_plan, rider))
+}

@@ -67,3 +67,22 @@ pub spec fn chain_losses(study: Study, chain: Size) -> Int {
 pub spec fn chain_gains(study: Study, chain: Size) -> Int {
   riders_of(study, chain).count(rider => gains_car(study, study.untangled.plans.new_plan, rider))
 }
+
+pub spec fn is_in(study: Study, chain: Size, rider: Int) -> Bool {
+  0 <= rider < study.city.riders.size and riders_of(study, chain).has(rider)
+}
+
+pub spec fn is_in_any(study: Study, chains: [Size], rider: Int) -> Bool {
+  any chain in chains { is_in(study, chain, rider) }
+}
+
+pub spec fn is_in_stranding_chain(study: Study, rider: Int) -> Bool {
+  any chain in 0..study.untangled.chains.size {
+    is_in(study, chain, rider) and strands_a_rider(study, chain)
+  }
+}
+
+// A rider's part in the blend's change in waiting, which is none if their chain strands anyone.
+pub spec fn counted_wait(study: Study, plan: Plan, rider: Int) -> Int {
+  if is_in_stranding_chain(study, rider) { 0 } else { extra_wait(study, plan, rider) }
+}

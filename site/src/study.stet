@@ -35,6 +35,27 @@ pub fn Study.chains(self) -> List<Size> {
   List.filled_by(@untangled.chains.size, at => Size(at))
 }
 
+// Those of the study's chains that are named, each once and in order.
+pub fn Study.chains_among(self, named: [Size]) -> List<Size> {
+  claim is_ascending(result)
+  claim every chain: Size {
+    result.has(chain) == (named.has(chain) and chain < @untangled.chains.size)
+  }
+
+  var found = List<Size>()
+  for chain in 0..@untangled.chains.size {
+    if named.has(chain) { found.push(chain) }
+  }
+
+  found
+}
+
+pub spec fn is_ascending(chains: [Size]) -> Bool {
+  every later in 0..chains.size {
+    every earlier in 0..later { chains[earlier] < chains[later] }
+  }
+}
+
 pub fn Study.rider_name(self, rider: Size) -> Str { @city.riders[rider].name }
 pub fn Study.driver_name(self, driver: Size) -> Str { @city.drivers[driver].name }
 

@@ -1,51 +1,88 @@
 // The figures for a whole blend, measured against the old plan.
 import ./effect { Effect }
-import ./measures { chain_wait, strands_a_rider }
-import ./study { Study }
+import ./measures {
+  chain_gains, chain_losses, chain_meters, chain_wait, extra_meters, counted_wait, driver_in,
+  gains_car, has_car, is_in_any, is_in_stranding_chain, loses_car, meters_in, riders_of,
+  strands_a_rider,
+}
+import ./plan { Plan }
+import ./study { Study, is_ascending }
 
-pub data Totals {
-  served: Int,
-  stranded: Int,
-  picked_up: Int,
-  meters: Int,
-  meters_change: Int,
-  wait_change: Int,
+part proofs/totals
+
+pub type Totals {
+  pub readonly served: Int,
+  pub readonly stranded: Int,
+  pub readonly picked_up: Int,
+  pub readonly meters: Int,
+  pub readonly meters_change: Int,
+  pub readonly wait_change: Int,
 }
 
-// `accepted` names each accepted chain once.
+// The changes are added up chain by chain, and come to what the blended plan does rider by rider.
 pub fn Totals.of(study: Study, accepted: [Size]) -> Totals {
-  claim result.wait_change == wait_change_without_strandings(study, accepted)
+  spec riders = range_list(0, study.city.riders.size)
+  spec plan = study.untangled.blend(accepted)
+  claim result.served == riders.count(rider => has_car(plan, rider))
+  claim result.stranded == riders.count(rider => loses_car(study, plan, rider))
+  claim result.picked_up == riders.count(rider => gains_car(study, plan, rider))
+  claim result.meters == riders.sum(rider => meters_in(study, plan, rider))
+  claim result.meters_change == riders.sum(rider => extra_meters(study, plan, rider))
+  claim result.wait_change == riders.sum(rider => counted_wait(study, plan, rider))
   claim (result.stranded > 0) == any chain in accepted { strands_a_rider(study, chain) }
 
   blend = study.untangled.blend(accepted)
-  trips = List.filled_by(blend.drivers.size, rider => study.trip(blend, rider)).filter_map(it => it)
-  effects = accepted.map(chain => Effect.of(study, chain))
+  chains = study.chains_among(accepted)
+  prove follows(study, chains, blend)
+  proof riders_add_up(study, chains, blend)
+  proof meters_add_up(study, chains, blend)
+  proof waits_add_up(study, chains, blend)
   Totals {
-    served: trips.size,
-    stranded: stranded(study, accepted),
-    picked_up: effects.sum(effect => effect.picked_up),
-    meters: trips.sum(trip => trip.meters),
-    meters_change: effects.sum(effect => effect.meters_change),
-    wait_change: wait_change(study, accepted),
+    served: blend.drivers.count(driver => driver is not none),
+    stranded: stranded(study, chains),
+    picked_up: picked_up(study, chains),
+    meters: meters(study, blend),
+    meters_change: meters_change(study, chains),
+    wait_change: wait_change(study, chains),
   }
 }
 
-fn stranded(study: Study, accepted: [Size]) -> Int {
-  claim (result > 0) == any chain in accepted { strands_a_rider(study, chain) }
+fn meters(study: Study, plan: Plan) -> Int {
+  claim result == range_list(0, study.city.riders.size).sum(rider => meters_in(study, plan, rider))
+
+  var total = 0
+  for rider in 0..study.city.riders.size { total += study.trip(plan, rider)?.meters else 0 }
+  total
+}
+
+fn stranded(study: Study, chains: [Size]) -> Int {
+  claim result == chains.sum(chain => chain_losses(study, chain))
+  claim (result > 0) == any chain in chains { strands_a_rider(study, chain) }
 
   var count = 0
-  for chain in accepted { count += Effect.of(study, chain).stranded }
+  for chain in chains { count += Effect.of(study, chain).stranded }
   count
 }
 
-// A chain that strands a rider adds nothing here, however much sooner its other riders are reached.
-fn wait_change(study: Study, accepted: [Size]) -> Int {
-  claim result == wait_change_without_strandings(study, accepted)
+fn picked_up(study: Study, chains: [Size]) -> Int {
+  claim result == chains.sum(chain => chain_gains(study, chain))
 
-  accepted.sum(chain => Effect.of(study, chain).wait_change else 0)
+  chains.sum(chain => Effect.of(study, chain).picked_up)
 }
 
-spec fn wait_change_without_strandings(study: Study, accepted: [Size]) -> Int {
-  harmless = accepted.filter(chain => not strands_a_rider(study, chain))
-  harmless.sum(chain => chain_wait(study, chain))
+fn meters_change(study: Study, chains: [Size]) -> Int {
+  claim result == chains.sum(chain => chain_meters(study, chain))
+
+  chains.sum(chain => Effect.of(study, chain).meters_change)
+}
+
+// A chain that strands a rider adds nothing here, however much sooner its other riders are reached.
+fn wait_change(study: Study, chains: [Size]) -> Int {
+  claim result == chains.sum(chain => harmless_wait(study, chain))
+
+  chains.sum(chain => Effect.of(study, chain).wait_change else 0)
+}
+
+spec fn harmless_wait(study: Study, chain: Size) -> Int {
+  if strands_a_rider(study, chain) { 0 } else { chain_wait(study, chain) }
 }

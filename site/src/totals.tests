@@ -21,6 +21,11 @@ test "the small town's totals" {
   }
 }
 
+test "a chain that's named twice counts once" {
+  study = small_town()
+  expect Totals.of(study, [1, 0, 2, 1, 0, 2]) == Totals.of(study, [0, 1, 2])
+}
+
 test "the chains' effects add up to what the blended plan really does" (
   wishes: List<Wish>,
   seed: u16,

@@ -1,13 +1,21 @@
 // Tells a chain in plain sentences.
 import ./effect { Effect }
-import ./measures { strands_a_rider }
+import ./measures { loses_car, riders_of }
 import ./strand { is_loop, stops_of }
 import ./study { Study, Swap }
 import ./words { distance, duration }
 
 // What the chain comes to as a whole.
 pub fn summary(study: Study, chain: Size) -> Text {
-  claim if strands_a_rider(study, chain) { result == stranding_summary(study, chain) }
+  // The sentence is written out here too, so that it can't be reworded as a saving unnoticed.
+  claim every rider in riders_of(study, chain) {
+    if loses_car(study, study.untangled.plans.new_plan, rider) {
+      result.bytes
+        == study.city.riders[rider].name.bytes
+          + " is left with no car. That wait has no end, so the chain ".bytes
+          + "is not a saving, however the other figures look.".bytes
+    }
+  }
 
   effect = Effect.of(study, chain)
   wait_change = effect.wait_change else return stranding_summary(study, chain)

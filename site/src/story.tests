@@ -20,7 +20,9 @@ test "each step begins with the driver that the one before displaced" {
 test "a summary says what the chain comes to" {
   town = small_town()
   expect summary(town, 0) == "Waiting is down 4 min, and empty driving is down 1.6 km."
-  expect summary(town, 1).starts_with("Dee is left with no car.")
+  expect summary(town, 1)
+    == "Dee is left with no car. That wait has no end, so the chain is not a saving, "
+      + "however the other figures look."
   expect summary(town, 2)
     == "Gus gets a car, and has none in the old plan. Everyone else’s waiting is up 1 min."
   expect summary(town, 3) == "Waiting is down 1 min 30 s, and empty driving is up 0.4 km."

@@ -10,6 +10,7 @@ pub data Figure { text: Text, tone: Tone }
 pub fn wait_figure(effect: Effect) -> Figure {
   claim if effect.stranded > 0 { result.text == "Not a saving" and result.tone == :bad }
   claim (result.tone == :good) == (effect.wait_change is some(change) and change < 0)
+  claim if effect.wait_change is some(change) { result.text.bytes == written_change(change) }
 
   change = effect.wait_change else return Figure { text: "Not a saving", tone: :bad }
   Figure { text: signed_duration(change), tone: tone_of(change, effect.stranded) }
@@ -17,7 +18,8 @@ pub fn wait_figure(effect: Effect) -> Figure {
 
 // A blend that strands someone gets no praise, even for its chains that do save time.
 pub fn blend_wait_figure(totals: Totals) -> Figure {
-  claim if totals.stranded > 0 { result.tone != :good }
+  claim (result.tone == :good) == (totals.wait_change < 0 and totals.stranded <= 0)
+  claim result.text.bytes == written_change(totals.wait_change)
 
   Figure {
     text: signed_duration(totals.wait_change),
@@ -27,7 +29,7 @@ pub fn blend_wait_figure(totals: Totals) -> Figure {
 
 // Driving less is nothing to praise if it comes of leaving someone behind.
 pub fn driving_figure(meters_change: Int, stranded: Int) -> Figure {
-  claim if stranded > 0 { result.tone != :good }
+  claim (result.tone == :good) == (meters_change < 0 and stranded <= 0)
 
   tone = tone_of(meters_change, stranded)
   Figure { text: signed(meters_change, distance(meters_change.abs())), tone }
@@ -54,7 +56,20 @@ pub fn duration(seconds: Int) -> Text {
   }
 }
 
-pub fn signed_duration(change: Int) -> Text { signed(change, duration(change.abs())) }
+pub fn signed_duration(change: Int) -> Text {
+  claim result.bytes == written_change(change)
+
+  signed(change, duration(change.abs()))
+}
+
+// Only a saving has a minus sign, and the minutes and seconds come to the whole of it.
+pub spec fn written_change(change: Int) -> [u8] {
+  sign = if change < 0 { "−".bytes } else if change > 0 { "+".bytes } else { [] }
+  (minutes, seconds) = (change.abs() / 60, change.abs() % 60)
+  if minutes == 0 { return sign + signed_decimal(seconds) + " s".bytes }
+  if seconds == 0 { return sign + signed_decimal(minutes) + " min".bytes }
+  sign + signed_decimal(minutes) + " min ".bytes + signed_decimal(seconds) + " s".bytes
+}
 
 // Every distance is a whole number of blocks, so one decimal place is exact.
 pub fn distance(meters: Int) -> Text { "{meters / 1000}.{meters % 1000 / 100} km" }

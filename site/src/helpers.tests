@@ -65,6 +65,32 @@ pub fn small_town() -> Study {
   )
 }
 
+// A town that's short of cars, where a chain that drops one rider often serves another. Each
+// stranding chain drives less, and the riders who still have a car in it wait less.
+//
+//   Chain  Riders        Verdict                     Waiting   Empty driving
+//   A      Abe, Bo       clear gain                  -360 s    -2400 m
+//   B      Cal, Di       strands Cal, picks up Di    none      -1400 m
+//   C      Ed, Flo, Gil  strands Ed, picks up Gil    none      -2000 m
+//   D      Hope          picks up Hope               0 s       +600 m
+//   E      Ida           strands Ida                 none      -1000 m
+pub fn short_town() -> Study {
+  riders = [
+    rider("Abe", 0, 0, 0), rider("Bo", 8, 0, 0), rider("Cal", 0, 3, 200), rider("Di", 9, 3, 0),
+    rider("Ed", 0, 6, 100), rider("Flo", 8, 6, 0), rider("Gil", 16, 6, 0), rider("Hope", 0, 9, 60),
+    rider("Ida", 9, 9, 30),
+  ]
+  drivers = [
+    driver("K1", 7, 0, 0), driver("K2", 1, 0, 0), driver("K3", 8, 3, 0), driver("K4", 7, 6, 0),
+    driver("K5", 14, 6, 0), driver("K6", 3, 9, 0), driver("K7", 14, 9, 0),
+  ]
+  Study(
+    City { riders: riders.list(), drivers: drivers.list() },
+    plan_of([0, 1, 2, none, 3, 4, none, none, 6]),
+    plan_of([1, 0, none, 2, none, 3, 4, 5, none]),
+  )
+}
+
 // As many riders as a sheet may have, who all trade drivers in loops of this size.
 pub fn largest_city(loop_size: Int) -> Study {
   city = City {

@@ -6,10 +6,10 @@ import ./effect { Effect }
 import ./geometry { Grid }
 import ./labels { labels_for }
 import ./lessons
+import ./scores { Scores }
 import ./story
 import ./strand { stops_of }
 import ./study { Study, Swap, Trip }
-import ./totals { Totals }
 import ./words { Figure }
 import ./work { Work }
 
@@ -53,7 +53,7 @@ pub fn report(work: Work, study: Study) -> Text {
 }
 
 fn overview(work: Work, study: Study) -> Html {
-  totals = Totals.of(study, work.accepted)
+  scores = Scores.of(study, work.accepted)
   warning: Html = match blended.stranding_warning(study, work.accepted) {
     some(text) => "<p class='warning'>{text} Chains that strand a rider aren’t counted in the change in waiting.</p>"
     none => ""
@@ -63,9 +63,9 @@ fn overview(work: Work, study: Study) -> Html {
     <p>A blend of two dispatch plans, which accepts {work.accepted.size} of {study.chains().size.with_noun("chain", "chains")}.
     Changes are against the old plan, and waiting is summed over the riders who have a car in both.</p>
     <dl>
-      <div><dt>Riders with a car</dt><dd>{totals.served} of {study.city.riders.size}</dd></div>
-      <div><dt>Waiting</dt><dd>{toned(words.blend_wait_figure(totals))}</dd></div>
-      <div><dt>Empty driving</dt><dd>{toned(words.driving_figure(totals.meters_change, totals.stranded))}</dd></div>
+      <div><dt>Riders with a car</dt><dd>{scores.served}</dd></div>
+      <div><dt>Waiting</dt><dd>{toned(scores.waiting)}</dd></div>
+      <div><dt>Empty driving</dt><dd>{toned(scores.driving)}</dd></div>
     </dl>
     {warning}
     """

@@ -3,7 +3,7 @@ import storage
 import extra/undo { History }
 import widgets/toasts
 import ./lessons
-import ./totals { Totals }
+import ./scores { Scores }
 import ./work { Work, toggled }
 
 var history = History<Work>.new(100)
@@ -25,7 +25,7 @@ pub live accepted = @current.accepted
 pub live examples = @current.examples
 pub live notes = @current.notes
 pub live suggestions = lessons.suggestions(@study)
-pub live totals = Totals.of(@study, @accepted)
+pub live scores = Scores.of(@study, @accepted)
 pub live can_undo = @history.can_undo()
 pub live can_redo = @history.can_redo()
 

@@ -13,7 +13,23 @@ pub data Rider { name: Text, at: Corner, waited: Seconds = 0 }
 // A driver who is still dropping someone off can only set out after `free_in` seconds.
 pub data Driver { name: Text, at: Corner, free_in: Seconds = 0 }
 
+// Sheets and exports know people by name alone, so two drivers of one name would read as one who is
+// booked twice, and a blank name as no car.
 pub data City { riders: List<Rider>, drivers: List<Driver> }
+  where are_distinct(riders.map(it => it.name)) and are_distinct(drivers.map(it => it.name))
+
+// Whether every name has something in it, and none is repeated.
+fn are_distinct(names: [Text]) -> Bool {
+  claim result == every at, name in names {
+    name != "" and every earlier in 0..at { names[earlier] != name }
+  }
+
+  for at, name in names {
+    if name.is_empty() or names[..at].has(name) { return false }
+  }
+
+  true
+}
 
 pub fn blocks_between(a: Corner, b: Corner) -> Int {
   claim result == max(a.x, b.x) - min(a.x, b.x) + max(a.y, b.y) - min(a.y, b.y)

@@ -86,3 +86,12 @@ pub spec fn is_in_stranding_chain(study: Study, rider: Int) -> Bool {
 pub spec fn counted_wait(study: Study, plan: Plan, rider: Int) -> Int {
   if is_in_stranding_chain(study, rider) { 0 } else { extra_wait(study, plan, rider) }
 }
+
+pub spec fn name_of(study: Study, rider: Int) -> Text {
+  if 0 <= rider < study.city.riders.size { study.city.riders[rider].name } else { "" }
+}
+
+pub spec fn stranded_names(study: Study, plan: Plan) -> [Text] {
+  riders = range_list(0, study.city.riders.size)
+  riders.filter(rider => loses_car(study, plan, rider)).map(rider => name_of(study, rider))
+}

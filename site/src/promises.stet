@@ -1,6 +1,7 @@
-// The spec's first two rules, from the plans that go in to the chains and blends that come out.
+// The spec's rules about chains and blends, from the plans that go in to what comes out.
 // They read the plans' own lists, and share no helper with the code that they judge.
 import ./city { City }
+import ./measures { loses_car, strands_a_rider }
 import ./plan { Plan }
 import ./study { Study, fits }
 
@@ -46,5 +47,13 @@ pub proof fn any_mix_of_chains_is_a_plan(study: Study, accepted: [Size]) {
 
     driver
       == if is_accepted { plans.new_plan.drivers[rider] } else { plans.old_plan.drivers[rider] }
+  }
+}
+
+// So a page that warns about the stranding chains misses nobody.
+pub proof fn only_a_stranding_chain_strands(study: Study, accepted: [Size]) {
+  claim if study.untangled.blend(accepted) returns blend {
+    (any rider in 0..study.city.riders.size { loses_car(study, blend, rider) })
+      == any chain in accepted { strands_a_rider(study, chain) }
   }
 }

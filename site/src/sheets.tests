@@ -22,6 +22,8 @@ test "a mistake in a city is reported with its line" {
   expect city_mistake("rider,,1,1,0") == "Line 2: a name must have 1 to 30 characters."
   expect city_mistake("rider,Ana,1,1\n\nrider,Ana,2,2")
     == "Line 4: there's already a rider called Ana."
+  expect city_mistake("driver,C1,1,1\ndriver, C1 ,2,2")
+    == "Line 3: there's already a driver called C1."
   expect city_mistake("rider,Ana,100,1") == "Line 2: x must be a whole number from 0 to 99."
   expect city_mistake("rider,Ana,1,1.5") == "Line 2: y must be a whole number from 0 to 99."
   expect city_mistake("rider,Ana,1,1,-1")

@@ -2,8 +2,6 @@
 import icons { Icon }
 import widgets/dialog
 import ./blended
-import ./effect { Effect }
-import ./lessons
 import ./report { report }
 import ./session
 import ./words
@@ -34,7 +32,8 @@ pub view ExportButton() {
 view Examples() {
   <h3>"Examples for the report"</h3>
   <div class="examples">
-    for chain in session.study.chains() {
+    for heading in session.headings {
+      chain = heading.chain
       <label>
         <input
           type="checkbox"
@@ -45,8 +44,8 @@ view Examples() {
         <span class="letter" class.accepted={session.accepted.has(chain)}>
           {words.letter(chain)}
         </span>
-        <span>{lessons.title_of(session.study, chain, session.suggestions)}</span>
-        <small>{words.gist(Effect.of(session.study, chain))}</small>
+        <span>{heading.title}</span>
+        <small>{heading.gist}</small>
       </label>
     }
   </div>

@@ -1,8 +1,9 @@
 // Picks out the chains that say most about how the two methods differ.
 import ./effect { Effect }
-import ./measures { strands_a_rider }
+import ./measures { chain_wait, strands_a_rider }
 import ./story { hidden_delay }
 import ./study { Study }
+import ./words
 
 pub table Lesson | title: Str {
   biggest_saving | "The biggest saving"
@@ -18,7 +19,13 @@ pub data Example { key chain: Size, lesson: Lesson }
 // Each lesson gets its best chain, and is left out if an earlier lesson has that one.
 pub fn suggestions(study: Study) -> List<Example> {
   claim every example in result {
-    if example.lesson == :biggest_saving { not strands_a_rider(study, example.chain) }
+    if example.lesson == :biggest_saving {
+      not strands_a_rider(study, example.chain) and chain_wait(study, example.chain) < 0
+    }
+  }
+
+  claim every example in result {
+    if strands_a_rider(study, example.chain) { example.lesson is :false_economy | :longest_ripple }
   }
 
   var found = List<Example>()
@@ -32,12 +39,32 @@ pub fn suggestions(study: Study) -> List<Example> {
   found
 }
 
-// A chain that wasn't suggested goes by its verdict.
-pub fn title_of(study: Study, chain: Size, suggested: [Example]) -> Text {
-  match suggested.first_where(example => example.chain == chain) {
-    some(example) => example.lesson.title
-    none => Effect.of(study, chain).verdict().label
+// How a chain is introduced in a list, or as an example in the report.
+pub type Heading { pub readonly key chain: Size, pub readonly title: Text, pub readonly gist: Text }
+
+// Every chain's heading, in order. A chain that wasn't suggested goes by its verdict.
+pub fn headings(study: Study) -> List<Heading> {
+  claim result.size == study.untangled.chains.size
+  claim every chain, heading in result {
+    heading.chain == chain and heading.gist == words.gist(Effect.of(study, chain))
   }
+
+  claim every chain, heading in result {
+    if strands_a_rider(study, chain) {
+      heading.gist == "Strands a rider, so it’s not a saving"
+        and (heading.title == "Strands a rider"
+          or heading.title == "A false economy"
+          or heading.title == "The longest ripple")
+    }
+  }
+
+  suggested = suggestions(study)
+  study.chains().map(chain => {
+    effect = Effect.of(study, chain)
+    example = suggested.first_where(it => it.chain == chain)
+    title = example.map(it => it.lesson.title) else effect.verdict().label
+    Heading { chain, title, gist: words.gist(effect) }
+  })
 }
 
 // How well a chain shows a lesson, as a score that only ranks chains for that lesson. At zero or

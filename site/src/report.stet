@@ -18,11 +18,8 @@ const map_width = 460.0
 const map_height = 340.0
 
 pub fn report(work: Work, study: Study) -> Text {
-  suggested = lessons.suggestions(study)
-  examples = work.examples.map(chain => {
-    example(work, study, chain, lessons.title_of(study, chain, suggested))
-  })
-
+  headings = lessons.headings(study)
+  examples = work.examples.map(chain => example(work, study, chain, headings[chain].title))
   examples_heading: Html = if examples.is_empty() { "" } else { "<h2>Instructive examples</h2>" }
   chains = study.chains().map(chain => chain_row(work, study, chain))
   riders = blended.assignments(study, work.accepted).map(line => rider_row(line))

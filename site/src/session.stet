@@ -25,6 +25,7 @@ pub live accepted = @current.accepted
 pub live examples = @current.examples
 pub live notes = @current.notes
 pub live suggestions = lessons.suggestions(@study)
+pub live headings = lessons.headings(@study)
 pub live scores = Scores.of(@study, @accepted)
 pub live can_undo = @history.can_undo()
 pub live can_redo = @history.can_redo()

@@ -1,6 +1,5 @@
 // What's shown until a chain is selected: what a chain is, and which ones to start with.
 import ./chain_panel { open_panel }
-import ./effect { Effect }
 import ./session
 import ./words
 
@@ -38,7 +37,7 @@ pub view Welcome() {
               </span>
               <span>
                 <b>{example.lesson.title}</b>
-                <small>{words.gist(Effect.of(session.study, example.chain))}</small>
+                <small>{session.headings[example.chain].gist}</small>
               </span>
             </button>
           </li>

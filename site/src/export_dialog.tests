@@ -1,0 +1,51 @@
+import test_tabs { becomes_true, css }
+import ./helpers { short_town }
+import ./page_helpers { open_on }
+import ./work { Work }
+
+with test_tabs
+
+test "each chain is offered with its own title and gist" {
+  tab = open_on(short_town())
+  tab.click("Export")
+  expect tab.texts(css(".examples label > :not(input)")).chunks(3).map(row => row.join(" | ")) == [
+    "A | The biggest saving | −6 min waiting, −2.4 km empty",
+    "B | Strands a rider | Strands a rider, so it’s not a saving",
+    "C | A false economy | Strands a rider, so it’s not a saving",
+    "D | Room for one more | 0 s waiting, +0.6 km empty",
+    "E | Strands a rider | Strands a rider, so it’s not a saving",
+  ]
+}
+
+test "the warning follows the blend, and names all whom it strands" {
+  tab = open_on(short_town())
+  tab.click("Easy wins")
+  tab.click("Export")
+  expect tab.count(css(".export .danger")) == 0
+  tab.click("Close")
+  tab.click("Accept chain B")
+  tab.click("Accept chain C")
+  tab.click("Export")
+  expect tab.is_visible("This blend strands 2 riders whom the old plan serves: Cal, Ed.")
+  expect tab.count(css(".export .danger")) == 1
+  expect tab.is_visible(
+    "It follows the new plan on 4 of 5 chains, and the old plan everywhere else."
+  )
+}
+
+test "both downloads are of the blend on the screen, to the last byte" {
+  town = short_town()
+  tab = open_on(town)
+  tab.click("All new")
+  tab.click("Accept chain B")
+  tab.click("Accept chain D")
+  tab.click("Undo")
+  tab.click("Export")
+  tab.click("Download the plan (CSV)")
+  tab.click("Download the report (HTML)")
+  expect becomes_true(5s, () => tab.downloads().size == 2)
+
+  work = Work { ..Work.on("Small town", town), accepted: [0, 2, 3, 4] }
+  expect tab.downloads().map(file => file.body.utf8_lossy())
+    == ["\u{feff}{blended.as_csv(town, work.accepted)}", report(work, town)]
+}

@@ -1,0 +1,28 @@
+import test_tabs { css }
+import ./helpers { short_town }
+import ./page_helpers { listed_letters, open_on }
+
+with test_tabs
+
+test "a chain that drops one rider and serves another is no saving, accepted or not" {
+  tab = open_on(short_town())
+  tab.click(each("All old", "All new"))
+  expect tab.texts(css(".chain-table .verdict"))
+    == ["Clear gain", "Strands a rider", "Strands a rider", "Extra pickup", "Strands a rider"]
+  expect tab.count(css(".chain-table .verdict-strands")) == 3
+  expect tab.texts(css(".chain-table td:nth-child(3)"))
+    == ["−6 min", "Not a saving", "Not a saving", "0 s", "Not a saving"]
+  expect tab.texts(css(".chain-table td:nth-child(4)"))
+    == ["−2.4 km", "−1.4 km", "−2.0 km", "+0.6 km", "−1.0 km"]
+  expect tab.texts(css(".chain-table .tone-good")) == ["−6 min", "−2.4 km"]
+}
+
+test "all the stranding chains sort last, and each row keeps its own figures" {
+  tab = open_on(short_town())
+  tab.click("Waiting")
+  expect listed_letters(tab) == "ADBCE"
+  tab.click("Waiting")
+  expect listed_letters(tab) == "DABCE"
+  expect tab.texts(css(".chain-table td:nth-child(3)"))
+    == ["0 s", "−6 min", "Not a saving", "Not a saving", "Not a saving"]
+}

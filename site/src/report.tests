@@ -1,4 +1,4 @@
-import ./helpers { small_town }
+import ./helpers { Wish, short_town, small_town, study_from }
 
 fn town_report(accepted: List<Size>, examples: List<Size>, note: Str) -> Text {
   notes = Map.of(examples, chain => (chain, note.text()))
@@ -44,4 +44,90 @@ test "a report that strands a rider says so, and shows no saving for it" {
 test "a note can't add markup" {
   html = town_report([], [0], "<script>alert(1)</script>")
   expect html.contains("&lt;script&gt;") and not html.contains("<script")
+}
+
+// What's between the first `start` and the next `end`.
+fn part(html: Str, start: Str, end: Str) -> Text {
+  (html.cut_text(start).1 else "").cut_text(end).0
+}
+
+// The words of each row of the table under this heading, after the row that names the columns.
+fn rows_under(html: Str, heading: Str) -> List<Text> {
+  rows = part(html, "<h2>{heading}</h2>", "</table>").split_text("<tr>").list()
+  rows[2..].map(row => without_tags(row))
+}
+
+test "a report warns of stranded riders though more are newly served, and praises no example" {
+  town = short_town()
+  html = report(Work { ..Work.on("Short", town), accepted: [0, 1, 2, 3], examples: [1, 2] }, town)
+  expect without_tags(part(html, "</h1>", "<h2>"))
+    == "A blend of two dispatch plans, which accepts 4 of 5 chains. "
+      + "Changes are against the old plan, and waiting is summed over the riders who have a car in both. "
+      + "Riders with a car 7 of 9 Waiting −6 min Empty driving −5.2 km "
+      + "This blend strands 2 riders whom the old plan serves: Cal, Ed. "
+      + "Chains that strand a rider aren’t counted in the change in waiting."
+  expect not html.cut_text("Every chain").0.contains("class='good'")
+
+  examples = html.split_text("<article>").list()[1..]
+  expect examples.map(it => without_tags(part(it, "</figure>", "<ol>"))) == [
+    "Chain B: Strands a rider Accepted Cal is left with no car. {no_saving}",
+    "Chain C: A false economy Accepted Ed is left with no car. {no_saving}",
+  ]
+}
+
+const no_saving =
+  "That wait has no end, so the chain is not a saving, however the other figures look."
+
+test "any report has each chain's own figures, and a warning just when it strands someone" (
+  wishes: List<Wish>,
+  seed: u16,
+  picks: u8,
+) {
+  study = study_from(wishes, seed)
+  accepted = study.chains().filter(chain => ((picks >> (chain % 8)) & 1) == 1)
+  html = report(Work { ..Work.on("Any", study), accepted, examples: study.chains() }, study)
+  (rows, examples) = (rows_under(html, "Every chain"), html.split_text("<article>").list()[1..])
+  expect rows.size == study.chains().size and examples.size == rows.size
+
+  plans = study.untangled.plans
+  var is_anyone_stranded = false
+  for chain, riders in study.untangled.chains {
+    effect = Effect.of(study, chain)
+    driving = words.driving_figure(effect.meters_change, 0).text
+    (letter, is_accepted) = (words.letter(chain), accepted.has(chain))
+    ending = "{driving} {if is_accepted { "Accepted" } else { "Not accepted" }}"
+    if riders.first_where(it => plans.new_plan.drivers[it] is none) is some(lost) {
+      is_anyone_stranded = is_anyone_stranded or is_accepted
+      expect rows[chain] == "{letter} Strands a rider Not a saving {ending}"
+      expect examples[chain].contains("<p>R{lost} is left with no car. {no_saving}</p>")
+    } else {
+      expect rows[chain]
+        == "{letter} {effect.verdict().label} {words.wait_figure(effect).text} {ending}"
+    }
+  }
+
+  overview = part(html, "</h1>", "<h2>")
+  expect overview.contains("class='warning'") == is_anyone_stranded
+  expect not (is_anyone_stranded and overview.contains("class='good'"))
+}
+
+test "a stranding chain's row has nothing green" {
+  html = report(Work.on("Short", short_town()), short_town())
+  rows = part(html, "<h2>Every chain</h2>", "</table>").split_text("<tr>").list()[2..]
+  expect rows.map(row => row.split_text("class='good'").list().size - 1) == [2, 0, 0, 0, 0]
+}
+
+test "the report's plan has every rider once, with the blend's driver" {
+  html = report(Work { ..Work.on("Short", short_town()), accepted: [0, 2, 3] }, short_town())
+  expect rows_under(html, "The blended plan") == [
+    "Abe K2 30 s wait, 0.2 km A new",
+    "Bo K1 30 s wait, 0.2 km A new",
+    "Cal K3 7 min 20 s wait, 1.6 km B old",
+    "Di no car B old",
+    "Ed Stranded no car C new",
+    "Flo K4 30 s wait, 0.2 km C new",
+    "Gil K5 1 min wait, 0.4 km C new",
+    "Hope K6 2 min 30 s wait, 0.6 km D new",
+    "Ida K7 3 min wait, 1.0 km E old",
+  ]
 }

@@ -3,6 +3,7 @@ import csv
 import unicode
 import ./city { City, Corner, Driver, Rider, Seconds, Street }
 import ./plan { Clash, Plan }
+import ./study
 
 pub const most_of_a_kind = 500
 const longest_name = 30
@@ -42,6 +43,8 @@ pub fn read_city(text: Str) -> City {
 
 // A rider who isn't listed, or whose driver is blank, has no driver.
 pub fn read_plan(text: Str, city: City) -> Plan {
+  claim if succeeds { study.fits(result, city) }
+
   var plan = Plan.empty(city.riders.size), listed = Set<Size>()
   for row in read_rows(text, ["rider", "driver"]) {
     (rider_name, driver_name) = (row.cell("rider"), row.cell("driver"))

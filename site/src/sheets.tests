@@ -59,6 +59,32 @@ test "a mistake in a plan is reported with its line" {
   expect plan_mistake("rider,driver\nAna,C1\nBen,C1") == "Line 3: C1 is already sent to Ana."
 }
 
+// There are few names, so that generated rows often repeat one.
+type Few = Size where it < 5
+data Pairing { rider: Few, driver: Few? }
+type Pairings = List<Pairing> where it.size <= 6
+
+test "a plan loads just when it repeats nobody, and then says what its rows say" (rows: Pairings) {
+  city = City {
+    riders: List.filled_by(5, n => rider("R{n}", 0, 0, 0)),
+    drivers: List.filled_by(5, n => driver("D{n}", 0, 0, 0)),
+  }
+
+  lines = rows.map(row => "{row.driver.map(it => "D{it}") else ""},R{row.rider}\n")
+  drivers = rows.filter_map(row => row.driver)
+  repeats_nobody =
+    Set.of(rows.map(row => row.rider)).size == rows.size and Set.of(drivers).size == drivers.size
+  plan = read_plan("driver,rider\n{lines.join("")}", city) catch _ {
+    expect not repeats_nobody
+    return
+  }
+
+  expect repeats_nobody and plan.drivers.count(it => it is not none) == drivers.size
+  for row in rows {
+    expect plan.drivers[row.rider] == row.driver.map(it => Size(it))
+  }
+}
+
 test "what's written reads back" (wishes: List<Wish>, seed: u16) {
   if wishes.is_empty() { return }
   study = study_from(wishes, seed)

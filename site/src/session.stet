@@ -30,6 +30,9 @@ pub live scores = Scores.of(@study, @accepted)
 pub live can_undo = @history.can_undo()
 pub live can_redo = @history.can_redo()
 
+// The counts of accepted chains and the presets' buttons rely on this.
+tested claim @current.is_about(@study)
+
 // Another tab may load a moment with fewer chains.
 pub live selected = if @chosen is some(chain) and @study.chains().has(chain) {
   @chosen

@@ -4,7 +4,7 @@ import ./city { City }
 import ./invent { Setting }
 import ./lessons
 import ./sheets { Mistake }
-import ./study { Study }
+import ./study { Study, is_ascending }
 
 // A moment, as the CSV text of its city and of each plan.
 pub data Source { city: Text, old_plan: Text, new_plan: Text }
@@ -79,13 +79,22 @@ pub fn Work.surprise(seed: Int) -> Work {
 // Saved text may have been edited by hand, so it's only used if it names real chains, each once.
 pub fn Work.from_saved(text: Str) -> Work? {
   work = try json.try_decode<Work>(text)
-  chains = (try work.source.study()).chains()
-  is_sound = [work.accepted, work.examples].all(list => list == chains.filter(it => list.has(it)))
-  if is_sound { work } else { none }
+  if work.is_about(try work.source.study()) { work } else { none }
+}
+
+// Whether its lists name only that study's chains, each once and in order.
+pub fn Work.is_about(self, study: Study) -> Bool {
+  claim if result {
+    is_ascending(@accepted) and every chain in @accepted { chain < study.untangled.chains.size }
+  }
+
+  study.chains_among(@accepted) == @accepted and study.chains_among(@examples) == @examples
 }
 
 // Returns the chains in order, with this one added or taken away.
 pub fn toggled(chains: [Size], chain: Size) -> List<Size> {
+  claim every other: Size { result.has(other) == (chains.has(other) != (other == chain)) }
+
   if chains.has(chain) {
     chains.filter(it => it != chain)
   } else {

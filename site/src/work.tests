@@ -1,3 +1,5 @@
+import ./helpers { small_town }
+
 // The page keeps a moment as the sheets that it would write, and relies on reading those back.
 test "a moment that loads can be kept, whatever its names" (start: u8, rest: Text) {
   starts = ["", "'", "' ", "''", "=", "'\t", "'\r", "\u{feff}", ";", "\t;|"]
@@ -14,4 +16,14 @@ test "a moment that loads can be kept, whatever its names" (start: u8, rest: Tex
   work = Work.on("Any", study)
   expect work.source.study() == study
   expect Work.from_saved(json.encode(work)) == work
+}
+
+test "saved work is refused if either list has a chain twice, out of order or unknown" {
+  work = Work.on("Small town", small_town())
+  chains: List<Size> = each([1, 1], [2, 0], [0, 5])
+  expect Work.from_saved(json.encode(Work { ..work, accepted: chains })) is none
+  expect Work.from_saved(json.encode(Work { ..work, examples: chains })) is none
+
+  sound = Work { ..work, accepted: [0, 4], examples: [4] }
+  expect Work.from_saved(json.encode(sound)) == sound
 }

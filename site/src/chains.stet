@@ -82,8 +82,10 @@ pub fn untangle(take plans: Plans) -> Untangled {
 
   var chains = List<List<Size>>()
   for rider in 0..plans.rider_count() {
-    // The chains so far are whole and share nobody, so a new one can't run into them.
+    // The chains so far are whole, so a new one can't run into them.
     invariant every chain in chains { is_linked(plans, chain) and is_closed(plans, chain) }
+
+    // That's why they share nobody.
     invariant are_apart(chains)
 
     if not plans.differ_on(rider) or chains.any(chain => chain.has(rider)) { continue }

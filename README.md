@@ -34,25 +34,47 @@ A moment is three CSV sheets: the city, and then each plan.
 
 ## The rules, and what holds them
 
-These are proved for all plans, in site/src/plan.stet and chains.stet:
+The proofs begin with a city and two plans that have been read, and end with the words, colors and lines that a view or an export is given. They're about calls that return. Untangling is also proved to end, and untangling and blending never to panic. The files are in site/src.
 
-- **Any mix of accepted chains gives each driver at most one rider, and each rider at most one driver.** The blend follows the new plan on the accepted chains, and the old plan everywhere else.
-- **Every difference is in exactly one chain,** and a rider whose driver doesn't change is in none. Each rider in a chain hands their old driver to the next, and no driver passes between chains. Untangling always ends, and never panics.
+**Any mix of accepted chains gives each driver at most one rider, and each rider at most one driver.** This is proved in plan, chains, promises and blended:
 
-The third rule is that **a chain that strands a rider is never presented as a saving in waiting time.** This much of it is proved, in effect.stet, totals.stet, words.stet, story.stet and lessons.stet:
+- The blend follows the new plan on the accepted chains, and the old plan everywhere else.
+- The exported plan has one line for each rider, with that blend's driver, wait and empty drive. No rider's or driver's name is on two lines.
 
-- A chain has no figure for waiting exactly when it strands a rider. Its verdict is then "Strands a rider", its waiting is worded "Not a saving", and its summary is the warning about stranding.
-- It's never among the easy wins, and never suggested as the biggest saving.
-- It adds nothing to the blend's change in waiting, and a blend that accepts it has neither change marked as good.
+**Every difference is in exactly one chain.** This is proved in chains, study and promises:
 
-That the page and the report show those words and colors is only tested. So are the arithmetic of waits and distances, the other verdicts and suggestions, the wording of the steps, reading and writing CSV, the drawings, the two invented methods, saving and Undo. The page tests read their figures back from a small town that was worked out by hand, in site/src/helpers.tests.
+- A rider whose driver changes is in one chain, any other rider is in none, and the list of chains leaves none out.
+- Each rider in a chain hands their old driver to the next, and no driver passes between chains.
+
+**A chain that strands a rider is never presented as a saving in waiting time.** This much of it is proved, in effect, words, story, lessons, scores and blended:
+
+- A chain has no figure for waiting exactly when it strands a rider. Its verdict is then "Strands a rider", and its waiting is worded "Not a saving". Its summary names the rider and says that it's not a saving, in words that the claim spells out.
+- It's never among the easy wins. Its title can only be "Strands a rider", "A false economy" or "The longest ripple", and its gist says that it's not a saving.
+- It adds nothing to the blend's change in waiting, as a number or as written.
+- A blend that accepts it has the "stranded" badge with the right count, has the note that stranding chains aren't counted, and has neither change marked as good. That holds however many riders are newly served. Any other blend has no such badge or note.
+- The export's warning is there exactly when the blend strands someone, and counts and names them all.
+
+**The figures** are proved to be as described above, against definitions of their own in measures.stet. That covers each chain's changes and verdict, which chains are easy wins, and the blend's totals. The totals are what the blended plan does rider by rider, so no chain counts twice.
+
+**Checked at run time:** that a city's riders have different names and none is blank, and the same of its drivers, and that a study's plans fit its city. The sheet reader refuses a sheet that would break these, which is proved for the plans and tested for the names.
+
+**Only tested:**
+
+- That the views and the report show what they're given, for the right chain and blend, and that the table sorts stranding chains last. The tests read them back for two towns that were worked out by hand, in helpers.tests. One is short of cars, and the scoreboard is read for all 32 of its blends. The report is also tested on generated moments.
+- That a plan says what its sheet says, and that the exported lines are written out as CSV unchanged.
+- That the page's list of accepted chains stays in order with no repeats, which "2 of 5 chains accepted" relies on. The page tests check it after every event.
+- The text of every figure for empty driving, the letters and the steps. For a chain that strands nobody, its summary, its gist and the name of its verdict. Which chain best shows each lesson.
+- The drawings, the two invented methods, saving and Undo.
+
+The tests see which class a figure has, but nothing checks the color that the style sheets give it.
 
 ## The code
 
 | In site/src | Files |
 |-|-|
 | The rules | city, plan, chains, study, effect, totals |
-| Words | words, story, lessons |
+| Only for proofs | promises, measures, and proofs/ |
+| Words | words, story, lessons, scores |
 | In and out | sheets, blended, report, work, and invent with dispatch |
 | Geometry | strand, geometry, drawing, labels, board |
 | State | session, picture, commands |

@@ -18,6 +18,8 @@ It's written in Stet, whose pages are experimental. It has only been tried in Ch
 
 Press `?` for the keys.
 
+When you open another moment, the one that you leave stays in the menu with its decisions and notes, until you choose **Forget** there. An invented moment that you haven't touched isn't kept. Sheets that you've edited are a new moment, with no decisions yet. The browser has room for about 5 MB, and the page says so if a save fails.
+
 A moment is three CSV sheets: the city, and then each plan.
 
     kind,name,x,y,seconds         rider,driver
@@ -75,7 +77,7 @@ The tests see which class a figure has, but nothing checks the color that the st
 | The rules | city, plan, chains, study, effect, totals |
 | Only for proofs | promises, measures, and proofs/ |
 | Words | words, story, lessons, scores |
-| In and out | sheets, blended, report, work, and invent with dispatch |
+| In and out | sheets, blended, report, work, shelf, and invent with dispatch |
 | Geometry | strand, geometry, drawing, labels, board |
 | State | session, picture, commands |
 | Views | app, and the rest |

@@ -4,7 +4,8 @@ import extra/undo { History }
 import widgets/toasts
 import ./lessons
 import ./scores { Scores }
-import ./work { Work, toggled }
+import ./shelf { Shelf }
+import ./work { Source, Work, toggled }
 
 var history = History<Work>.new(100)
 var chosen: Size? = none
@@ -17,6 +18,8 @@ live saved = storage.slot(
   on.outside_change: @history.clear(),
 )
 
+live shelved = storage.slot("shelf", Shelf {}, from_text: Shelf.from_saved)
+
 pub live current = @saved.value
 pub live title = @current.title
 pub live source = @current.source
@@ -27,6 +30,7 @@ pub live notes = @current.notes
 pub live suggestions = lessons.suggestions(@study)
 pub live headings = lessons.headings(@study)
 pub live scores = Scores.of(@study, @accepted)
+pub live earlier_work = @shelved.value.works.filter(it => it.source != @source)
 pub live can_undo = @history.can_undo()
 pub live can_redo = @history.can_redo()
 
@@ -61,11 +65,22 @@ pub fn toggle_example(chain: Size) {
 // Typing isn't a step for Undo, since the field has an undo of its own.
 pub fn write_note(chain: Size, note: Text) { @saved.change(it => it.notes[chain] = copy note) }
 
-// Opening the moment that's already open keeps the decisions about it.
+// A moment that has been open before keeps the decisions about it.
 pub fn open(next: Work) {
-  if next.source == @source { return commit(Work { ..@current, title: next.title }) }
-  toasts.show("Opened {next.title}. Undo can bring back {@title}.")
-  commit(next)
+  if next.source != @source {
+    toasts.show("Opened {next.title}. Undo can bring back {@title}.")
+  }
+
+  commit(Work { ..(latest_on(next.source) else next), title: next.title })
+}
+
+pub action forget(work: Work) {
+  overlap if running
+
+  @shelved.change(it => it.forget(work.source))
+  if await toasts.show_with_button("Forgot {work.title}.", "Keep it") {
+    @shelved.change(it => if it.find(work.source) is none { it.put(work) })
+  }
 }
 
 pub fn undo() {
@@ -84,9 +99,18 @@ fn commit(next: Work) {
   show(next)
 }
 
-// Within a moment, the notes stay as they were last typed.
+// A moment is shelved before it's replaced, and its notes stay as they were last typed.
 fn show(next: Work) {
-  is_same_moment = next.source == @source
-  if not is_same_moment { @chosen = none }
-  @saved.set(if is_same_moment { Work { ..next, notes: @notes } } else { next })
+  last_typed = (latest_on(next.source) else next).notes
+  if next.source != @source {
+    left = @current
+    @shelved.change(it => it.put(left))
+    @chosen = none
+  }
+
+  @saved.set(Work { ..next, notes: last_typed })
+}
+
+fn latest_on(moment: Source) -> Work? {
+  if moment == @source { @current } else { @shelved.value.find(moment) }
 }

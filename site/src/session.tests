@@ -1,5 +1,5 @@
 import random
-import test_tabs { BrowserTab, css, open_tab }
+import test_tabs { BrowserTab, becomes_true, css, open_tab }
 import ./helpers { short_town, small_town }
 import ./page_helpers { accepted_letters, open_small_town }
 import ./study { Study }
@@ -32,17 +32,58 @@ test "a loaded moment can be had back after a look at another and a reload" {
   expect accepted_letters(tab) == "D"
 }
 
+test "Undo to an earlier visit keeps a note from a later one" {
+  tab = open_small_town()
+  pick(tab, "Quiet night")
+  pick(tab, "Small town")
+  tab.click("Chain A, Clear gain")
+  tab.type("Note for the report", "Later")
+  tab.click("Undo")
+  tab.click("Undo")
+  tab.click("Chain A, Clear gain")
+  expect (tab.texts(css("#moment"))[0], tab.value("Note for the report")) == ("Small town", "Later")
+}
+
+test "work that one tab replaces is in the other's menu" {
+  first = open_small_town()
+  first.click("Accept chain D")
+  second = open_tab("/")
+  pick(second, "Quiet night")
+  second.close()
+  expect becomes_true(5s, () => first.texts(css("#moment")) == ["Quiet night"])
+  pick(first, "1 accepted, 0 notes")
+  expect (first.texts(css("#moment"))[0], accepted_letters(first)) == ("Small town", "D")
+}
+
+test "earlier work can be forgotten, and that can be taken back" {
+  tab = open_small_town()
+  pick(tab, "Quiet night")
+  pick(tab, "Forget")
+  tab.click(css("[role=menuitem]", showing: "Forget Small town"))
+  is_kept = each(true, false)
+  if is_kept { tab.click("Keep it") }
+  tab.reload()
+  tab.click(css("#moment"))
+  expect tab.count(css("[role=menuitem]", showing: "Small town")) == Int(is_kept)
+}
+
+// Pasting is far quicker than typing.
+fn fill(tab: BrowserTab, field: Str, text: Str) {
+  tab.type(field, "")
+  tab.paste(field, text)
+}
+
 fn load(tab: BrowserTab, name: Str, moment: Study) {
   sheets = Source.of(moment)
   tab.click("Load plans")
-  tab.type("City", sheets.city)
-  tab.type("Old plan", sheets.old_plan)
-  tab.type("New plan", sheets.new_plan)
-  tab.type("Name of this moment", name)
+  fill(tab, "City", sheets.city)
+  fill(tab, "Old plan", sheets.old_plan)
+  fill(tab, "New plan", sheets.new_plan)
+  fill(tab, "Name of this moment", name)
   tab.click("Untangle these")
 }
 
-type Step = flip | write | load_small | load_short | pick_night | undo | undo_twice | redo | reload
+type Step = flip | write | load_small | load_short | pick_night | undo | redo | reload
 
 fn perform(tab: BrowserTab, step: Step, note: Str) {
   match step {
@@ -52,7 +93,6 @@ fn perform(tab: BrowserTab, step: Step, note: Str) {
     :load_short => load(tab, "Short town", short_town())
     :pick_night => pick(tab, "10 riders")
     :undo => tab.press_in("Take new", "ctrl+z")
-    :undo_twice => for _ in 0..2 { tab.press("ctrl+z") }
     :redo => tab.press_in("Take new", "ctrl+shift+z")
     :reload => tab.reload()
   }
@@ -62,20 +102,21 @@ fn open_first_chain(tab: BrowserTab) { tab.click(css("[aria-label^='Chain A,']")
 
 test "however a moment is reached, it has its last note, and only a flip or Undo changes its blend" {
   set_time_limit(3m)
-  var rng = random.new(each(1, 2, 3)), steps = Step.all.flat_map(it => List.filled(3, it))
+  var rng = random.new(each(1, 2, 3))
+  var steps = Step.all.flat_map(it => List.filled(if it == :undo { 6 } else { 3 }, it))
   rng.shuffle(edit steps)
 
   tab = open_small_town()
   open_first_chain(tab)
   var name = "Small town", last_note = Map<Text, Text>(), last_blend = Map<Text, Text>()
   for at, step in steps {
-    perform(tab, step, "Note {at}")
-    if step == :write { last_note[name] = "Note {at}" }
+    perform(tab, step, "{at}")
+    if step == :write { last_note[name] = "{at}" }
 
     name = tab.texts(css("#moment"))[0]
     open_first_chain(tab)
     expect tab.value("Note for the report") == (last_note.get(name) else "")
-    if step is not :flip | :undo | :undo_twice | :redo {
+    if step is not :flip | :undo | :redo {
       expect accepted_letters(tab) == (last_blend.get(name) else "")
     }
 

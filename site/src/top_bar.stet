@@ -38,7 +38,7 @@ pub view TopBar() {
 }
 
 view MomentMenu() {
-  <menus.Menu id="moment" class="ghost" popup_label="Invented moments">
+  <menus.Menu id="moment" class="ghost" popup_label="Moments">
     view label() {
       <span>{session.title}</span><Icon name={icons.chevron_down}/>
     }
@@ -51,5 +51,21 @@ view MomentMenu() {
     <menus.MenuItem on.click={session.open(Work.surprise(Random.below(100_000)))}>
       "Invent another"
     </menus.MenuItem>
+    if not session.earlier_work.is_empty() {
+      <hr/>
+      <EarlierWork on.pick={session.open(value)}/>
+      <menus.Submenu popup_label="Work to forget">
+        view label() { "Forget" }
+        <EarlierWork prefix="Forget " on.pick={session.forget(value)}/>
+      </menus.Submenu>
+    }
   </menus.Menu>
+}
+
+view EarlierWork(prefix: Str = "", on.pick: Work) {
+  for work in session.earlier_work key work.source {
+    <menus.MenuItem on.click={on.pick(work)}>
+      "{prefix}{work.title}"<small class="muted end">{work.progress()}</small>
+    </menus.MenuItem>
+  }
 }

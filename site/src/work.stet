@@ -72,15 +72,34 @@ pub fn Work.sample(setting: Setting) -> Work {
   Work.on(setting.title, invent.invent(setting, setting.seed))
 }
 
+const surprise_title = "Invented moment "
+
 pub fn Work.surprise(seed: Int) -> Work {
-  Work.on("Invented moment {seed}", invent.invent(:morning, seed))
+  Work.on("{surprise_title}{seed}", invent.invent(:morning, seed))
+}
+
+// Whether it's just what the page invented under that title, with nothing of the analyst's in it.
+pub fn Work.is_as_invented(self) -> Bool {
+  if @title.strip_prefix(surprise_title) is some(number) and number.to_int() is some(seed) {
+    return self == Work.surprise(seed)
+  }
+
+  Setting.all.any(setting => setting.title == @title and self == Work.sample(setting))
+}
+
+// How far the analyst has got, which tells apart two moments of one name.
+pub fn Work.progress(self) -> Text {
+  notes = @notes.count((_, note) => not note.is_blank())
+  "{@accepted.size} accepted, {notes.with_noun("note", "notes")}"
+}
+
+pub fn Work.from_saved(text: Str) -> Work? {
+  work = try json.try_decode<Work>(text)
+  if work.is_sound() { work } else { none }
 }
 
 // Saved text may have been edited by hand, so it's only used if it names real chains, each once.
-pub fn Work.from_saved(text: Str) -> Work? {
-  work = try json.try_decode<Work>(text)
-  if work.is_about(try work.source.study()) { work } else { none }
-}
+pub fn Work.is_sound(self) -> Bool { @source.study() is some(study) and @is_about(study) }
 
 // Whether its lists name only that study's chains, each once and in order.
 pub fn Work.is_about(self, study: Study) -> Bool {

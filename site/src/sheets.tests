@@ -32,6 +32,17 @@ test "a mistake in a city is reported with its line" {
   expect city_mistake("rider,\"Ana,1,1").starts_with("Line 2: ")
 }
 
+test "a city isn't read as if everyone were free, when its seconds are misnamed or named twice" {
+  text = each(
+    "kind,name,x,y,secs\nrider,Ana,0,0,60\ndriver,C1,1,1,600",
+    "kind,name,x,y,seconds,seconds\nrider,Ana,0,0,60,\ndriver,C1,1,1,600,",
+  )
+  expect read_city(text) fails Mistake {
+    line: 1,
+    message: "the first row must name one column “seconds”.",
+  }
+}
+
 test "a name is trimmed after a spreadsheet's mark is taken off" {
   name = each("' 9", "'\u{feff}9")
   expect read_city("kind,name,x,y\nrider,{name},0,0").riders[0].name == "9"

@@ -43,6 +43,35 @@ test "a city isn't read as if everyone were free, when its seconds are misnamed 
   }
 }
 
+table Heading | text: Str {
+  seconds     | "seconds"
+  capitalized | " Seconds"
+  misnamed    | "waited"
+  blank       | ""
+  x           | "x"
+}
+
+data Column { heading: Heading, cell: Seconds? }
+type Columns = List<Column> where it.size <= 3
+
+test "a city loads just when it's clear where its seconds are, and then has them" (extra: Columns) {
+  headings = extra.map(column => ",{column.heading.text}").join("")
+  cells = extra.map(column => ",{column.cell.map(it => "{it}") else ""}").join("")
+  named = extra.filter(column => column.heading is :seconds | :capitalized)
+  is_clear = not extra.any(column => column.heading == :x)
+    and (named.size == 1 or (named.is_empty() and extra.all(column => column.cell is none)))
+
+  city = read_city("kind,name,x,y{headings}\nrider,Ana,1,2{cells}\ndriver,C1,3,4{cells}") catch _ {
+    expect not is_clear
+    return
+  }
+
+  seconds = named.first()?.cell else 0
+  expect is_clear
+  expect city
+    == City { riders: [rider("Ana", 1, 2, seconds)], drivers: [driver("C1", 3, 4, seconds)] }
+}
+
 test "a name is trimmed after a spreadsheet's mark is taken off" {
   name = each("' 9", "'\u{feff}9")
   expect read_city("kind,name,x,y\nrider,{name},0,0").riders[0].name == "9"

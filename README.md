@@ -26,7 +26,7 @@ A moment is three CSV sheets: the city, and then each plan.
     rider,Ana,0,0,60              Ana,Car 1
     driver,Car 1,5,0,0
 
-`x` and `y` count blocks, from 0 to 99. `seconds` is how long a rider has waited, or how long until a driver is free, up to 7200. A city may have 500 riders and 500 drivers. A rider who is blank or missing in a plan has no car, and a plan that uses a rider or a driver twice is refused.
+`x` and `y` count blocks, from 0 to 99. `seconds` is how long a rider has waited, or how long until a driver is free, up to 7200. A blank is 0, and the column can be left out only if there are no others besides the first four. A city may have 500 riders and 500 drivers, whose names have up to 30 characters. A rider who is blank or missing in a plan has no car, and a plan that uses a rider or a driver twice is refused.
 
 ## How the figures are worked out
 

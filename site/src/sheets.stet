@@ -20,7 +20,7 @@ fn Row.mistake(self, message: Str) -> Mistake { Mistake { line: @line, message }
 
 pub fn read_city(text: Str) -> City {
   var riders = List<Rider>(), drivers = List<Driver>()
-  for row in read_rows(text, ["kind", "name", "x", "y"]) {
+  for row in read_rows(text, ["kind", "name", "x", "y"], optional: ["seconds"]) {
     match row.cell("kind").lower_ascii() {
       "rider" => {
         name = read_new_name(row, "rider", riders.map(rider => rider.name))
@@ -99,32 +99,42 @@ fn read_seconds(row: Row) -> Seconds {
   fail row.mistake("seconds must be a whole number from 0 to 7200.")
 }
 
-// The rows under the header, without those that are blank.
-fn read_rows(text: Str, needed: [Str]) -> List<Row> {
+// The rows under the header, without those that are blank. An optional column may only be left out
+// if the needed ones hold everything, since any other column could be that one, misnamed.
+fn read_rows(text: Str, needed: [Str], optional: [Str] = []) -> List<Row> {
   var lines = read_lines(text)
   header = if lines.is_empty() { Line { number: 1, cells: [] } } else { lines.remove(0) }
   columns = header.cells.map(name => name.lower_ascii())
-  for column in needed {
-    if columns.count(name => name == column) != 1 {
-      fail Mistake {
-        line: header.number,
-        message: "the first row must name one column “{column}”.",
-      }
-    }
-  }
+  for column in needed { check_named_once(header, column) }
 
-  var rows = List<Row>()
+  var rows = List<Row>(), has_more = false
   for line in lines {
     var row = Row { line: line.number, cells: Map() }
     if line.cells.size > columns.size { fail row.mistake("there are more cells than columns.") }
-    for at, cell in line.cells { row.cells[columns[at]] = cell }
+    for at, cell in line.cells {
+      row.cells[columns[at]] = cell
+      if not cell.is_empty() and not needed.has(columns[at]) { has_more = true }
+    }
+
     rows.push(row)
+  }
+
+  for column in optional {
+    if has_more or header.count(column) > 0 { check_named_once(header, column) }
   }
 
   rows
 }
 
+fn check_named_once(header: Line, column: Str) {
+  if header.count(column) != 1 {
+    fail Mistake { line: header.number, message: "the first row must name one column “{column}”." }
+  }
+}
+
 data Line { number: Int, cells: List<Text> }
+
+fn Line.count(self, column: Str) -> Int { @cells.count(cell => cell.lower_ascii() == column) }
 
 fn read_lines(text: Str) -> List<Line> {
   var reader = csv.reader(text, csv.guess_separator(text)), lines = List<Line>()

@@ -1,5 +1,6 @@
 import ./city { City }
 import ./helpers { driver, plan_of, rider, small_town }
+import ./invent
 
 fn told(study: Study, chain: Size) -> List<Text> {
   study.swaps(chain).map(swap => step(study, swap)) + [ending(study, chain) else ""]
@@ -37,4 +38,12 @@ test "a summary names the rider who pays for a saving" {
 
   expect summary(Study(city, plan_of([0, 1]), plan_of([1, 0])), 0)
     == "Waiting is down 1 min, and empty driving is down 0.4 km.\nBut Ana waits 1 min longer."
+}
+
+test "a summary owns up to those who wait longer, though the chain picks someone up" {
+  rush = invent.invent(:rush, invent.Setting.rush.seed)
+  expect rush.swaps(5).filter_map(swap => swap.wait_change()) == [60, -60, -20, 80, 60, -150]
+  expect summary(rush, 5)
+    == "Vik gets a car, and has none in the old plan. The others’ total waiting is down 30 s.\n"
+      + "But Ula waits 1 min 20 s longer, and 2 others are delayed too."
 }

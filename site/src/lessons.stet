@@ -1,6 +1,8 @@
 // Picks out the chains that say most about how the two methods differ.
 import ./effect { Effect }
-import ./measures { chain_wait, strands_a_rider }
+import ./measures {
+  chain_delays, chain_gains, chain_meters, chain_wait, riders_of, strands_a_rider,
+}
 import ./story { hidden_delay }
 import ./study { Study }
 import ./words
@@ -16,13 +18,23 @@ pub table Lesson | title: Str {
 
 pub data Example { key chain: Size, lesson: Lesson }
 
+// What a reader takes each title to say about its chain.
+spec fn is_true_of(lesson: Lesson, study: Study, chain: Size) -> Bool {
+  (wait, meters) = (chain_wait(study, chain), chain_meters(study, chain))
+  strands = strands_a_rider(study, chain)
+  match lesson {
+    :biggest_saving => not strands and wait < 0
+    :false_economy => strands and meters < 0
+    :longest_ripple => riders_of(study, chain).size > 2
+    :hidden_cost => not strands and wait <= 0 and chain_delays(study, chain) == 1
+    :one_more => not strands and chain_gains(study, chain) > 0
+    :step_back => not strands and wait >= 0 and meters >= 0 and wait + meters > 0
+  }
+}
+
 // Each lesson gets its best chain, and is left out if an earlier lesson has that one.
 pub fn suggestions(study: Study) -> List<Example> {
-  claim every example in result {
-    if example.lesson == :biggest_saving {
-      not strands_a_rider(study, example.chain) and chain_wait(study, example.chain) < 0
-    }
-  }
+  claim every example in result { is_true_of(example.lesson, study, example.chain) }
 
   claim every example in result {
     if strands_a_rider(study, example.chain) { example.lesson is :false_economy | :longest_ripple }

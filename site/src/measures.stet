@@ -68,6 +68,12 @@ pub spec fn chain_gains(study: Study, chain: Size) -> Int {
   riders_of(study, chain).count(rider => gains_car(study, study.untangled.plans.new_plan, rider))
 }
 
+// How many of the chain's riders have a car in both plans, and wait longer for the new one.
+pub spec fn chain_delays(study: Study, chain: Size) -> Int {
+  riders_of(study, chain)
+    .count(rider => extra_wait(study, study.untangled.plans.new_plan, rider) > 0)
+}
+
 pub spec fn is_in(study: Study, chain: Size, rider: Int) -> Bool {
   0 <= rider < study.city.riders.size and riders_of(study, chain).has(rider)
 }

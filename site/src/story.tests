@@ -1,5 +1,5 @@
 import ./city { City }
-import ./helpers { driver, plan_of, rider, small_town }
+import ./helpers { Wish, driver, plan_of, rider, small_town, study_from }
 import ./invent
 
 fn told(study: Study, chain: Size) -> List<Text> {
@@ -46,4 +46,29 @@ test "a summary owns up to those who wait longer, though the chain picks someone
   expect summary(rush, 5)
     == "Vik gets a car, and has none in the old plan. The others’ total waiting is down 30 s.\n"
       + "But Ula waits 1 min 20 s longer, and 2 others are delayed too."
+}
+
+test "a total that shows no delay is followed by who waits longer" (wishes: List<Wish>, seed: u16) {
+  study = study_from(wishes, seed)
+  for chain in study.chains() {
+    swaps = study.swaps(chain)
+    if swaps.any(swap => swap.strands()) { continue }
+    changes = swaps.filter_map(swap => swap.wait_change())
+    delayed = changes.count(change => change > 0)
+    lines = summary(study, chain).lines()
+    expect lines.size == if changes.sum() <= 0 and delayed > 0 { 2 } else { 1 }
+
+    admission = lines.get(1) else continue
+    longest = changes.max() else panic("someone is delayed")
+    rest = match delayed {
+      1 => ".".text()
+      2 => ", and 1 other is delayed too."
+      else => ", and {delayed - 1} others are delayed too."
+    }
+
+    expect swaps.any(swap => {
+      swap.wait_change() == longest
+        and admission == "But R{swap.rider} waits {duration(longest)} longer{rest}"
+    })
+  }
 }

@@ -1,6 +1,6 @@
 // Tells a chain in plain sentences.
 import ./effect { Effect }
-import ./measures { loses_car, riders_of }
+import ./measures { chain_delays, chain_wait, loses_car, riders_of, strands_a_rider }
 import ./strand { is_loop, stops_of }
 import ./study { Study, Swap }
 import ./words { distance, duration }
@@ -19,17 +19,24 @@ pub fn summary(study: Study, chain: Size) -> Text {
 
   effect = Effect.of(study, chain)
   wait_change = effect.wait_change else return stranding_summary(study, chain)
+  overall = in_total(study, chain, wait_change, effect.meters_change)
+  delay = hidden_delay(study, chain) else return overall
+  worst = "{study.rider_name(delay.rider)} waits {duration(delay.seconds)} longer"
+  if delay.others == 0 { return "{overall}\nBut {worst}." }
+  "{overall}\nBut {worst}, and {delay.others.with_noun("other is", "others are")} delayed too."
+}
+
+fn in_total(study: Study, chain: Size, wait_change: Int, meters_change: Int) -> Text {
   swaps = study.swaps(chain)
   waiting = compared(wait_change, duration(wait_change.abs()))
   if swaps.first_where(swap => swap.picks_up()) is some(extra) {
     pickup = "{study.rider_name(extra.rider)} gets a car, and has none in the old plan."
-    return if swaps.size == 1 { pickup } else { "{pickup} Everyone else’s waiting is {waiting}." }
+    if swaps.size == 1 { return pickup }
+    return "{pickup} The others’ total waiting is {waiting}."
   }
 
-  driving = compared(effect.meters_change, distance(effect.meters_change.abs()))
-  overall = "Waiting is {waiting}, and empty driving is {driving}."
-  (rider, delay) = hidden_delay(study, chain) else return overall
-  "{overall}\nBut {study.rider_name(rider)} waits {duration(delay)} longer."
+  driving = compared(meters_change, distance(meters_change.abs()))
+  "Waiting is {waiting}, and empty driving is {driving}."
 }
 
 // This has no figure for the other riders, since any figure would read as a saving.
@@ -40,12 +47,24 @@ fn stranding_summary(study: Study, chain: Size) -> Text {
     + "is not a saving, however the other figures look."
 }
 
-// The rider who is delayed most, and by how long, in a chain whose total shows no delay.
-pub fn hidden_delay(study: Study, chain: Size) -> (Size, Int)? {
+// The rider who is delayed most, by how long, and how many others are delayed as well.
+pub data Delay { rider: Size, seconds: Int, others: Int }
+
+// The delay in a chain whose total shows none.
+pub fn hidden_delay(study: Study, chain: Size) -> Delay? {
+  claim if result is some(delay) {
+    not strands_a_rider(study, chain)
+      and chain_wait(study, chain) <= 0
+      and chain_delays(study, chain) == delay.others + 1
+  }
+
   if (try Effect.of(study, chain).wait_change) > 0 { return none }
-  worst = try study.swaps(chain).max_by(swap => swap.wait_change() else 0)
-  delay = try worst.wait_change()
-  if delay > 0 { (worst.rider, delay) } else { none }
+  swaps = study.swaps(chain)
+  worst = try swaps.max_by(swap => swap.wait_change() else 0)
+  seconds = try worst.wait_change()
+  if seconds <= 0 { return none }
+  delayed = swaps.count(swap => (swap.wait_change() else 0) > 0)
+  Delay { rider: worst.rider, seconds, others: delayed - 1 }
 }
 
 fn compared(change: Int, amount: Str) -> Text {

@@ -25,7 +25,7 @@ test "a summary says what the chain comes to" {
     == "Dee is left with no car. That wait has no end, so the chain is not a saving, "
       + "however the other figures look."
   expect summary(town, 2)
-    == "Gus gets a car, and has none in the old plan. Everyone else’s waiting is up 1 min."
+    == "Gus gets a car, and has none in the old plan. The others’ total waiting is up 1 min."
   expect summary(town, 3) == "Waiting is down 1 min 30 s, and empty driving is up 0.4 km."
   expect summary(town, 4) == "Waiting is up 1 min 45 s, and empty driving is up 0.6 km."
 }

@@ -88,6 +88,11 @@ test "a rider who is left out of a plan, or left blank, has no driver" {
   expect plan == plan_of([none, none, 1, none, none, none, none, none, none, none])
 }
 
+test "a plan is read though its comments have line breaks and semicolons" {
+  text = "rider,driver,comment\nAna,C2,\"late;\nrain; jam\"\nBen,C1,\"a;\nb; c\""
+  expect read_plan(text, small_town().city).drivers[..2] == [some(1), some(0)]
+}
+
 test "a mistake in a plan is reported with its line" {
   expect plan_mistake("") == "Line 1: the first row must name one column “rider”."
   expect plan_mistake("rider,driver,driver")

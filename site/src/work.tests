@@ -18,6 +18,18 @@ test "a moment that loads can be kept, whatever its names" (start: u8, rest: Tex
   expect Work.from_saved(json.encode(work)) == work
 }
 
+test "a moment can be kept though its names look like rows with another separator" {
+  (a, b) = ("\";\"", "\";\n;\"")
+  source = Source {
+    city: "kind,name,x,y\nrider,{a},0,0\ndriver,{b},1,1\nrider,{b},0,0\ndriver,{a},1,1",
+    old_plan: "rider,driver\n{a},{b}\n{b},{a}",
+    new_plan: "rider,driver",
+  }
+
+  study = source.study() else panic("these sheets load")
+  expect Work.on("Any", study).source.study() == study
+}
+
 test "saved work is refused if either list has a chain twice, out of order or unknown" {
   work = Work.on("Small town", small_town())
   chains: List<Size> = each([1, 1], [2, 0], [0, 5])

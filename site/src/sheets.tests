@@ -146,6 +146,32 @@ test "an awkward name reads back, and can't run as a formula" {
   expect not write_plan(plan_of([0]), city).contains("\n=")
 }
 
+// A cell that holds a small sheet of its own.
+data Inset { separator: Few, rows: Few, columns: Few }
+type Insets = List<Inset> where 1 <= it.size <= 5
+
+fn Inset.text(self) -> Text {
+  row = List.filled(@columns % 3 + 1, "x".text()).join([",", ";", "\t", "|", "\""][@separator])
+  List.filled(@rows + 1, row).join("\n")
+}
+
+test "no cell changes how its sheet is split" (insets: Insets, choice: u8) {
+  names = List.filled_by(insets.size, n => "{n}{insets[n].text()}")
+  city = City {
+    riders: names.map(name => rider(name, 0, 0, 0)),
+    drivers: names.map(name => driver(name, 1, 1, 0)),
+  }
+
+  plan = plan_of(List.filled_by(names.size, n => some(Size(n))))
+  expect read_city(write_city(city)) == city and read_plan(write_plan(plan, city), city) == plan
+
+  separators: List<csv.Separator> = [',', ';', '\t', '|']
+  var sheet = csv.Writer.for_programs(separators[choice % 4])
+  sheet.write_row(["rider", "driver", names[0]])
+  for name in names { sheet.write_row([name, name, name]) }
+  expect read_plan(sheet.take_text(), city) == plan
+}
+
 test "no text makes the readers panic" (text: Text) {
   _ = city_mistake(text)
   _ = plan_mistake("rider,driver\n{text}")

@@ -102,7 +102,7 @@ fn read_seconds(row: Row) -> Seconds {
 // The rows under the header, without those that are blank. An optional column may only be left out
 // if the needed ones hold everything, since any other column could be that one, misnamed.
 fn read_rows(text: Str, needed: [Str], optional: [Str] = []) -> List<Row> {
-  var lines = read_lines(text)
+  var lines = read_lines(text, separator_of(text, needed))
   header = if lines.is_empty() { Line { number: 1, cells: [] } } else { lines.remove(0) }
   columns = header.cells.map(name => name.lower_ascii())
   for column in needed { check_named_once(header, column) }
@@ -136,16 +136,33 @@ data Line { number: Int, cells: List<Text> }
 
 fn Line.count(self, column: Str) -> Int { @cells.count(cell => cell.lower_ascii() == column) }
 
-fn read_lines(text: Str) -> List<Line> {
-  var reader = csv.reader(text, csv.guess_separator(text)), lines = List<Line>()
+fn read_lines(text: Str, separator: csv.Separator) -> List<Line> {
+  var reader = csv.reader(text, separator), lines = List<Line>()
+  while next_line(edit reader) is some(line) { lines.push(line) }
+  lines
+}
+
+fn next_line(edit reader: csv.Reader) -> Line? {
   while reader.next() catch e {
     fail Mistake { line: e.line, message: "{e.kind.message()}." }
   } {
     cells = reader.row.map(cell => cleaned(cell))
-    if cells.any(cell => not cell.is_empty()) { lines.push(Line { number: reader.line, cells }) }
+    if cells.any(cell => not cell.is_empty()) { return Line { number: reader.line, cells } }
   }
 
-  lines
+  none
+}
+
+const separators: List<csv.Separator> = [',', ';', '\t', '|']
+
+// The one that leaves fewest columns missing. Only the header decides, since a quoted cell below it
+// may look like rows with any separator.
+fn separator_of(text: Str, needed: [Str]) -> csv.Separator {
+  separators.min_by(separator => {
+    var reader = csv.reader(text, separator)
+    header = (next_line(edit reader) catch _ { none }) else return needed.size
+    needed.count(column => header.count(column) == 0)
+  }) else panic("there are four separators")
 }
 
 // Taking off a spreadsheet's mark can uncover more spaces.

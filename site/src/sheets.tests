@@ -165,8 +165,8 @@ test "no cell changes how its sheet is split" (insets: Insets, choice: u8) {
   plan = plan_of(List.filled_by(names.size, n => some(Size(n))))
   expect read_city(write_city(city)) == city and read_plan(write_plan(plan, city), city) == plan
 
-  separators: List<csv.Separator> = [',', ';', '\t', '|']
-  var sheet = csv.Writer.for_programs(separators[choice % 4])
+  marks: List<csv.Separator> = [',', ';', '\t', '|']
+  var sheet = csv.Writer.for_programs(marks[choice % 4])
   sheet.write_row(["rider", "driver", names[0]])
   for name in names { sheet.write_row([name, name, name]) }
   expect read_plan(sheet.take_text(), city) == plan

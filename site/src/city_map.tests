@@ -1,6 +1,8 @@
 import test_tabs { css, wait }
-import ./helpers { short_town }
+import ./city { City }
+import ./helpers { driver, plan_of, rider, short_town }
 import ./page_helpers { open_on }
+import ./study { Study }
 
 with test_tabs
 
@@ -15,4 +17,19 @@ test "each card has its own verdict, and just the accepted chains' riders are ma
     == ["Clear gain", "Strands a rider", "Strands a rider", "Extra pickup", "Strands a rider"]
   expect tab.count(css(".backing .verdict-strands")) == 3
   expect [0, 1, 2, 3, 4].map(chain => tab.count(css("#chain-{chain} .stranded"))) == [0, 0, 1, 0, 1]
+}
+
+test "a long name at the city's edge isn't cut off" {
+  city = City {
+    riders: [rider("Christopher Montgomery", 0, 0, 0)],
+    drivers: [driver("Toyota Prius KX21 ABC", 30, 0, 0)],
+  }
+
+  tab = open_on(Study(city, plan_of([0]), plan_of([none])))
+  tab.press("j")
+  (map, names) = (tab.bounding_box(css("#map")), tab.bounding_boxes(css(".frame .name")))
+  expect names.size == 2
+  for name in names {
+    expect map.x <= name.x and name.x + name.width <= map.x + map.width
+  }
 }

@@ -1,3 +1,4 @@
+import ./city { City, Driver, Rider }
 import ./helpers { Wish, short_town, small_town, study_from }
 
 fn town_report(accepted: List<Size>, examples: List<Size>, note: Str) -> Text {
@@ -130,4 +131,25 @@ test "the report's plan has every rider once, with the blend's driver" {
     "Hope K6 2 min 30 s wait, 0.6 km D new",
     "Ida K7 3 min wait, 1.0 km E old",
   ]
+}
+
+test "every name on an example's map is within it" (wishes: List<Wish>, seed: u16, length: u8) {
+  plain = study_from(wishes, seed)
+  width = 4 + Int(length) % 27
+  city = City {
+    riders: plain.city.riders.map(it => Rider { ..it, name: it.name.pad_end(width, 'a') }),
+    drivers: plain.city.drivers.map(it => Driver { ..it, name: it.name.pad_end(width, 'a') }),
+  }
+
+  study = Study(city, plain.untangled.plans.old_plan, plain.untangled.plans.new_plan)
+  for chain in study.chains() {
+    labels = small_map(study, chain).text().split_text("<text x='").list()[1..]
+    expect labels.size > 0
+    for label in labels {
+      middle = label.cut('\'').0.to_float() else panic("a label has a position")
+
+      // A letter is about 8 wide.
+      expect 4.0 * F64(width) <= middle <= map_width - 4.0 * F64(width)
+    }
+  }
 }

@@ -8,12 +8,13 @@ pub data Label { text: Text, at: Point }
 data Space { middle: Point, width: F64, height: F64 }
 
 // Each name goes on the side of its pin where it covers least, which is below if there's room.
-pub fn labels_for(pins: [Pin], scale: F64) -> List<Label> {
+// It's moved in as far as it takes to stay in a picture of that width.
+pub fn labels_for(pins: [Pin], scale: F64, across: F64 = geometry.width) -> List<Label> {
   size = 22.0 * scale
   var taken = pins.map(pin => Space { middle: pin.at, width: size, height: size })
   var labels = List<Label>()
   for pin in pins {
-    choices = spaces_around(pin, size)
+    choices = spaces_around(pin, size).map(space => space.within(across))
     best = choices.min_by(choice => taken.sum(other => overlap(choice, other)))
       else panic("a pin has four sides")
     taken.push(best)
@@ -31,6 +32,11 @@ fn spaces_around(pin: Pin, pin_size: F64) -> List<Space> {
     width,
     height,
   })
+}
+
+fn Space.within(self, across: F64) -> Space {
+  x = @middle.x.clamp(@width / 2.0, across - @width / 2.0)
+  Space { ..self, middle: Point { x, y: @middle.y } }
 }
 
 fn overlap(a: Space, b: Space) -> Int {

@@ -105,7 +105,7 @@ fn small_map(study: Study, chain: Size) -> Html {
   }
 
   for pin in sketch.pins { shapes.push(pin_shape(pin)) }
-  for label in labels_for(sketch.pins, 1.0) {
+  for label in labels_for(sketch.pins, 1.0, across: map_width) {
     shapes.push(
       "<text x='{label.at.x.to_fixed(1)}' y='{(label.at.y + 5.0).to_fixed(1)}'>{label.text}</text>"
     )

@@ -9,6 +9,16 @@ It's written in Stet, whose pages are experimental. It has only been tried in Ch
     stet test           # runs the tests, some of them in Chromium
     stet release        # writes the site to site/dist
 
+## Questions for the owner
+
+The spec leaves these open.
+
+1. **Should a stranding chain's delays count in the blend's waiting?** Today that chain adds nothing, gain or loss. So with one chain that saves 4 min, and one that strands Dee and delays Eli by 24 min 30 s, the blend shows "−4 min", uncolored and with a warning. The alternative is to count such a chain when it adds waiting, and never when it saves some.
+2. **Is an extra pickup an easy win at any price?** Today it is, even if another rider waits 49 min longer. The alternative is a limit on the delay, which you would have to choose.
+3. **Should a plan have to list every rider?** Today a missing rider has no car, and the only sign is a line such as "Serves 8 of 10". If the old plan is cut short, its missing riders can't be stranded, and may count as newly served.
+4. **Should editing a sheet keep the decisions and notes on the chains that it doesn't change?** Today they stay with the earlier version, in the menu.
+5. **Are the rules for names right for your data?** A name has at most 30 characters, so a UUID is refused. Names are compared exactly, so "Car 1" and "car 1" are two drivers. The exported CSV is meant for a spreadsheet, so a name that could run as a formula gets a mark, as in `'@ana`. It leaves `007` unmarked, which Excel shows as 7.
+
 ## Using it
 
 1. Pick an invented moment from the menu, or press **Load plans** for your own.
@@ -26,7 +36,7 @@ A moment is three CSV sheets: the city, and then each plan.
     rider,Ana,0,0,60              Ana,Car 1
     driver,Car 1,5,0,0
 
-`x` and `y` count blocks, from 0 to 99. `seconds` is how long a rider has waited, or how long until a driver is free, up to 7200. A blank is 0, and the column can be left out only if there are no others besides the first four. A city may have 500 riders and 500 drivers, whose names have up to 30 characters. A rider who is blank or missing in a plan has no car, and a plan that uses a rider or a driver twice is refused.
+`x` and `y` count blocks, from 0 to 99. `seconds` is how long a rider has waited, or how long until a driver is free, up to 7200. A blank is 0. The `seconds` column can be left out, but only from a sheet that has no data besides the other four. A city may have 500 riders and 500 drivers, whose names have up to 30 characters. A rider who is blank or missing in a plan has no car, and a plan that uses a rider or a driver twice is refused.
 
 ## How the figures are worked out
 
@@ -58,15 +68,18 @@ The proofs begin with a city and two plans that have been read, and end with the
 
 **The figures** are proved to be as described above, against definitions of their own in measures.stet. That covers each chain's changes and verdict, which chains are easy wins, and the blend's totals. The totals are what the blended plan does rider by rider, so no chain counts twice.
 
+**Each suggested example's title fits its chain.** For one, "One rider pays for the rest" is proved to go only to a chain in which just one rider waits longer. That a chain is the *biggest* saving or the *longest* ripple is only tested.
+
 **Checked at run time:** that a city's riders have different names and none is blank, and the same of its drivers, and that a study's plans fit its city. The sheet reader refuses a sheet that would break these, which is proved for the plans and tested for the names.
 
 **Only tested:**
 
 - That the views and the report show what they're given, for the right chain and blend, and that the table sorts stranding chains last. The tests read them back for two towns that were worked out by hand, in helpers.tests. One is short of cars, and the scoreboard is read for all 32 of its blends. The report is also tested on generated moments.
-- That a plan says what its sheet says, and that the exported lines are written out as CSV unchanged.
+- That a city and a plan say what their sheets say, and that the exported CSV has the proved lines, with the right word for each rider's outcome.
 - That the page's list of accepted chains stays in order with no repeats, which "2 of 5 chains accepted" relies on. The page tests check it after every event.
 - The text of every figure for empty driving, the letters and the steps. For a chain that strands nobody, its summary, its gist and the name of its verdict. Which chain best shows each lesson.
-- The drawings, the two invented methods, saving and Undo.
+- That a moment comes back with its decisions and notes, by the menu, by loading it again, or by Undo. Sheets that are still in the Load plans dialog aren't saved.
+- The drawings and the two invented methods.
 
 The tests see which class a figure has, but nothing checks the color that the style sheets give it.
 

@@ -88,11 +88,9 @@ fn strength(study: Study, chain: Size, lesson: Lesson) -> Int {
     (:biggest_saving, _) => -(effect.wait_change else 0)
     (:false_economy, :strands) => -effect.meters_change
     (:longest_ripple, _) => riders - 2
-    (:hidden_cost, :gain | :trade_off) => if hidden_delay(study, chain) is some(delay)
-        and delay.others == 0 {
-      delay.seconds
-    } else {
-      0
+    (:hidden_cost, :gain | :trade_off) => {
+      delay = hidden_delay(study, chain) else return 0
+      if delay.others == 0 { delay.seconds } else { 0 }
     }
     (:one_more, :pickup) => riders
     (:step_back, :loss) => (effect.wait_change else 0) + effect.meters_change

@@ -92,14 +92,16 @@ pub fn short_town() -> Study {
 }
 
 // As many riders as a sheet may have, who all trade drivers in loops of this size.
-pub fn largest_city(loop_size: Int) -> Study {
+pub fn largest_city(loop_size: Int) -> Study { looped_city(500, loop_size) }
+
+pub fn looped_city(size: Size, loop_size: Int) -> Study {
   city = City {
-    riders: List.filled_by(500, n => rider("R{n}", n % 100, n / 100, 0)),
-    drivers: List.filled_by(500, n => driver("D{n}", n % 100, 99 - n / 100, 0)),
+    riders: List.filled_by(size, n => rider("R{n}", n % 100, n / 100, 0)),
+    drivers: List.filled_by(size, n => driver("D{n}", n % 100, 99 - n / 100, 0)),
   }
 
-  in_order = List.filled_by(500, n => some(Size(n)))
-  shifted = List.filled_by(500, n => some(Size(n - n % loop_size + (n + 1) % loop_size)))
+  in_order = List.filled_by(size, n => some(Size(n)))
+  shifted = List.filled_by(size, n => some(Size(n - n % loop_size + (n + 1) % loop_size)))
   Study(city, plan_of(in_order), plan_of(shifted))
 }
 

@@ -1,7 +1,7 @@
 import random
 import test_tabs { BrowserTab, becomes_true, css, open_tab }
-import ./helpers { short_town, small_town }
-import ./page_helpers { accepted_letters, open_small_town }
+import ./helpers { looped_city, short_town, small_town }
+import ./page_helpers { accepted_letters, open_on, open_small_town }
 import ./study { Study }
 import ./work { Source }
 
@@ -122,4 +122,38 @@ test "however a moment is reached, it has its last note, and only a flip or Undo
 
     last_blend[name] = accepted_letters(tab)
   }
+}
+
+// Chromium gives a site this many characters, for its keys and their values together.
+const quota = 5 * 1024 * 1024
+
+// Unlike `set_storage_full`, this still allows a save that fits, or that takes less room than
+// before.
+fn leave_room(tab: BrowserTab, characters: Int) {
+  make_room(tab)
+  used = tab.stored_keys(:local).sum(key => "{key}{tab.stored(:local, key) else ""}".char_count())
+  tab.store(:local, "filler", "x".repeat(quota - used - "filler".size - characters))
+}
+
+fn make_room(tab: BrowserTab) { tab.store(:local, "filler", none) }
+
+fn open_title(tab: BrowserTab) -> Text { tab.texts(css("#moment"))[0] }
+
+test "the page stays on a moment that there's no room to keep, until there is" {
+  set_time_limit(2m)
+  tab = open_on(looped_city(200, 20))
+  tab.click("Accept chain A")
+  leave_room(tab, 2000)
+  pick(tab, "Quiet night")
+  (shown, said) = (open_title(tab), tab.screen())
+  tab.reload()
+  expect (open_title(tab), accepted_letters(tab)) == ("Small town", "A")
+  expect shown == "Small town" and not said.contains("Opened")
+  expect said.contains("no room to keep Small town") and said.contains("Forget")
+
+  make_room(tab)
+  pick(tab, "Quiet night")
+  expect open_title(tab) == "Quiet night" and tab.screen().contains("Opened")
+  pick(tab, "Small town")
+  expect accepted_letters(tab) == "A"
 }

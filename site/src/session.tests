@@ -3,6 +3,7 @@ import test_tabs { BrowserTab, becomes_true, css, open_tab }
 import ./helpers { looped_city, short_town, small_town }
 import ./page_helpers { accepted_letters, open_on, open_small_town }
 import ./study { Study }
+import ./words { letter }
 import ./work { Source }
 
 with test_tabs
@@ -127,8 +128,8 @@ test "however a moment is reached, it has its last note, and only a flip or Undo
 // Chromium gives a site this many characters, for its keys and their values together.
 const quota = 5 * 1024 * 1024
 
-// Unlike `set_storage_full`, this still allows a save that fits, or that takes less room than
-// before.
+// Unlike `set_storage_full`, this still allows a save that fits, or that frees room. Once the page
+// has saved, about 100 of the characters go to something that `stored_keys` doesn't list.
 fn leave_room(tab: BrowserTab, characters: Int) {
   make_room(tab)
   used = tab.stored_keys(:local).sum(key => "{key}{tab.stored(:local, key) else ""}".char_count())
@@ -156,4 +157,76 @@ test "the page stays on a moment that there's no room to keep, until there is" {
   expect open_title(tab) == "Quiet night" and tab.screen().contains("Opened")
   pick(tab, "Small town")
   expect accepted_letters(tab) == "A"
+}
+
+// The work that a new tab would find under this title.
+fn stored_work(tab: BrowserTab, name: Str) -> Work? {
+  in_use = Work.from_saved(tab.stored(:local, "work") else "") else panic("a moment is saved")
+  shelf = Shelf.from_saved(tab.stored(:local, "shelf") else "") else Shelf {}
+  ([in_use].list() + shelf.works).first_where(it => it.title == name and not it.is_as_invented())
+}
+
+test "however little room there is, saved work stays, and a moment is only left once it's saved" {
+  set_time_limit(3m)
+  var rng = random.new(each(1, 2, 3))
+  var steps = Step.all.flat_map(it => List.filled(if it == :reload { 1 } else { 4 }, it))
+  rng.shuffle(edit steps)
+
+  names = ["Small town", "Short town", "Quiet night"]
+  tab = open_small_town()
+  for step in steps {
+    open_first_chain(tab)
+    (left, blend, note) = (open_title(tab), accepted_letters(tab), tab.value("Note for the report"))
+    before = names.map(name => stored_work(tab, name))
+
+    // Each of these moments takes from 600 to 1,000 characters.
+    leave_room(tab, [150, 150, 150, 300, 800, 1200][rng.below(6)])
+    if step == :write {
+      tab.paste("Note for the report", "and so on ".repeat(7))
+    } else {
+      perform(tab, step, "")
+    }
+
+    if tab.is_visible("Cancel") { tab.click("Cancel") }
+
+    for index, name in names {
+      kept = stored_work(tab, name)
+      if name == open_title(tab) {
+        // Only the open moment's decisions and notes may have changed, and then to what's shown.
+        if kept != before[index] and kept is some(work) {
+          expect letters_of(work) == accepted_letters(tab)
+        }
+
+        expect note_of(kept).starts_with(note_of(before[index]))
+        expect before[index] is none or kept is not none or name == "Quiet night"
+      } else if name == left and step != :reload {
+        expect (letters_of(kept), note_of(kept)) == (blend, note)
+        expect kept is not none or name == "Quiet night"
+      } else {
+        expect kept == before[index]
+      }
+    }
+  }
+}
+
+fn letters_of(work: Work?) -> Text { (work?.accepted else []).map(letter).join("") }
+fn note_of(work: Work?) -> Text { work?.notes.get(0) else "" }
+
+test "a tab that couldn't save doesn't erase what another has saved since" {
+  set_time_limit(2m)
+  first = open_small_town()
+  open_first_chain(first)
+  leave_room(first, 0)
+  first.click("Accept chain D")
+  make_room(first)
+
+  second = open_tab("/")
+  open_first_chain(second)
+  second.type("Note for the report", "Saved")
+  load(second, "Short town", short_town())
+  second.close()
+
+  perform(first, each(Step.flip, Step.write, Step.pick_night, Step.undo), "Unsaved")
+  expect note_of(stored_work(first, "Small town")) == "Saved"
+  expect stored_work(first, "Short town") is not none
 }

@@ -28,7 +28,13 @@ The spec leaves these open.
 
 Press `?` for the keys.
 
-When you open another moment, the one that you leave stays in the menu with its decisions and notes, until you choose **Forget** there. An invented moment that you haven't touched isn't kept. Sheets that you've edited are a new moment, with no decisions yet. The browser has room for about 5 MB, and the page says so if a save fails.
+When you open another moment, the one that you leave stays in the menu with its decisions and notes, until you choose **Forget** there. An invented moment that you haven't touched isn't kept. Sheets that you've edited are a new moment, with no decisions yet.
+
+The browser has room for about 5 MB, and the page says so if a save fails. However little room is left, your saved sheets, decisions and notes are only dropped by Forget:
+
+- If there's no room to keep the moment that you're leaving, by the menu, Load plans, Undo or Redo, the page stays on it, says so, and points to Forget. Forget and Export still work. Load plans keeps its draft, and **Keep draft** puts that aside while you make room.
+- If there's room for the moment that you leave but not for the next, the next opens unsaved. Forget tries again to save it.
+- A tab whose save has failed never writes over what another tab has saved since. It can still export, and saves again after a reload.
 
 A moment is three CSV sheets: the city, and then each plan.
 

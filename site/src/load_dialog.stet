@@ -16,6 +16,7 @@ pub view LoadButton() {
 
   // The moment that the draft began as. A draft outlasts Escape, so that a slip loses nothing.
   var origin: Source? = none
+  var was_refused = false
   live checks = @draft.check()
 
   fn open() {
@@ -23,15 +24,15 @@ pub view LoadButton() {
       (@title, @draft, @origin) = (session.title, session.source, session.source)
     }
 
-    @is_open = true
+    (@is_open, @was_refused) = (true, false)
   }
 
   fn close() { (@is_open, @origin) = (false, none) }
 
   fn load() {
     study = @draft.study() else return
-    session.open(Work.on(if @title.is_blank() { "Untitled moment" } else { @title.trim() }, study))
-    close()
+    work = Work.on(if @title.is_blank() { "Untitled moment" } else { @title.trim() }, study)
+    if session.open(work) { close() } else { @was_refused = true }
   }
 
   <button on.click={open()}><Icon name={icons.upload}/>"Load plans"</button>
@@ -55,6 +56,8 @@ pub view LoadButton() {
       <footer>
         <label>"Name of this moment" <input maxlength="60" value={edit @title}/></label>
         <button on.click={close()}>"Cancel"</button>
+        // Forget is behind this dialog, and a phone has no Escape.
+        if @was_refused { <button on.click={@is_open = false}>"Keep draft"</button> }
         <button class="primary" disabled={not @checks.all_pass()} on.click={load()}>
           "Untangle these"
         </button>

@@ -159,6 +159,93 @@ test "the page stays on a moment that there's no room to keep, until there is" {
   expect accepted_letters(tab) == "A"
 }
 
+fn forget_in(tab: BrowserTab, name: Str) {
+  pick(tab, "Forget")
+  tab.click(css("[role=menuitem]", showing: "Forget {name}"))
+}
+
+fn refusals(tab: BrowserTab) -> Int { tab.count(css("[data-kind=error]", showing: "Forget")) }
+
+test "an Undo or a Redo that's refused for lack of room can be made later" {
+  set_time_limit(2m)
+  tab = open_small_town()
+  load(tab, "Short town", short_town())
+  for (button, from, to) in [
+    ("Undo", "Short town", "Small town"), ("Redo", "Small town", "Short town"),
+  ] {
+    open_first_chain(tab)
+    tab.paste("Note for the report", "x".repeat(200))
+    leave_room(tab, 150)
+    tab.click(button)
+    tab.click(button)
+    pick(tab, "Quiet night")
+    expect (open_title(tab), refusals(tab), tab.count(css("#chain-panel"))) == (from, 1, 1)
+    make_room(tab)
+    tab.click(button)
+    expect (open_title(tab), refusals(tab)) == (to, 0) and tab.is_disabled(button)
+  }
+}
+
+test "with no room, Load plans keeps its draft, Export works, and Forget makes room" {
+  set_time_limit(2m)
+  tab = open_on(looped_city(40, 20))
+  load(tab, "Short town", short_town())
+  leave_room(tab, 150)
+  load(tab, "Draft", small_town())
+  expect (refusals(tab), tab.value("City")) == (1, Source.of(small_town()).city)
+  tab.click("Keep draft")
+  expect open_title(tab) == "Short town"
+
+  tab.click("Export")
+  tab.click("Download the plan (CSV)")
+  tab.click("Download the report (HTML)")
+  expect becomes_true(5s, () => tab.downloads().count(it => it.text().contains("Hope")) == 2)
+  tab.click("Close")
+
+  forget_in(tab, "Small town")
+  tab.click("Load plans")
+  tab.click("Untangle these")
+  expect stored_work(tab, "Draft") == Work.on("Draft", small_town())
+  expect stored_work(tab, "Short town") is not none and stored_work(tab, "Small town") is none
+}
+
+test "Forget is saved though it frees too little, and Keep it says when the room has gone" {
+  set_time_limit(2m)
+  tab = open_small_town()
+  load(tab, "Loops", looped_city(40, 20))
+  leave_room(tab, 150)
+  pick(tab, "Quiet night")
+  forget_in(tab, "Small town")
+  expect stored_work(tab, "Small town") is none
+
+  leave_room(tab, 150)
+  tab.click("Keep it")
+  expect tab.screen().contains("There’s no room to keep Small town.")
+  make_room(tab)
+  tab.click("Keep it")
+  expect stored_work(tab, "Small town") is not none
+}
+
+test "Forget saves a note that there was no room for" {
+  set_time_limit(2m)
+  tab = open_small_town()
+  load(tab, "Short town", short_town())
+  leave_room(tab, 150)
+  open_first_chain(tab)
+  tab.paste("Note for the report", "x".repeat(200))
+  expect note_of(stored_work(tab, "Short town")) == ""
+  forget_in(tab, "Small town")
+  expect note_of(stored_work(tab, "Short town")) == "x".repeat(200)
+}
+
+test "an invented moment that hasn't been touched can be left with no room at all" {
+  tab = open_tab("/")
+  tab.set_storage_full(true)
+  pick(tab, "Quiet night")
+  pick(tab, "Stadium")
+  expect open_title(tab).starts_with("Stadium")
+}
+
 // The work that a new tab would find under this title.
 fn stored_work(tab: BrowserTab, name: Str) -> Work? {
   in_use = Work.from_saved(tab.stored(:local, "work") else "") else panic("a moment is saved")

@@ -9,16 +9,6 @@ It's written in Stet, whose pages are experimental. It has only been tried in Ch
     stet test           # runs the tests, some of them in Chromium
     stet release        # writes the site to site/dist
 
-## Questions for the owner
-
-The spec leaves these open.
-
-1. **Should a stranding chain's delays count in the blend's waiting?** Today that chain adds nothing, gain or loss. So with one chain that saves 4 min, and one that strands Dee and delays Eli by 24 min 30 s, the blend shows "−4 min", uncolored and with a warning. The alternative is to count such a chain when it adds waiting, and never when it saves some.
-2. **Is an extra pickup an easy win at any price?** Today it is, even if another rider waits 49 min longer. The alternative is a limit on the delay, which you would have to choose.
-3. **Should a plan have to list every rider?** Today a missing rider has no car, and the only sign is a line such as "Serves 8 of 10". If the old plan is cut short, its missing riders can't be stranded, and may count as newly served.
-4. **Should editing a sheet keep the decisions and notes on the chains that it doesn't change?** Today they stay with the earlier version, in the menu.
-5. **Are the rules for names right for your data?** A name has at most 30 characters, so a UUID is refused. Names are compared exactly, so "Car 1" and "car 1" are two drivers. The exported CSV is meant for a spreadsheet, so a name that could run as a formula gets a mark, as in `'@ana`. It leaves `007` unmarked, which Excel shows as 7.
-
 ## Using it
 
 1. Pick an invented moment from the menu, or press **Load plans** for your own.
@@ -28,7 +18,7 @@ The spec leaves these open.
 
 Press `?` for the keys.
 
-When you open another moment, the one that you leave stays in the menu with its decisions and notes, until you choose **Forget** there. An invented moment that you haven't touched isn't kept. Sheets that you've edited are a new moment, with no decisions yet.
+When you open another moment, the one that you leave stays in the menu with its decisions and notes, until you choose **Forget** there. An invented moment that you haven't touched isn't kept. Sheets that you've edited are a new moment, with no decisions yet, and the earlier version keeps its own.
 
 The browser has room for about 5 MB, and the page says so if a save fails. However little room is left, your saved sheets, decisions and notes are only dropped by Forget:
 
@@ -42,13 +32,19 @@ A moment is three CSV sheets: the city, and then each plan.
     rider,Ana,0,0,60              Ana,Car 1
     driver,Car 1,5,0,0
 
-`x` and `y` count blocks, from 0 to 99. `seconds` is how long a rider has waited, or how long until a driver is free, up to 7200. A blank is 0. The `seconds` column can be left out, but only from a sheet that has no data besides the other four. A city may have 500 riders and 500 drivers, whose names have up to 30 characters. A rider who is blank or missing in a plan has no car, and a plan that uses a rider or a driver twice is refused.
+`x` and `y` count blocks, from 0 to 99. `seconds` is how long a rider has waited, or how long until a driver is free, up to 7200. A blank is 0. The `seconds` column can be left out, but only from a sheet that has no data besides the other four. A city may have 500 riders and 500 drivers.
+
+A name has up to 40 characters, so a UUID fits. Names are compared exactly, so "Car 1" and "car 1" are two drivers. The exported CSV is meant for a spreadsheet, so a name that could run as a formula gets a mark, as in `'@ana`. It leaves `007` unmarked.
+
+A plan that uses a rider or a driver twice is refused. A plan needn't list every rider, and one who is missing or has a blank driver has no car. A sheet that's cut short could hide a stranding, so Load plans warns of the riders who are missing, as in "Not listed, so no car: Ben, Cy". It names the first five in the city's order and counts the rest, and the plan can still be loaded.
 
 ## How the figures are worked out
 
 - A block is 200 m and takes 30 s. A wait is the time so far, plus the time until the driver is free, plus the drive. Empty driving is that drive.
 - A change in waiting is summed over the riders who have a car in both plans. A rider who only gets one in the new plan is counted as newly served, and not as a longer wait.
-- A chain *strands* a rider who has a car in the old plan and none in the new, even if it serves someone else instead. Such a chain has no figure for waiting, and adds nothing to the blend's, whether its other riders gain or lose. Each rider's own waits are still listed.
+- A chain *strands* a rider who has a car in the old plan and none in the new, even if it serves someone else instead. Its waiting is shown as "Not a saving", and each rider's own waits are still listed.
+- Stranding chains add delays, never savings. If such a chain's change in waiting is above zero, it's added to the blend's, and the chain's summary gives it. Otherwise the chain adds nothing and has no figure. This goes chain by chain, so one's saving can't cancel another's delay.
+- An extra pickup that strands nobody is an easy win, whatever it costs the other riders.
 
 ## The rules, and what holds them
 

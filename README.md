@@ -62,10 +62,10 @@ The proofs begin with a city and two plans that have been read, and end with the
 
 **A chain that strands a rider is never presented as a saving in waiting time.** This much of it is proved, in effect, words, story, lessons, scores and blended:
 
-- A chain has no figure for waiting exactly when it strands a rider. Its verdict is then "Strands a rider", and its waiting is worded "Not a saving". Its summary names the rider and says that it's not a saving, in words that the claim spells out.
+- A chain's verdict is "Strands a rider" exactly when it does, and its waiting is then worded "Not a saving". Its summary names the rider, says that it's not a saving, and gives the others' total waiting just when that's up, in words that the claim spells out.
 - It's never among the easy wins. Its title can only be "Strands a rider", "A false economy" or "The longest ripple", and its gist says that it's not a saving.
-- It adds nothing to the blend's change in waiting, as a number or as written.
-- A blend that accepts it has the "stranded" badge with the right count, has the note that stranding chains aren't counted, and has neither change marked as good. That holds however many riders are newly served. Any other blend has no such badge or note.
+- It adds its other riders' net delay to the blend's change in waiting, and nothing if they have none, as a number and as written.
+- A blend that accepts it has the "stranded" badge with the right count, has the note "Stranding chains add delays, never savings", and has neither change marked as good. That holds however many riders are newly served. Any other blend has no such badge or note.
 - The export's warning is there exactly when the blend strands someone, and counts and names them all.
 
 **The figures** are proved to be as described above, against definitions of their own in measures.stet. That covers each chain's changes and verdict, which chains are easy wins, and the blend's totals. The totals are what the blended plan does rider by rider, so no chain counts twice.

@@ -37,7 +37,8 @@ test "accepting a chain that strands a rider saves no waiting, and turns nothing
   expect tab.count(css(".scoreboard .tone-good")) == 2
   tab.click("Accept chain B")
   expect figures(tab) == ["7 of 10", "−4 min", "−3.8 km"]
-  expect tab.is_visible("1 stranded") and tab.is_visible("Stranding chains aren’t counted")
+  expect tab.is_visible("1 stranded")
+    and tab.is_visible("Stranding chains add delays, never savings")
   expect tab.count(css(".scoreboard .tone-good")) == 0
 }
 

@@ -1,30 +1,39 @@
 // What accepting a chain does, and the verdict that the page gives it.
-import ./measures { chain_gains, chain_losses, chain_meters, chain_wait, strands_a_rider }
+import ./measures {
+  chain_counted_wait, chain_gains, chain_losses, chain_meters, chain_wait, strands_a_rider,
+}
 import ./study { Study }
 
-// The changes are new minus old, so a saving is negative.
+// The changes are new minus old, so a saving is negative. `counted_wait` is what the chain adds to
+// a blend's change in waiting.
 pub type Effect {
   pub readonly stranded: Size,
   pub readonly picked_up: Size,
   pub readonly wait_change: Int?,
+  pub readonly counted_wait: Int,
   pub readonly meters_change: Int,
 }
   // A stranded rider's wait has no end, so there's no figure that anyone could show as a saving.
   claim (@wait_change is none) == (@stranded > 0)
+  claim if @wait_change is some(change) { @counted_wait == change } else { @counted_wait >= 0 }
 
 pub fn Effect.of(study: Study, chain: Size) -> Effect {
   claim (result.stranded > 0) == strands_a_rider(study, chain)
   claim result.stranded == chain_losses(study, chain)
   claim result.picked_up == chain_gains(study, chain)
   claim if result.wait_change is some(change) { change == chain_wait(study, chain) }
+  claim result.counted_wait == chain_counted_wait(study, chain)
   claim result.meters_change == chain_meters(study, chain)
 
   swaps = study.swaps(chain)
   stranded = swaps.count(swap => swap.strands())
+  wait = swaps.sum(swap => swap.wait_change() else 0)
+  prove wait == chain_wait(study, chain)
   Effect {
     stranded,
     picked_up: swaps.count(swap => swap.picks_up()),
-    wait_change: if stranded > 0 { none } else { swaps.sum(swap => swap.wait_change() else 0) },
+    wait_change: if stranded > 0 { none } else { wait },
+    counted_wait: if stranded > 0 { max(wait, 0) } else { wait },
     meters_change: swaps.sum(swap => swap.meters_change()),
   }
 }

@@ -32,6 +32,13 @@ table expected_verdict(wait: Int, meters: Int) -> Verdict {
 
 test "a tie on one measure leaves the verdict to the other" {
   (wait, meters) = (each(-1, 0, 1), each(-1, 0, 1))
-  effect = Effect { stranded: 0, picked_up: 0, wait_change: wait, meters_change: meters }
+  effect = Effect {
+    stranded: 0,
+    picked_up: 0,
+    wait_change: wait,
+    counted_wait: wait,
+    meters_change: meters,
+  }
+
   expect effect.verdict() == expected_verdict(wait, meters)
 }

@@ -14,7 +14,8 @@ pub view Help() {
     <p>
       <b>"A stranded rider"</b>
       " has a car in the old plan and none in the new. Leaving out their wait would make the total look better,"
-      " so their chain gets no figure for waiting at all."
+      " so their chain is never a saving. Stranding chains add delays, never savings:"
+      " each counts in the blend’s waiting only if its other riders wait longer in all."
     </p>
     <p>
       <b>"Easy wins"</b>

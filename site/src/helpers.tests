@@ -91,6 +91,31 @@ pub fn short_town() -> Study {
   )
 }
 
+// A town where one stranding chain delays its other rider, and another reaches its own sooner.
+//
+//   Chain  Riders    Verdict      Other riders' waiting   Empty driving
+//   A      Ana       clear gain   -30 s                   -200 m
+//   B      Ben, Cy   strands Ben  +600 s                  +3800 m
+//   C      Dee, Eli  strands Dee  -120 s                  -1000 m
+pub fn slow_town(has_chain_c: Bool = false, ben: Str = "Ben") -> Study {
+  riders = [
+    rider("Ana", 0, 0, 0), rider(ben, 20, 0, 0), rider("Cy", 40, 0, 0), rider("Dee", 78, 0, 0),
+    rider("Eli", 80, 0, 0),
+  ]
+  drivers = [
+    driver("C1", 2, 0, 0), driver("C2", 1, 0, 0), driver("C3", 20, 1, 0), driver("C4", 40, 1, 0),
+    driver("C5", 79, 0, 0), driver("C6", 80, 5, 0),
+  ]
+  old_drivers: List<Size?> = [0, 2, 3, 4, 5]
+  new_drivers: List<Size?> = [1, none, 2, none, 4]
+  size = if has_chain_c { 5 } else { 3 }
+  Study(
+    City { riders: riders[..size], drivers: drivers[..size + 1] },
+    plan_of(old_drivers[..size]),
+    plan_of(new_drivers[..size]),
+  )
+}
+
 // As many riders as a sheet may have, who all trade drivers in loops of this size.
 pub fn largest_city(loop_size: Int) -> Study { looped_city(500, loop_size) }
 

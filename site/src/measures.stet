@@ -82,15 +82,24 @@ pub spec fn is_in_any(study: Study, chains: [Size], rider: Int) -> Bool {
   any chain in chains { is_in(study, chain, rider) }
 }
 
-pub spec fn is_in_stranding_chain(study: Study, rider: Int) -> Bool {
+// A chain that strands someone counts in a blend's waiting only if it adds to it.
+pub spec fn is_uncounted(study: Study, chain: Size) -> Bool {
+  strands_a_rider(study, chain) and chain_wait(study, chain) <= 0
+}
+
+pub spec fn chain_counted_wait(study: Study, chain: Size) -> Int {
+  if is_uncounted(study, chain) { 0 } else { chain_wait(study, chain) }
+}
+
+pub spec fn is_in_uncounted_chain(study: Study, rider: Int) -> Bool {
   any chain in 0..study.untangled.chains.size {
-    is_in(study, chain, rider) and strands_a_rider(study, chain)
+    is_in(study, chain, rider) and is_uncounted(study, chain)
   }
 }
 
-// A rider's part in the blend's change in waiting, which is none if their chain strands anyone.
+// A rider's part in the blend's change in waiting.
 pub spec fn counted_wait(study: Study, plan: Plan, rider: Int) -> Int {
-  if is_in_stranding_chain(study, rider) { 0 } else { extra_wait(study, plan, rider) }
+  if is_in_uncounted_chain(study, rider) { 0 } else { extra_wait(study, plan, rider) }
 }
 
 pub spec fn name_of(study: Study, rider: Int) -> Text {

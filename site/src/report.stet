@@ -52,7 +52,7 @@ pub fn report(work: Work, study: Study) -> Text {
 fn overview(work: Work, study: Study) -> Html {
   scores = Scores.of(study, work.accepted)
   warning: Html = match blended.stranding_warning(study, work.accepted) {
-    some(text) => "<p class='warning'>{text} Chains that strand a rider aren’t counted in the change in waiting.</p>"
+    some(text) => "<p class='warning'>{text} Stranding chains add delays, never savings.</p>"
     none => ""
   }
 

@@ -1,5 +1,5 @@
 import ./city { City, Driver, Rider }
-import ./helpers { Wish, short_town, small_town, study_from }
+import ./helpers { Wish, short_town, slow_town, small_town, study_from }
 
 fn town_report(accepted: List<Size>, examples: List<Size>, note: Str) -> Text {
   notes = Map.of(examples, chain => (chain, note.text()))
@@ -42,6 +42,17 @@ test "a report that strands a rider says so, and shows no saving for it" {
   expect not html.cut_text("Every chain").0.contains("class='good'")
 }
 
+test "a report counts a stranding chain's delay" {
+  town = slow_town()
+  text = without_tags(report(Work { ..Work.on("Slow", town), accepted: [0, 1] }, town))
+  expect text.contains(
+    "Riders with a car 2 of 3 Waiting +9 min 30 s Empty driving +3.6 km "
+      + "This blend strands 1 rider whom the old plan serves: Ben. "
+      + "Stranding chains add delays, never savings."
+  )
+  expect text.contains("B Strands a rider Not a saving +3.8 km Accepted")
+}
+
 test "a note can't add markup" {
   html = town_report([], [0], "<script>alert(1)</script>")
   expect html.contains("&lt;script&gt;") and not html.contains("<script")
@@ -66,7 +77,7 @@ test "a report warns of stranded riders though more are newly served, and praise
       + "Changes are against the old plan, and waiting is summed over the riders who have a car in both. "
       + "Riders with a car 7 of 9 Waiting −6 min Empty driving −5.2 km "
       + "This blend strands 2 riders whom the old plan serves: Cal, Ed. "
-      + "Chains that strand a rider aren’t counted in the change in waiting."
+      + "Stranding chains add delays, never savings."
   expect not html.cut_text("Every chain").0.contains("class='good'")
 
   examples = html.split_text("<article>").list()[1..]
@@ -100,7 +111,14 @@ test "any report has each chain's own figures, and a warning just when it strand
     if riders.first_where(it => plans.new_plan.drivers[it] is none) is some(lost) {
       is_anyone_stranded = is_anyone_stranded or is_accepted
       expect rows[chain] == "{letter} Strands a rider Not a saving {ending}"
-      expect examples[chain].contains("<p>R{lost} is left with no car. {no_saving}</p>")
+      delay = study.swaps(chain).filter_map(swap => swap.wait_change()).sum()
+      others = if delay > 0 {
+        " The others’ total waiting is up {words.duration(delay)}."
+      } else {
+        ""
+      }
+
+      expect examples[chain].contains("<p>R{lost} is left with no car. {no_saving}{others}</p>")
     } else {
       expect rows[chain]
         == "{letter} {effect.verdict().label} {words.wait_figure(effect).text} {ending}"

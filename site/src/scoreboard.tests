@@ -1,6 +1,8 @@
 import test_tabs { css }
-import ./helpers { short_town }
-import ./page_helpers { open_on }
+import ./city { City }
+import ./helpers { driver, plan_of, rider, short_town, slow_town }
+import ./page_helpers { figures, listed_letters, open_on }
+import ./study { Study }
 import ./words
 
 with test_tabs
@@ -34,7 +36,7 @@ test "every blend that strands a rider warns, whether it newly serves fewer, as 
     expect tab.is_visible("The same riders as the old plan") == (stranded + picked_up == 0)
 
     note = if stranded > 0 {
-      "Stranding chains aren’t counted"
+      "Stranding chains add delays, never savings"
     } else {
       "For riders with a car in both"
     }
@@ -52,4 +54,49 @@ test "every blend that strands a rider warns, whether it newly serves fewer, as 
 
 fn counted(count: Int, what: Str) -> List<Text> {
   if count > 0 { ["{count} {what}"] } else { [] }
+}
+
+test "a stranding chain's delay is in the blend's waiting, and the chain is still not a saving" {
+  tab = open_on(slow_town())
+  tab.click("All new")
+  expect figures(tab) == ["2 of 3", "+9 min 30 s", "+3.6 km"]
+  expect tab.is_visible("1 stranded")
+    and tab.is_visible("Stranding chains add delays, never savings")
+  tab.click("Accept chain A")
+  expect figures(tab)[1] == "+10 min"
+  expect tab.texts(css(".chain-table td:nth-child(3)")) == ["−30 s", "Not a saving"]
+  tab.click("Chain B, Strands a rider")
+  expect tab.texts(css(".summary.warning-box")) == [
+    "Ben is left with no car. That wait has no end, so the chain is not a saving, "
+      + "however the other figures look. The others’ total waiting is up 10 min.",
+  ]
+  tab.click("How it works")
+  expect tab.has_text(css(".help"), "Stranding chains add delays, never savings")
+}
+
+test "one stranding chain's saving doesn't cancel another's delay" {
+  tab = open_on(slow_town(has_chain_c: true))
+  tab.click("All new")
+  expect figures(tab)[1] == "+9 min 30 s"
+  tab.click("Accept chain B")
+  expect figures(tab)[1] == "−30 s" and tab.count(css(".scoreboard .tone-good")) == 0
+  tab.click("Accept chain A")
+  expect figures(tab)[1] == "0 s"
+  tab.click("Chain C, Strands a rider")
+  expect tab.texts(css(".summary"))[0].ends_with("however the other figures look.")
+  for _ in 0..2 {
+    tab.click("Waiting")
+    expect listed_letters(tab) == "ABC"
+  }
+}
+
+test "within a stranding chain, one rider's saving is set against another's delay" {
+  city = City {
+    riders: [rider("Ana", 0, 0, 0), rider("Ben", 10, 0, 0), rider("Cy", 22, 0, 0)],
+    drivers: [driver("C1", 8, 0, 0), driver("C2", 14, 0, 0), driver("C3", 22, 2, 0)],
+  }
+
+  tab = open_on(Study(city, plan_of([0, 1, 2]), plan_of([none, 0, 1])))
+  tab.click("Accept chain A")
+  expect figures(tab)[1] == "+2 min"
 }

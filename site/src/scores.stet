@@ -24,7 +24,7 @@ pub fn Scores.of(study: Study, accepted: [Size]) -> Scores {
   claim if any chain in accepted { strands_a_rider(study, chain) } {
     result.stranded_badge is some(badge)
       and badge.bytes == signed_decimal(stranded) + " stranded".bytes
-      and result.waiting_caveat == "Stranding chains aren’t counted"
+      and result.waiting_caveat == "Stranding chains add delays, never savings"
       and result.waiting.tone != :good
       and result.driving.tone != :good
   } else {
@@ -50,7 +50,7 @@ pub fn Scores.of(study: Study, accepted: [Size]) -> Scores {
     stranded_badge: if totals.stranded > 0 { "{totals.stranded} stranded" } else { none },
     picked_up_badge: if totals.picked_up > 0 { "{totals.picked_up} newly served" } else { none },
     waiting: words.blend_wait_figure(totals),
-    waiting_caveat: if totals.stranded > 0 { "Stranding chains aren’t counted" } else { none },
+    waiting_caveat: if totals.stranded > 0 { "Stranding chains add delays, never savings" } else { none },
     driving: words.driving_figure(totals.meters_change, totals.stranded),
     driving_span: "{words.distance(old_meters)} → {words.distance(totals.meters)}",
   }

@@ -3,22 +3,25 @@ import ./effect { Effect }
 import ./measures { chain_delays, chain_wait, loses_car, riders_of, strands_a_rider }
 import ./strand { is_loop, stops_of }
 import ./study { Study, Swap }
-import ./words { distance, duration }
+import ./words { distance, duration, written_duration }
 
 // What the chain comes to as a whole.
 pub fn summary(study: Study, chain: Size) -> Text {
-  // The sentence is written out here too, so that it can't be reworded as a saving unnoticed.
+  // The sentences are written out here too, so that they can't be reworded as a saving unnoticed.
+  spec wait = chain_wait(study, chain)
+  spec admission = " The others’ total waiting is up ".bytes + written_duration(wait) + ".".bytes
   claim every rider in riders_of(study, chain) {
     if loses_car(study, study.untangled.plans.new_plan, rider) {
       result.bytes
         == study.city.riders[rider].name.bytes
           + " is left with no car. That wait has no end, so the chain ".bytes
           + "is not a saving, however the other figures look.".bytes
+          + (if wait > 0 { admission } else { [] })
     }
   }
 
   effect = Effect.of(study, chain)
-  wait_change = effect.wait_change else return stranding_summary(study, chain)
+  wait_change = effect.wait_change else return stranding_summary(study, chain, effect.counted_wait)
   overall = in_total(study, chain, wait_change, effect.meters_change)
   delay = hidden_delay(study, chain) else return overall
   worst = "{study.rider_name(delay.rider)} waits {duration(delay.seconds)} longer"
@@ -39,12 +42,13 @@ fn in_total(study: Study, chain: Size, wait_change: Int, meters_change: Int) -> 
   "Waiting is {waiting}, and empty driving is {driving}."
 }
 
-// This has no figure for the other riders, since any figure would read as a saving.
-fn stranding_summary(study: Study, chain: Size) -> Text {
+// The other riders get a figure only for a delay, since any other would read as a saving.
+fn stranding_summary(study: Study, chain: Size, delay: Int) -> Text {
   lost =
     study.swaps(chain).first_where(swap => swap.strands()) else panic("the chain strands someone")
+  others = if delay > 0 { " The others’ total waiting is up {duration(delay)}." } else { "" }
   "{study.rider_name(lost.rider)} is left with no car. That wait has no end, so the chain "
-    + "is not a saving, however the other figures look."
+    + "is not a saving, however the other figures look.{others}"
 }
 
 // The rider who is delayed most, by how long, and how many others are delayed as well.

@@ -1,9 +1,9 @@
 // The figures for a whole blend, measured against the old plan.
 import ./effect { Effect }
 import ./measures {
-  chain_gains, chain_losses, chain_meters, chain_wait, extra_meters, counted_wait, driver_in,
-  gains_car, has_car, is_in_any, is_in_stranding_chain, loses_car, meters_in, riders_of,
-  strands_a_rider,
+  chain_counted_wait, chain_gains, chain_losses, chain_meters, extra_meters, counted_wait,
+  driver_in, gains_car, has_car, is_in_any, is_in_uncounted_chain, is_uncounted, loses_car,
+  meters_in, riders_of, strands_a_rider,
 }
 import ./plan { Plan }
 import ./study { Study, is_ascending }
@@ -76,13 +76,8 @@ fn meters_change(study: Study, chains: [Size]) -> Int {
   chains.sum(chain => Effect.of(study, chain).meters_change)
 }
 
-// A chain that strands a rider adds nothing here, however much sooner its other riders are reached.
 fn wait_change(study: Study, chains: [Size]) -> Int {
-  claim result == chains.sum(chain => harmless_wait(study, chain))
+  claim result == chains.sum(chain => chain_counted_wait(study, chain))
 
-  chains.sum(chain => Effect.of(study, chain).wait_change else 0)
-}
-
-spec fn harmless_wait(study: Study, chain: Size) -> Int {
-  if strands_a_rider(study, chain) { 0 } else { chain_wait(study, chain) }
+  chains.sum(chain => Effect.of(study, chain).counted_wait)
 }

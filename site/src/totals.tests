@@ -37,13 +37,22 @@ test "the chains' effects add up to what the blended plan really does" (
   expect totals.meters == start.meters + totals.meters_change
   expect totals.served == start.served + totals.picked_up - totals.stranded
 
-  harmless = accepted.filter(chain => Effect.of(study, chain).stranded == 0)
-  blend = study.untangled.blend(harmless)
+  blend = study.untangled.blend(accepted)
   var wait_change = 0
-  for rider in 0..wishes.size {
-    old_trip = study.trip(study.untangled.plans.old_plan, rider) else continue
-    trip = study.trip(blend, rider) else panic("no harmless chain strands anyone")
-    wait_change += trip.wait - old_trip.wait
+  for chain in accepted {
+    var change = 0, strands = false
+    for rider in study.untangled.chains[chain] {
+      old_trip = study.trip(study.untangled.plans.old_plan, rider) else continue
+      match study.trip(blend, rider) {
+        some(trip) => change += trip.wait - old_trip.wait
+        none => strands = true
+      }
+    }
+
+    if change > 0 or not strands { wait_change += change }
+    if strands {
+      expect totals.wait_change >= Totals.of(study, accepted.filter(it => it != chain)).wait_change
+    }
   }
 
   expect totals.wait_change == wait_change

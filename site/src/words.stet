@@ -62,13 +62,18 @@ pub fn signed_duration(change: Int) -> Text {
   signed(change, duration(change.abs()))
 }
 
-// Only a saving has a minus sign, and the minutes and seconds come to the whole of it.
+// Only a saving has a minus sign.
 pub spec fn written_change(change: Int) -> [u8] {
   sign = if change < 0 { "−".bytes } else if change > 0 { "+".bytes } else { [] }
-  (minutes, seconds) = (change.abs() / 60, change.abs() % 60)
-  if minutes == 0 { return sign + signed_decimal(seconds) + " s".bytes }
-  if seconds == 0 { return sign + signed_decimal(minutes) + " min".bytes }
-  sign + signed_decimal(minutes) + " min ".bytes + signed_decimal(seconds) + " s".bytes
+  sign + written_duration(change.abs())
+}
+
+// The minutes and seconds come to the whole of it.
+pub spec fn written_duration(whole: Int) -> [u8] {
+  (minutes, seconds) = (whole / 60, whole % 60)
+  if minutes == 0 { return signed_decimal(seconds) + " s".bytes }
+  if seconds == 0 { return signed_decimal(minutes) + " min".bytes }
+  signed_decimal(minutes) + " min ".bytes + signed_decimal(seconds) + " s".bytes
 }
 
 // Every distance is a whole number of blocks, so one decimal place is exact.

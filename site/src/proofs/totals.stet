@@ -48,22 +48,22 @@ proof fn waits_add_up(study: Study, chains: [Size], blend: Plan) {
 
   require is_ascending(chains) and follows(study, chains, blend)
 
-  claim chains.sum(chain => harmless_wait(study, chain))
+  claim chains.sum(chain => chain_counted_wait(study, chain))
     == riders.sum(rider => counted_wait(study, blend, rider))
 
   new_plan = study.untangled.plans.new_plan
   prove every chain in chains {
-    harmless_wait(study, chain)
+    chain_counted_wait(study, chain)
       == riders_of(study, chain).sum(rider => counted_wait(study, new_plan, rider))
   } by {
     prove every rider in riders_of(study, chain) {
-      is_in_stranding_chain(study, rider) == strands_a_rider(study, chain)
+      is_in_uncounted_chain(study, rider) == is_uncounted(study, chain)
     }
   }
 
   sum_same(
     chains,
-    chain => harmless_wait(study, chain),
+    chain => chain_counted_wait(study, chain),
     chain => riders_of(study, chain).sum(rider => counted_wait(study, new_plan, rider)),
   )
   sum_by_chains(study, chains, rider => counted_wait(study, new_plan, rider))

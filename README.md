@@ -64,7 +64,7 @@ The proofs begin with a city and two plans that have been read, and end with the
 
 - A chain's verdict is "Strands a rider" exactly when it does, and its waiting is then worded "Not a saving". Its summary names the rider, says that it's not a saving, and gives the others' total waiting just when that's up, in words that the claim spells out.
 - It's never among the easy wins. Its title can only be "Strands a rider", "A false economy" or "The longest ripple", and its gist says that it's not a saving.
-- It adds its other riders' net delay to the blend's change in waiting, and nothing if they have none, as a number and as written.
+- It adds its other riders' net delay to the blend's change in waiting, and nothing if they have none, as a number and as written. Whatever else is accepted, accepting it never lowers that figure.
 - A blend that accepts it has the "stranded" badge with the right count, has the note "Stranding chains add delays, never savings", and has neither change marked as good. That holds however many riders are newly served. Any other blend has no such badge or note.
 - The export's warning is there exactly when the blend strands someone, and counts and names them all.
 

@@ -99,7 +99,10 @@ pub fn short_town() -> Study {
 //   C      Dee, Eli  strands Dee  -120 s                  -1000 m
 pub fn slow_town(has_chain_c: Bool = false, ben: Str = "Ben") -> Study {
   riders = [
-    rider("Ana", 0, 0, 0), rider(ben, 20, 0, 0), rider("Cy", 40, 0, 0), rider("Dee", 78, 0, 0),
+    rider("Ana", 0, 0, 0),
+    rider(ben, 20, 0, 0),
+    rider("Cy", 40, 0, 0),
+    rider("Dee", 78, 0, 0),
     rider("Eli", 80, 0, 0),
   ]
   drivers = [

@@ -50,7 +50,11 @@ pub fn Scores.of(study: Study, accepted: [Size]) -> Scores {
     stranded_badge: if totals.stranded > 0 { "{totals.stranded} stranded" } else { none },
     picked_up_badge: if totals.picked_up > 0 { "{totals.picked_up} newly served" } else { none },
     waiting: words.blend_wait_figure(totals),
-    waiting_caveat: if totals.stranded > 0 { "Stranding chains add delays, never savings" } else { none },
+    waiting_caveat: if totals.stranded > 0 {
+      "Stranding chains add delays, never savings"
+    } else {
+      none
+    },
     driving: words.driving_figure(totals.meters_change, totals.stranded),
     driving_span: "{words.distance(old_meters)} → {words.distance(totals.meters)}",
   }

@@ -47,6 +47,18 @@ pub fn Totals.of(study: Study, accepted: [Size]) -> Totals {
   }
 }
 
+// Whatever else is accepted, adding chains that strand riders can't make the waiting look better.
+pub proof fn stranding_never_lowers_waiting(study: Study, accepted: [Size], more: [Size]) {
+  require every chain in accepted { more.has(chain) }
+  require every chain in more { accepted.has(chain) or strands_a_rider(study, chain) }
+
+  claim if Totals.of(study, accepted) returns before and Totals.of(study, more) returns after {
+    before.wait_change <= after.wait_change
+  }
+
+  counted_waits_grow(study, study.chains_among(accepted), study.chains_among(more))
+}
+
 fn meters(study: Study, plan: Plan) -> Int {
   claim result == range_list(0, study.city.riders.size).sum(rider => meters_in(study, plan, rider))
 

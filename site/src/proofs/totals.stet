@@ -1,4 +1,4 @@
-// The lemmas behind `Totals.of`.
+// The lemmas behind the claims in totals.stet.
 part of totals
 
 // Whether the plan is the new one along these chains, and the old one everywhere else.
@@ -71,6 +71,27 @@ proof fn waits_add_up(study: Study, chains: [Size], blend: Plan) {
     riders,
     rider => counted_wait(study, blend, rider),
     rider => if is_in_any(study, chains, rider) { counted_wait(study, new_plan, rider) } else { 0 },
+  )
+}
+
+proof fn counted_waits_grow(study: Study, fewer: [Size], more: [Size]) {
+  spec count = study.untangled.chains.size
+
+  require is_ascending(fewer) and is_ascending(more)
+  require every chain in fewer { more.has(chain) }
+  require every chain in more {
+    chain < count and (fewer.has(chain) or strands_a_rider(study, chain))
+  }
+
+  claim fewer.sum(chain => chain_counted_wait(study, chain))
+    <= more.sum(chain => chain_counted_wait(study, chain))
+
+  sum_of_members(fewer, count, chain => chain_counted_wait(study, chain))
+  sum_of_members(more, count, chain => chain_counted_wait(study, chain))
+  sum_le(
+    range_list(0, count),
+    chain => if fewer.has(chain) { chain_counted_wait(study, chain) } else { 0 },
+    chain => if more.has(chain) { chain_counted_wait(study, chain) } else { 0 },
   )
 }
 

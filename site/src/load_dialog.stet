@@ -100,7 +100,10 @@ view Sheet(name: Str, edit text: Text, check: Check, children: view()) {
     <div role="status">
       if @refusal is some(why) { <p class="refusal tone-bad">{why}</p> }
       match check {
-        :passes(finding) => <p class="check tone-good">{finding}</p>
+        :passes(finding, warning) => {
+          <p class="check tone-good">{finding}</p>
+          if warning is some(unlisted) { <p class="check tone-bad">{unlisted}</p> }
+        }
         :refused(mistake) => <p class="check tone-bad">{mistake.sentence()}</p>
         :needs_city => <p class="check muted">"This is checked once the city is right."</p>
       }

@@ -7,6 +7,7 @@ import ./study
 
 pub const most_of_a_kind = 500
 const longest_name = 30
+const plan_columns = ["rider", "driver"]
 
 // What's wrong with a sheet, in words for the person who wrote it.
 pub data Mistake { line: Int, message: Text }
@@ -46,7 +47,7 @@ pub fn read_plan(text: Str, city: City) -> Plan {
   claim if succeeds { study.fits(result, city) }
 
   var plan = Plan.empty(city.riders.size), listed = Set<Size>()
-  for row in read_rows(text, ["rider", "driver"]) {
+  for row in read_rows(text, plan_columns) {
     (rider_name, driver_name) = (row.cell("rider"), row.cell("driver"))
     if rider_name.is_empty() { fail row.mistake("the rider is missing.") }
     rider = city.riders.find_where(it => it.name == rider_name)
@@ -64,6 +65,12 @@ pub fn read_plan(text: Str, city: City) -> Plan {
   }
 
   plan
+}
+
+// The riders who have no row in a plan's sheet, in the city's order.
+pub fn unlisted_riders(text: Str, city: City) -> List<Text> {
+  listed = Set.of(read_rows(text, plan_columns).map(row => row.cell("rider").text()))
+  city.riders.map(rider => rider.name).filter(name => not listed.has(name))
 }
 
 fn read_new_name(row: Row, kind: Str, taken: [Text]) -> Text {

@@ -1,5 +1,5 @@
 import test_tabs { becomes_true, css, open_tab, wait }
-import ./helpers { largest_city, small_town }
+import ./helpers { largest_city, slow_town, small_town }
 import ./page_helpers { accepted_letters, figures, listed_letters, open_on, open_small_town }
 import ./study { Study }
 
@@ -341,6 +341,30 @@ test "on a phone nothing runs off the side, and a chain that's opened comes into
   tab.click("Chain J, Trade-off")
   expect becomes_true(5s, () => 0.0 <= tab.bounding_box("Take new").y <= 780.0)
   expect not tab.overflows_horizontally(css("html"))
+}
+
+test "a long name is whole in the steps and the downloads, and fits a phone" {
+  set_time_limit(2m)
+  name = each("123e4567-e89b-12d3-a456-426614174000".text(), "W".repeat(40))
+  tab = open_on(slow_town(ben: name))
+  tab.resize(390, 800)
+  tab.click("All new")
+  expect figures(tab) == ["2 of 3", "+9 min 30 s", "+3.6 km"]
+  tab.click("Chain B, Strands a rider")
+  expect tab.texts(css(".sentence"))[0] == "{name} loses C3, and gets no other."
+  expect not tab.overflows_horizontally(css("html, #chain-panel"))
+
+  tab.click("Export")
+  expect not tab.overflows_horizontally(css("dialog"))
+  tab.click("Download the plan (CSV)")
+  tab.click("Download the report (HTML)")
+  expect becomes_true(5s, () => tab.downloads().count(file => file.text().contains(name)) == 2)
+  tab.click("Close")
+
+  tab.click("Load plans")
+  tab.type("Old plan", "rider,driver")
+  expect tab.is_visible("Not listed, so no car: Ana, {name}, Cy")
+  expect not tab.overflows_horizontally(css("dialog"))
 }
 
 test "no run of random steps breaks the page" {

@@ -3,7 +3,7 @@ header {
   margin: -0.6rem 0 -0.4rem; padding: 0.5rem 0 0.4rem; background: var(--card);
 }
 h2 { display: flex; flex: 1; gap: 0.55rem; align-items: center; margin: 0; font-size: 1.05rem; }
-p { margin: 0; text-wrap: pretty; }
+p { margin: 0; text-wrap: pretty; overflow-wrap: anywhere; }
 .summary { white-space: pre-line; }
 .warning-box { padding: 0.5rem 0.7rem; border-radius: 0.5rem; background: color-mix(in srgb, var(--bad) 11%, transparent); }
 

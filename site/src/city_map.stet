@@ -150,7 +150,15 @@ view Backing(chain: Size, card: Card) {
 
 view Names(sketch: Sketch) {
   for at, label in labels_for(sketch.pins, picture.scale) key at {
-    <text class="name" x={label.at.x} y={label.at.y + 5.0}>{label.text}</text>
+    <text
+      class="name"
+      x={label.at.x}
+      y={label.at.y + 5.0}
+      textLength={label.fitted_width()}
+      lengthAdjust="spacingAndGlyphs"
+    >
+      {label.text}
+    </text>
   }
 }
 

@@ -20,10 +20,11 @@ test "each card has its own verdict, and just the accepted chains' riders are ma
 }
 
 test "a long name at the city's edge isn't cut off" {
-  city = City {
-    riders: [rider("Christopher Montgomery", 0, 0, 0)],
-    drivers: [driver("Toyota Prius KX21 ABC", 30, 0, 0)],
-  }
+  (person, car) = each(
+    ("Christopher Montgomery".text(), "Toyota Prius KX21 ABC".text()),
+    ("W".repeat(40), "M".repeat(40)),
+  )
+  city = City { riders: [rider(person, 0, 0, 0)], drivers: [driver(car, 30, 0, 0)] }
 
   tab = open_on(Study(city, plan_of([0]), plan_of([none])))
   tab.press("j")

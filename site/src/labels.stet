@@ -2,8 +2,18 @@
 import ./drawing { Pin }
 import ./geometry { Point }
 
+// A name's width is estimated from its length. Beyond this many characters that can be far out, so
+// the name is drawn to fit the estimate.
+const longest_unfitted = 30
+const letter_width = 8.5
+
 // `at` is the middle of the text.
 pub data Label { text: Text, at: Point }
+
+pub fn Label.fitted_width(self) -> F64? {
+  length = @text.char_count()
+  if length > longest_unfitted { letter_width * F64(length) } else { none }
+}
 
 data Space { middle: Point, width: F64, height: F64 }
 
@@ -25,7 +35,7 @@ pub fn labels_for(pins: [Pin], scale: F64, across: F64 = geometry.width) -> List
 }
 
 fn spaces_around(pin: Pin, pin_size: F64) -> List<Space> {
-  (width, height) = (8.5 * F64(pin.name.char_count()) + 8.0, 16.0)
+  (width, height) = (letter_width * F64(pin.name.char_count()) + 8.0, 16.0)
   (across, down) = ((pin_size + width) / 2.0 + 3.0, (pin_size + height) / 2.0 + 2.0)
   [(0.0, down), (0.0, -down), (across, 0.0), (-across, 0.0)].map(((x, y)) => Space {
     middle: pin.at.moved(x, y),

@@ -4,7 +4,7 @@ import ./blended { Assignment }
 import ./drawing { Pin, sketch_chain }
 import ./effect { Effect }
 import ./geometry { Grid }
-import ./labels { labels_for }
+import ./labels { Label, labels_for }
 import ./lessons
 import ./scores { Scores }
 import ./story
@@ -105,11 +105,7 @@ fn small_map(study: Study, chain: Size) -> Html {
   }
 
   for pin in sketch.pins { shapes.push(pin_shape(pin)) }
-  for label in labels_for(sketch.pins, 1.0, across: map_width) {
-    shapes.push(
-      "<text x='{label.at.x.to_fixed(1)}' y='{(label.at.y + 5.0).to_fixed(1)}'>{label.text}</text>"
-    )
-  }
+  for label in labels_for(sketch.pins, 1.0, across: map_width) { shapes.push(label_shape(label)) }
 
   """
     <figure>
@@ -122,6 +118,12 @@ fn small_map(study: Study, chain: Size) -> Html {
 fn pin_shape(pin: Pin) -> Html {
   radius = if pin.is_rider() { 9 } else { 3 }
   "<rect class='{pin.status.name}' transform='translate({pin.at.text()})' x='-9' y='-9' width='18' height='18' rx='{radius}'/>"
+}
+
+fn label_shape(label: Label) -> Html {
+  (x, y) = (label.at.x.to_fixed(1), (label.at.y + 5.0).to_fixed(1))
+  width = label.fitted_width() else return "<text x='{x}' y='{y}'>{label.text}</text>"
+  "<text x='{x}' y='{y}' textLength='{width.to_fixed(1)}' lengthAdjust='spacingAndGlyphs'>{label.text}</text>"
 }
 
 fn chain_row(work: Work, study: Study, chain: Size) -> Html {
@@ -139,7 +141,7 @@ fn rider_row(line: Assignment) -> Html {
       Figure { text: line.driver, tone: :plain }
     }
   )
-  "<tr><td>{line.rider}</td><td>{driver}</td><td>{trip_text(line.trip)}</td><td>{line.chain}</td><td>{line.plan}</td></tr>\n"
+  "<tr><td class='name'>{line.rider}</td><td class='name'>{driver}</td><td>{trip_text(line.trip)}</td><td>{line.chain}</td><td>{line.plan}</td></tr>\n"
 }
 
 fn decision(work: Work, chain: Size) -> Str {

@@ -153,7 +153,7 @@ test "the report's plan has every rider once, with the blend's driver" {
 
 test "every name on an example's map is within it" (wishes: List<Wish>, seed: u16, length: u8) {
   plain = study_from(wishes, seed)
-  width = 4 + Int(length) % 27
+  width = 4 + Int(length) % 37
   city = City {
     riders: plain.city.riders.map(it => Rider { ..it, name: it.name.pad_end(width, 'a') }),
     drivers: plain.city.drivers.map(it => Driver { ..it, name: it.name.pad_end(width, 'a') }),
@@ -168,6 +168,7 @@ test "every name on an example's map is within it" (wishes: List<Wish>, seed: u1
 
       // A letter is about 8 wide.
       expect 4.0 * F64(width) <= middle <= map_width - 4.0 * F64(width)
+      expect label.contains("textLength='{(8.5 * F64(width)).to_fixed(1)}'") == (width > 30)
     }
   }
 }

@@ -10,7 +10,7 @@
   .bad { color: #c8233c; }
   .old { margin-right: 0.6rem; color: #a85a06; }
   .new { color: #1d5fe0; }
-  .warning { padding: 0.6rem 0.9rem; border-radius: 0.5rem; background: #fbe7ea; }
+  .warning { padding: 0.6rem 0.9rem; border-radius: 0.5rem; background: #fbe7ea; overflow-wrap: anywhere; }
   article { display: flex; flex-wrap: wrap; gap: 1.5rem; padding: 1.2rem 0; border-top: 1px solid #dde2ec; break-inside: avoid; }
   article > div { flex: 1 1 20rem; overflow-wrap: anywhere; }
   blockquote { margin: 0; padding-left: 0.8rem; border-left: 3px solid #1d5fe0; font-style: italic; }
@@ -24,4 +24,6 @@
   text { stroke: #f2f5fa; stroke-width: 4; paint-order: stroke; font-size: 15px; text-anchor: middle; }
   table { width: 100%; border-collapse: collapse; }
   th, td { padding: 0.3rem 0.5rem; border-bottom: 1px solid #dde2ec; text-align: left; }
+  td.name { overflow-wrap: anywhere; }
+  @media (max-width: 480px) { th, td { padding-inline: 0.25rem; font-size: 0.8rem; } }
 </style>

@@ -6,7 +6,7 @@ import ./plan { Clash, Plan }
 import ./study
 
 pub const most_of_a_kind = 500
-const longest_name = 30
+const longest_name = 40
 const plan_columns = ["rider", "driver"]
 
 // What's wrong with a sheet, in words for the person who wrote it.

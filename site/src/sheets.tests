@@ -19,7 +19,7 @@ test "a city is read whatever its column order, spacing and separator" {
 test "a mistake in a city is reported with its line" {
   expect city_mistake("") == "Line 1: the city needs at least one rider."
   expect city_mistake("bus,Ana,1,1,0") == "Line 2: the kind must be rider or driver."
-  expect city_mistake("rider,,1,1,0") == "Line 2: a name must have 1 to 30 characters."
+  expect city_mistake("rider,,1,1,0") == "Line 2: a name must have 1 to 40 characters."
   expect city_mistake("rider,Ana,1,1\n\nrider,Ana,2,2")
     == "Line 4: there's already a rider called Ana."
   expect city_mistake("driver,C1,1,1\ndriver, C1 ,2,2")
@@ -75,6 +75,13 @@ test "a city loads just when it's clear where its seconds are, and then has them
 test "a name is trimmed after a spreadsheet's mark is taken off" {
   name = each("' 9", "'\u{feff}9")
   expect read_city("kind,name,x,y\nrider,{name},0,0").riders[0].name == "9"
+}
+
+test "a name may have 40 characters, and no more" {
+  (kind, letter) = (each("rider", "driver"), each("a", "é"))
+  expect city_mistake("rider,Ana,0,0\n{kind},{letter.repeat(40)},1,1") == "none"
+  expect city_mistake("rider,Ana,0,0\n{kind},{letter.repeat(41)},1,1")
+    == "Line 3: a name must have 1 to 40 characters."
 }
 
 test "a city may have 500 riders, and no more" {

@@ -82,8 +82,7 @@ The proofs begin with a city and two plans that have been read, and end with the
 - The text of every figure for empty driving, the letters and the steps. For a chain that strands nobody, its summary, its gist and the name of its verdict. Which chain best shows each lesson.
 - That a moment comes back with its decisions and notes, by the menu, by loading it again, or by Undo. Sheets that are still in the Load plans dialog aren't saved.
 - The drawings and the two invented methods.
-
-The tests see which class a figure has, but nothing checks the color that the style sheets give it.
+- That "Strands a rider" and "Not a saving" are red on the page, and "Not a saving" in the report. A test can't see a drawn color, so style.tests reads their classes' rules from the style sheets. It would miss a rule that recolored them by another selector.
 
 ## The code
 

@@ -100,3 +100,10 @@ test "within a stranding chain, one rider's saving is set against another's dela
   tab.click("Accept chain A")
   expect figures(tab)[1] == "+2 min"
 }
+
+test "the note on stranding chains doesn't push the map down" {
+  tab = open_on(slow_town())
+  before = tab.bounding_box(css("#map"))
+  tab.click("All new")
+  expect tab.bounding_box(css("#map")) == before
+}

@@ -76,11 +76,13 @@ The proofs begin with a city and two plans that have been read, and end with the
 
 **Only tested:**
 
-- That the views and the report show what they're given, for the right chain and blend, and that the table sorts stranding chains last. The tests read them back for two towns that were worked out by hand, in helpers.tests. One is short of cars, and the scoreboard is read for all 32 of its blends. The report is also tested on generated moments.
+- That the views and the report show what they're given, for the right chain and blend, and that the table sorts stranding chains last. The tests read them back for three towns that were worked out by hand, in helpers.tests. One is short of cars, and the scoreboard is read for all 32 of its blends. The report is also tested on generated moments.
 - That a city and a plan say what their sheets say, and that the exported CSV has the proved lines, with the right word for each rider's outcome.
 - That the page's list of accepted chains stays in order with no repeats, which "2 of 5 chains accepted" relies on. The page tests check it after every event.
 - The text of every figure for empty driving, the letters and the steps. For a chain that strands nobody, its summary, its gist and the name of its verdict. Which chain best shows each lesson.
 - That a moment comes back with its decisions and notes, by the menu, by loading it again, or by Undo. Sheets that are still in the Load plans dialog aren't saved.
+- That saved work survives a lack of room. The tests fill Chromium's real storage to drawn levels, before each step of a session.
+- The warning of riders who aren't listed, and that the page fits a phone with the longest names. The report's layout has only been looked at.
 - The drawings and the two invented methods.
 - That "Strands a rider" and "Not a saving" are red on the page, and "Not a saving" in the report. A test can't see a drawn color, so style.tests reads their classes' rules from the style sheets. It would miss a rule that recolored them by another selector.
 

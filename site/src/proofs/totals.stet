@@ -88,11 +88,6 @@ proof fn counted_waits_grow(study: Study, fewer: [Size], more: [Size]) {
 
   sum_of_members(fewer, count, chain => chain_counted_wait(study, chain))
   sum_of_members(more, count, chain => chain_counted_wait(study, chain))
-  sum_le(
-    range_list(0, count),
-    chain => if fewer.has(chain) { chain_counted_wait(study, chain) } else { 0 },
-    chain => if more.has(chain) { chain_counted_wait(study, chain) } else { 0 },
-  )
 }
 
 // No rider is in two chains, so a sum over the chains has each of their riders once.

@@ -13,14 +13,15 @@ It's written in Stet, whose pages are experimental. It has only been tried in Ch
 
 1. Pick an invented moment from the menu, or press **Load plans** for your own.
 2. Select a chain on the map or in the table, to read it swap by swap. **Untangled** pulls all the chains out of the city and straight.
-3. Flip chains between old and new. The map and the three figures follow your blend.
-4. Press **Export** for the blended plan as CSV, and for an HTML report with instructive examples. The page suggests those, and you can change them and add notes.
+3. Flip chains between old and new. The map and the four figures follow your blend.
+4. Set your own limits, and press **Best blend** for the best mix within them.
+5. Press **Export** for the blended plan as CSV, and for an HTML report with instructive examples. The page suggests those, and you can change them and add notes.
 
 Press `?` for the keys.
 
-When you open another moment, the one that you leave stays in the menu with its decisions and notes, until you choose **Forget** there. An invented moment that you haven't touched isn't kept. Sheets that you've edited are a new moment, with no decisions yet, and the earlier version keeps its own.
+When you open another moment, the one that you leave stays in the menu with its decisions, limits and notes, until you choose **Forget** there. An invented moment that you haven't touched isn't kept. Sheets that you've edited are a new moment, with no decisions or limits yet, and the earlier version keeps its own. If you leave the name alone, the new one gets " (edited)" after it, once. Sheets that only differ in layout, such as a blank line, are the same moment and keep their name.
 
-The browser has room for about 5 MB, and the page says so if a save fails. However little room is left, your saved sheets, decisions and notes are only dropped by Forget:
+The browser has room for about 5 MB, and the page says so if a save fails. However little room is left, your saved sheets, decisions, limits and notes are only dropped by Forget:
 
 - If there's no room to keep the moment that you're leaving, by the menu, Load plans, Undo or Redo, the page stays on it, says so, and points to Forget. Forget and Export still work. Load plans keeps its draft, and **Keep draft** puts that aside while you make room.
 - If there's room for the moment that you leave but not for the next, the next opens unsaved. Forget tries again to save it.
@@ -34,7 +35,7 @@ A moment is three CSV sheets: the city, and then each plan.
 
 `x` and `y` count blocks, from 0 to 99. `seconds` is how long a rider has waited, or how long until a driver is free, up to 7200. A blank is 0. The `seconds` column can be left out, but only from a sheet that has no data besides the other four. A city may have 500 riders and 500 drivers.
 
-A name has up to 40 characters, so a UUID fits. Names are compared exactly, so "Car 1" and "car 1" are two drivers. The exported CSV is meant for a spreadsheet, so a name that could run as a formula gets a mark, as in `'@ana`. It leaves `007` unmarked.
+A name has up to 40 characters, so a UUID fits. The maps, in the city, on the cards and in the report, shorten one of over 14 to its first six, "…" and its last six. Names are compared exactly, so "Car 1" and "car 1" are two drivers. The exported CSV is meant for a spreadsheet, so a name that could run as a formula gets a mark, as in `'@ana`. It leaves `007` unmarked.
 
 A plan that uses a rider or a driver twice is refused. A plan needn't list every rider, and one who is missing or has a blank driver has no car. A sheet that's cut short could hide a stranding, so Load plans warns of the riders who are missing, as in "Not listed, so no car: Ben, Cy". It names the first five in the city's order and counts the rest, and the plan can still be loaded.
 
@@ -45,6 +46,25 @@ A plan that uses a rider or a driver twice is refused. A plan needn't list every
 - A chain *strands* a rider who has a car in the old plan and none in the new, even if it serves someone else instead. Its waiting is shown as "Not a saving", and each rider's own waits are still listed.
 - Stranding chains add delays, never savings. If such a chain's change in waiting is above zero, it's added to the blend's, and the chain's summary gives it. Otherwise the chain adds nothing and has no figure. This goes chain by chain, so one's saving can't cancel another's delay.
 - An extra pickup that strands nobody is an easy win, whatever it costs the other riders.
+- A chain's *worst delay* is the most that any of its riders waits longer than in the old plan, or "None". If it strands a rider it's "Stranded", which is worse than any figure. Newly served riders don't count. The blend's is the worst of its chains', and a tie goes to the rider who is first in the city's order.
+
+## Limits, and the best blend
+
+Each limit is blank at first, for none, and equal to a limit is within it.
+
+| Limit | Entry | What's over it |
+|-|-|-|
+| Longest delay | Whole seconds, 0 to 7200 | A chain whose worst delay is greater |
+| Longest wait | The same | A chain with a rider who waits longer than this, and also longer than in the old plan |
+| Extra empty driving | Km with at most one decimal, 0 to 1000 | A blend whose whole change is greater, so one chain's saving can pay for another |
+
+A newly served rider breaks neither limit on time, and a stranded one breaks both. With neither of those set, a stranding chain isn't over.
+
+An entry counts when you press Enter or leave its field. It's digits, with a point before any decimal. Anything else is refused beside the field, which goes back to the earlier limit. Changing a limit flips nothing, and is a step of Undo. Limits are saved with their moment, and work from before there were limits opens with none.
+
+A chain that's over is marked in the table, and its panel names the riders and the limit. It can still be accepted, and the scoreboard, Export and the report then warn, as in "Over your limits: A, F; empty driving by 0.6 km".
+
+**Best blend** replaces your decisions in one step of Undo, and keeps your notes and examples. Among all mixes that strand nobody and keep your limits, it takes the one with the most riders served, then the least waiting, the least empty driving, the fewest chains, and the earliest chains, so that A and D beat B and C. All old always qualifies, and the page says so when nothing beats it. The answer is exact, and comes within two seconds.
 
 ## The rules, and what holds them
 

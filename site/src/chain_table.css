@@ -4,6 +4,7 @@ h2 { margin: 0; font-size: 1rem; }
 .chain-table { min-height: 0; font-size: 0.85rem; }
 @media (min-width: 641px) {
   .chain-table :global(:is(td, th)) { height: auto; padding: 0.3rem 0.5rem; }
+  .chain-table :global(th) { font-size: 0.76rem; }
 }
 .chain-name { display: flex; gap: 0.5rem; align-items: center; }
 

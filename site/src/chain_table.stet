@@ -2,6 +2,7 @@
 import fields
 import extra/data_table
 import ./chain_panel { open_panel }
+import ./delays { Worst }
 import ./effect { Effect, Verdict, easy_wins }
 import ./session
 import ./study { Study }
@@ -9,7 +10,7 @@ import ./words { Figure }
 
 // The table sorts by these fields. It puts a blank last either way, so a chain that strands a rider
 // is never ranked among the savings.
-data Row { chain: Size, verdict: Verdict, riders: Size, wait: Int?, meters: Int }
+data Row { chain: Size, verdict: Verdict, riders: Size, wait: Int?, meters: Int, worst: Int }
 Row is fields.Fields
 
 fn row_of(study: Study, chain: Size) -> Row {
@@ -20,6 +21,11 @@ fn row_of(study: Study, chain: Size) -> Row {
     riders: study.untangled.chains[chain].size,
     wait: effect.wait_change,
     meters: effect.meters_change,
+    worst: match Worst.of_chain(study, chain) {
+      :nobody => 0
+      :delayed(_, seconds) => seconds
+      :stranded(_) => Int.max_value()
+    },
   }
 }
 
@@ -30,11 +36,12 @@ const fills_window = "(min-width: 1050px) and (min-height: 620px)"
 pub view ChainTable() {
   live rows = session.study.chains().map(chain => row_of(session.study, chain))
   live columns = [
-    data_table.column("chain", "Chain", width: 155, cell_class: "card-top"),
-    data_table.column("riders", "Riders", width: 80, cell_class: "wide-only"),
-    data_table.column("wait", "Waiting", width: 108),
-    data_table.column("meters", "Empty driving", width: 120),
-    data_table.column("accept", "Accept", width: 62, cell_class: "card-top", has_data: false),
+    data_table.column("chain", "Chain", width: 146, cell_class: "card-top"),
+    data_table.column("riders", "Riders", width: 68, cell_class: "wide-only"),
+    data_table.column("wait", "Waiting", width: 104),
+    data_table.column("meters", "Empty driving", width: 110),
+    data_table.column("worst", "Worst delay", width: 138),
+    data_table.column("accept", "Accept", width: 58, cell_class: "card-top", has_data: false),
   ]
   live table = data_table.table(@rows, row => "{row.chain}", @columns, is_paged: false)
 
@@ -94,6 +101,7 @@ view Cell(row: Row, field: Str) {
     "riders" => "{row.riders}"
     "wait" => <Toned figure={words.wait_figure(effect)}/>
     "meters" => <Toned figure={words.driving_figure(effect.meters_change, effect.stranded)}/>
+    "worst" => <Toned figure={words.worst_figure(Worst.of_chain(session.study, row.chain))}/>
     else => <input
       type="checkbox"
       role="switch"

@@ -1,5 +1,5 @@
 import test_tabs { css }
-import ./helpers { short_town }
+import ./helpers { paying_town, short_town }
 import ./page_helpers { listed_letters, open_on }
 
 with test_tabs
@@ -25,4 +25,14 @@ test "all the stranding chains sort last, and each row keeps its own figures" {
   expect listed_letters(tab) == "DABCE"
   expect tab.texts(css(".chain-table td:nth-child(3)"))
     == ["0 s", "−6 min", "Not a saving", "Not a saving", "Not a saving"]
+}
+
+test "each chain has its worst delay, and a stranding sorts as worse than any figure" {
+  tab = open_on(paying_town())
+  expect tab.texts(css(".chain-table td:nth-child(5)"))
+    == ["+2 min", "None", "None", "None", "None", "Stranded", "None", "+30 s"]
+  tab.click("Worst delay")
+  expect listed_letters(tab) == "BCDEGHAF"
+  tab.click("Worst delay")
+  expect listed_letters(tab) == "FAHBCDEG"
 }

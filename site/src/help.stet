@@ -18,6 +18,11 @@ pub view Help() {
       " each counts in the blend’s waiting only if its other riders wait longer in all."
     </p>
     <p>
+      <b>"The worst delay"</b>
+      " of a chain or a blend is the most that any of its riders waits longer than in the old plan."
+      " “Stranded” is worse than any figure, and newly served riders don’t count."
+    </p>
+    <p>
       <b>"Easy wins"</b>
       " are the chains that give one more rider a car, or that improve waiting or empty driving and worsen neither."
       " None of them strands anyone."

@@ -119,6 +119,37 @@ pub fn slow_town(has_chain_c: Bool = false, ben: Str = "Ben") -> Study {
   )
 }
 
+// A town where some chains are paid for by one rider.
+//
+//   Chain  Riders    Waiting   Empty driving   Worst delay   New waits
+//   A      Ana, Ben  -60 s     -400 m          Ana, 120 s    180 s, 120 s
+//   B      Cy        -300 s    +600 m                        90 s
+//   C      Dee       -180 s    +400 m                        60 s
+//   D      Eli       -180 s    +400 m                        60 s
+//   E      Fay       picks up  +1400 m                       810 s
+//   F      Gus       strands   -2000 m         Gus
+//   G      Hal       0 s       0 m                           30 s
+//   H      Ivy       +30 s     -400 m          Ivy, 30 s     390 s
+pub fn paying_town(ben: Str = "Ben") -> Study {
+  riders = [
+    rider("Ana", 0, 0, 0), rider(ben, 6, 0, 0), rider("Cy", 0, 20, 0), rider("Dee", 0, 30, 0),
+    rider("Eli", 0, 40, 0), rider("Fay", 0, 50, 600), rider("Gus", 0, 60, 0),
+    rider("Hal", 0, 70, 0), rider("Ivy", 0, 80, 300),
+  ]
+  drivers = [
+    driver("C1", 2, 0, 0), driver("C2", 0, 6, 0), driver("C3", 16, 0, 0), driver("C4", 0, 20, 390),
+    driver("C5", 3, 20, 0), driver("C6", 0, 30, 240), driver("C7", 2, 30, 0),
+    driver("C8", 0, 40, 240), driver("C9", 2, 40, 0), driver("C10", 7, 50, 0),
+    driver("C11", 10, 60, 0), driver("C12", 1, 70, 0), driver("C13", 0, 71, 0),
+    driver("C14", 2, 80, 0), driver("C15", 0, 80, 90),
+  ]
+  Study(
+    City { riders: riders.list(), drivers: drivers.list() },
+    plan_of([0, 2, 3, 5, 7, none, 10, 11, 13]),
+    plan_of([1, 0, 4, 6, 8, 9, none, 12, 14]),
+  )
+}
+
 // As many riders as a sheet may have, who all trade drivers in loops of this size.
 pub fn largest_city(loop_size: Int) -> Study { looped_city(500, loop_size) }
 

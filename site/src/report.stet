@@ -51,6 +51,11 @@ pub fn report(work: Work, study: Study) -> Text {
 
 fn overview(work: Work, study: Study) -> Html {
   scores = Scores.of(study, work.accepted)
+  worst_off: Html = match scores.worst_off {
+    some(name) => " <small>{name}</small>"
+    none => ""
+  }
+
   warning: Html = match blended.stranding_warning(study, work.accepted) {
     some(text) => "<p class='warning'>{text} Stranding chains add delays, never savings.</p>"
     none => ""
@@ -63,6 +68,7 @@ fn overview(work: Work, study: Study) -> Html {
       <div><dt>Riders with a car</dt><dd>{scores.served}</dd></div>
       <div><dt>Waiting</dt><dd>{toned(scores.waiting)}</dd></div>
       <div><dt>Empty driving</dt><dd>{toned(scores.driving)}</dd></div>
+      <div><dt>Worst delay</dt><dd>{toned(scores.worst_delay)}{worst_off}</dd></div>
     </dl>
     {warning}
     """

@@ -21,7 +21,9 @@ fn without_tags(html: Str) -> Text {
 test "the report has the totals, the examples, every chain and every rider" {
   text = without_tags(town_report([0, 2], [2, 3], "See this"))
   expect text.contains("accepts 2 of 5 chains")
-  expect text.contains("Riders with a car 9 of 10 Waiting −3 min Empty driving −0.8 km Instructive")
+  expect text.contains(
+    "Riders with a car 9 of 10 Waiting −3 min Empty driving −0.8 km Worst delay +1 min Fay Instructive"
+  )
   expect text.contains("Chain C: Room for one more Accepted Gus gets a car")
   expect text.contains("C7 takes Fay from C6. Old: 30 s wait, 0.2 km New: 1 min 30 s wait, 0.6 km")
   expect text.contains("Chain D: Trade-off Not accepted")
@@ -36,7 +38,9 @@ test "the report has the totals, the examples, every chain and every rider" {
 test "a report that strands a rider says so, and shows no saving for it" {
   html = town_report([1], [1], "")
   text = without_tags(html)
-  expect text.contains("Waiting 0 s Empty driving −2.2 km This blend strands 1 rider")
+  expect text.contains(
+    "Waiting 0 s Empty driving −2.2 km Worst delay Stranded Dee This blend strands 1 rider"
+  )
   expect text.contains("Dee Stranded no car B new")
   expect html.contains("<rect class='stranded'")
   expect not html.cut_text("Every chain").0.contains("class='good'")
@@ -46,7 +50,7 @@ test "a report counts a stranding chain's delay" {
   town = slow_town()
   text = without_tags(report(Work { ..Work.on("Slow", town), accepted: [0, 1] }, town))
   expect text.contains(
-    "Riders with a car 2 of 3 Waiting +9 min 30 s Empty driving +3.6 km "
+    "Riders with a car 2 of 3 Waiting +9 min 30 s Empty driving +3.6 km Worst delay Stranded Ben "
       + "This blend strands 1 rider whom the old plan serves: Ben. "
       + "Stranding chains add delays, never savings."
   )
@@ -75,7 +79,7 @@ test "a report warns of stranded riders though more are newly served, and praise
   expect without_tags(part(html, "</h1>", "<h2>"))
     == "A blend of two dispatch plans, which accepts 4 of 5 chains. "
       + "Changes are against the old plan, and waiting is summed over the riders who have a car in both. "
-      + "Riders with a car 7 of 9 Waiting −6 min Empty driving −5.2 km "
+      + "Riders with a car 7 of 9 Waiting −6 min Empty driving −5.2 km Worst delay Stranded Cal "
       + "This blend strands 2 riders whom the old plan serves: Cal, Ed. "
       + "Stranding chains add delays, never savings."
   expect not html.cut_text("Every chain").0.contains("class='good'")

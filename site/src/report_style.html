@@ -6,6 +6,7 @@
   h3 small { padding: 0.1rem 0.5rem; border-radius: 1rem; background: #eceff5; font-size: 0.75rem; white-space: nowrap; }
   dl { display: flex; flex-wrap: wrap; gap: 1rem 3rem; }
   dd { margin: 0; font-size: 1.7rem; font-weight: 650; }
+  dd small { font-size: 1rem; font-weight: 400; overflow-wrap: anywhere; }
   .good { color: #0b7a4b; }
   .bad { color: #c8233c; }
   .old { margin-right: 0.6rem; color: #a85a06; }

@@ -30,5 +30,10 @@ pub view Scoreboard() {
       <dd class="figure tone-{scores.driving.tone.name}">{scores.driving.text}</dd>
       <dd>{scores.driving_span}</dd>
     </div>
+    <div id="worst">
+      <dt>"Worst delay"</dt>
+      <dd class="figure tone-{scores.worst_delay.tone.name}">{scores.worst_delay.text}</dd>
+      <dd>{scores.worst_off else "Nobody waits longer"}</dd>
+    </div>
   </dl>
 }

@@ -1,7 +1,7 @@
 import test_tabs { css }
 import ./city { City }
-import ./helpers { driver, plan_of, rider, short_town, slow_town }
-import ./page_helpers { figures, listed_letters, open_on }
+import ./helpers { driver, paying_town, plan_of, rider, short_town, slow_town }
+import ./page_helpers { figures, listed_letters, open_on, worst_delay }
 import ./study { Study }
 import ./words
 
@@ -106,4 +106,13 @@ test "the note on stranding chains doesn't push the map down" {
   before = tab.bounding_box(css("#map"))
   tab.click("All new")
   expect tab.bounding_box(css("#map")) == before
+}
+
+test "the fourth figure is the blend's worst delay, with its rider's name" {
+  tab = open_on(paying_town())
+  expect worst_delay(tab) == ["None", "Nobody waits longer"]
+  tab.click("Easy wins")
+  expect worst_delay(tab) == ["+2 min", "Ana"]
+  tab.click("All new")
+  expect worst_delay(tab) == ["Stranded", "Gus"]
 }

@@ -1,8 +1,9 @@
 // All that the scoreboard says about a blend, so that the view has nothing left to decide.
-import ./measures { counted_wait, gains_car, has_car, loses_car, strands_a_rider }
+import ./delays { Worst }
+import ./measures { counted_wait, gains_car, has_car, loses_car, name_of, strands_a_rider }
 import ./study { Study }
 import ./totals { Totals }
-import ./words { Figure, written_change }
+import ./words { Figure, written_change, written_worst }
 
 pub type Scores {
   pub readonly served: Text,
@@ -12,6 +13,8 @@ pub type Scores {
   pub readonly waiting_caveat: Text?,
   pub readonly driving: Figure,
   pub readonly driving_span: Text,
+  pub readonly worst_delay: Figure,
+  pub readonly worst_off: Text?,
 }
 
 pub fn Scores.of(study: Study, accepted: [Size]) -> Scores {
@@ -43,7 +46,14 @@ pub fn Scores.of(study: Study, accepted: [Size]) -> Scores {
     none => picked_up == 0
   }
 
+  claim result.worst_delay.text.bytes == written_worst(Worst.of_blend(study, accepted))
+  claim match Worst.of_blend(study, accepted) {
+    :nobody => result.worst_off is none
+    :delayed(rider, _) | :stranded(rider) => result.worst_off == name_of(study, rider)
+  }
+
   totals = Totals.of(study, accepted)
+  worst = Worst.of_blend(study, accepted)
   old_meters = totals.meters - totals.meters_change
   Scores {
     served: "{totals.served} of {study.city.riders.size}",
@@ -57,5 +67,7 @@ pub fn Scores.of(study: Study, accepted: [Size]) -> Scores {
     },
     driving: words.driving_figure(totals.meters_change, totals.stranded),
     driving_span: "{words.distance(old_meters)} → {words.distance(totals.meters)}",
+    worst_delay: words.worst_figure(worst),
+    worst_off: worst.rider().map(rider => study.rider_name(rider).text()),
   }
 }

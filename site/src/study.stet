@@ -35,6 +35,14 @@ pub fn Study.chains(self) -> List<Size> {
   List.filled_by(@untangled.chains.size, at => Size(at))
 }
 
+// So is a rider.
+pub fn Study.riders(self) -> List<Size> {
+  claim result.size == @city.riders.size
+  claim every at, rider in result { rider == at }
+
+  List.filled_by(@city.riders.size, at => Size(at))
+}
+
 // Those of the study's chains that are named, each once and in order.
 pub fn Study.chains_among(self, named: [Size]) -> List<Size> {
   claim is_ascending(result)
@@ -80,8 +88,12 @@ pub fn Study.swap(self, rider: Size) -> Swap {
   claim result.old_trip == @trip(@untangled.plans.old_plan, rider)
   claim result.new_trip == @trip(@untangled.plans.new_plan, rider)
 
-  plans = @untangled.plans
-  Swap { rider, old_trip: @trip(plans.old_plan, rider), new_trip: @trip(plans.new_plan, rider) }
+  @swap_in(@untangled.plans.new_plan, rider)
+}
+
+// The same, with another plan, such as a blend, in place of the new one.
+pub fn Study.swap_in(self, plan: Plan, rider: Size) -> Swap {
+  Swap { rider, old_trip: @trip(@untangled.plans.old_plan, rider), new_trip: @trip(plan, rider) }
 }
 
 pub fn Study.swaps(self, chain: Size) -> List<Swap> {

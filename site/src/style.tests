@@ -44,7 +44,7 @@ test "the page gives a stranding chain's words the color for bad news" with test
   tab.click("All new")
   tab.click("Chain B, Strands a rider")
   expect tab.texts(css(".verdict-strands")) == ["Strands a rider", "Strands a rider"]
-  expect tab.texts(css(".chain-table .tone-bad")) == ["Not a saving", "+3.8 km"]
+  expect tab.texts(css(".chain-table .tone-bad")) == ["Not a saving", "+3.8 km", "Stranded"]
   for selector in [".tone-bad", ".verdict-strands"] {
     expect values(page_sheets, selector, "color") == ["var(--bad)"]
   }

@@ -1,4 +1,5 @@
 // How figures are worded and colored, on the page and in what it exports.
+import ./delays { Worst }
 import ./effect { Effect }
 import ./totals { Totals }
 
@@ -33,6 +34,24 @@ pub fn driving_figure(meters_change: Int, stranded: Int) -> Figure {
 
   tone = tone_of(meters_change, stranded)
   Figure { text: signed(meters_change, distance(meters_change.abs())), tone }
+}
+
+pub fn worst_figure(worst: Worst) -> Figure {
+  claim result.text.bytes == written_worst(worst)
+
+  match worst {
+    :nobody => Figure { text: "None", tone: :plain }
+    :delayed(_, seconds) => Figure { text: signed_duration(seconds), tone: :bad }
+    :stranded(_) => Figure { text: "Stranded", tone: :bad }
+  }
+}
+
+pub spec fn written_worst(worst: Worst) -> [u8] {
+  match worst {
+    :nobody => "None".bytes
+    :delayed(_, seconds) => written_change(seconds)
+    :stranded(_) => "Stranded".bytes
+  }
 }
 
 // A chain's effect in a few words.

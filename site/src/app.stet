@@ -5,6 +5,7 @@ import ./chain_table { ChainTable }
 import ./city_map { CityMap }
 import ./commands
 import ./help { Help }
+import ./limit_fields { LimitFields }
 import ./scoreboard { Scoreboard }
 import ./session
 import ./top_bar { TopBar }
@@ -21,7 +22,7 @@ view Page() {
   >
     <TopBar/>
     <main>
-      <div class="stage"><Scoreboard/><CityMap/></div>
+      <div class="stage"><Scoreboard/><LimitFields/><CityMap/></div>
       <div class="side">
         <ChainTable/>
         if session.selected is some(chain) {

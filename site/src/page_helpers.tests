@@ -25,3 +25,13 @@ pub fn listed_letters(tab: BrowserTab) -> Text { tab.texts(css(".chain-table .le
 pub fn accepted_letters(tab: BrowserTab) -> Text {
   tab.texts(css(".chain-table .letter.accepted")).join("")
 }
+
+pub fn pick(tab: BrowserTab, item: Str) {
+  tab.click(css("#moment"))
+  tab.click(css("[role=menuitem]", showing: item))
+}
+
+pub fn set_limit(tab: BrowserTab, field: Str, entry: Str) {
+  tab.type(field, entry)
+  tab.press_in(field, "enter")
+}

@@ -70,6 +70,7 @@ fn overview(work: Work, study: Study) -> Html {
       <div><dt>Empty driving</dt><dd>{toned(scores.driving)}</dd></div>
       <div><dt>Worst delay</dt><dd>{toned(scores.worst_delay)}{worst_off}</dd></div>
     </dl>
+    <p>{work.limits.value.sentence()}</p>
     {warning}
     """
 }

@@ -1,5 +1,7 @@
+import format { Flat }
 import ./city { City, Driver, Rider }
-import ./helpers { Wish, short_town, slow_town, small_town, study_from }
+import ./helpers { Wish, paying_town, short_town, slow_town, small_town, study_from }
+import ./limits { Limits }
 
 fn town_report(accepted: List<Size>, examples: List<Size>, note: Str) -> Text {
   notes = Map.of(examples, chain => (chain, note.text()))
@@ -22,7 +24,7 @@ test "the report has the totals, the examples, every chain and every rider" {
   text = without_tags(town_report([0, 2], [2, 3], "See this"))
   expect text.contains("accepts 2 of 5 chains")
   expect text.contains(
-    "Riders with a car 9 of 10 Waiting −3 min Empty driving −0.8 km Worst delay +1 min Fay Instructive"
+    "Riders with a car 9 of 10 Waiting −3 min Empty driving −0.8 km Worst delay +1 min Fay No limits are set. Instructive"
   )
   expect text.contains("Chain C: Room for one more Accepted Gus gets a car")
   expect text.contains("C7 takes Fay from C6. Old: 30 s wait, 0.2 km New: 1 min 30 s wait, 0.6 km")
@@ -39,7 +41,7 @@ test "a report that strands a rider says so, and shows no saving for it" {
   html = town_report([1], [1], "")
   text = without_tags(html)
   expect text.contains(
-    "Waiting 0 s Empty driving −2.2 km Worst delay Stranded Dee This blend strands 1 rider"
+    "Waiting 0 s Empty driving −2.2 km Worst delay Stranded Dee No limits are set. This blend strands 1 rider"
   )
   expect text.contains("Dee Stranded no car B new")
   expect html.contains("<rect class='stranded'")
@@ -51,10 +53,18 @@ test "a report counts a stranding chain's delay" {
   text = without_tags(report(Work { ..Work.on("Slow", town), accepted: [0, 1] }, town))
   expect text.contains(
     "Riders with a car 2 of 3 Waiting +9 min 30 s Empty driving +3.6 km Worst delay Stranded Ben "
+      + "No limits are set. "
       + "This blend strands 1 rider whom the old plan serves: Ben. "
       + "Stranding chains add delays, never savings."
   )
   expect text.contains("B Strands a rider Not a saving +3.8 km Accepted")
+}
+
+test "the report states the limits" {
+  work = Work { ..Work.on("Any", paying_town()), limits: Flat(Limits { delay: 119, driving: 600 }) }
+  expect without_tags(report(work, paying_town())).contains(
+    "Worst delay None Longest delay: 119 s. Longest wait: no limit. Extra empty driving: 0.6 km."
+  )
 }
 
 test "a note can't add markup" {
@@ -80,6 +90,7 @@ test "a report warns of stranded riders though more are newly served, and praise
     == "A blend of two dispatch plans, which accepts 4 of 5 chains. "
       + "Changes are against the old plan, and waiting is summed over the riders who have a car in both. "
       + "Riders with a car 7 of 9 Waiting −6 min Empty driving −5.2 km Worst delay Stranded Cal "
+      + "No limits are set. "
       + "This blend strands 2 riders whom the old plan serves: Cal, Ed. "
       + "Stranding chains add delays, never savings."
   expect not html.cut_text("Every chain").0.contains("class='good'")

@@ -1,8 +1,10 @@
 // The page's state, and every way to change it.
+import format { Flat }
 import storage
 import extra/undo { History }
 import widgets/toasts
 import ./lessons
+import ./limits { Limits }
 import ./scores { Scores }
 import ./shelf { Shelf }
 import ./work { Source, Work, toggled }
@@ -36,6 +38,7 @@ pub live study = @source.study() else panic("only a source that reads is ever ke
 pub live accepted = @current.accepted
 pub live examples = @current.examples
 pub live notes = @current.notes
+pub live limits = @current.limits.value
 pub live suggestions = lessons.suggestions(@study)
 pub live headings = lessons.headings(@study)
 pub live scores = Scores.of(@study, @accepted)
@@ -66,6 +69,8 @@ pub fn select_neighbor(step: Int) {
 pub fn flip(chain: Size) { accept_only(toggled(@accepted, chain)) }
 
 pub fn accept_only(chains: [Size]) { commit(Work { ..@current, accepted: chains.list() }) }
+
+pub fn set_limits(next: Limits) { commit(Work { ..@current, limits: Flat(next) }) }
 
 pub fn toggle_example(chain: Size) {
   commit(Work { ..@current, examples: toggled(@examples, chain) })

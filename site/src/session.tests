@@ -1,17 +1,12 @@
 import random
 import test_tabs { BrowserTab, becomes_true, css, open_tab }
 import ./helpers { looped_city, short_town, small_town }
-import ./page_helpers { accepted_letters, open_on, open_small_town }
+import ./page_helpers { accepted_letters, open_on, open_small_town, pick }
 import ./study { Study }
 import ./words { letter }
 import ./work { Source }
 
 with test_tabs
-
-fn pick(tab: BrowserTab, item: Str) {
-  tab.click(css("#moment"))
-  tab.click(css("[role=menuitem]", showing: item))
-}
 
 test "an invented moment is as it was left, after a look at another" {
   tab = open_tab("/")

@@ -1,8 +1,10 @@
 // What the analyst has loaded and decided. This is what the browser keeps between visits.
+import format { Flat }
 import json { Json }
 import ./city { City }
 import ./invent { Setting }
 import ./lessons
+import ./limits { Limits }
 import ./sheets { Mistake }
 import ./study { Study, is_ascending }
 
@@ -67,12 +69,14 @@ fn unlisted_warning(names: [Text]) -> Text? {
 }
 
 // `examples` are the chains that the report will show, and `notes` are the analyst's words on them.
+// The limits are flat so that work with none takes no more room than before, in a full browser.
 pub data Work {
   title: Text,
   source: Source,
   accepted: List<Size> = [],
   examples: List<Size> = [],
   notes: Map<Size, Text> = Map(),
+  limits: Flat<Limits> = Flat(Limits {}),
 }
 
 pub Work is Json

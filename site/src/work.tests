@@ -40,6 +40,19 @@ test "saved work is refused if either list has a chain twice, out of order or un
   expect Work.from_saved(json.encode(sound)) == sound
 }
 
+// This is as the page saved it before there were limits.
+const earlier_save =
+  `{"title":"Mine","source":{"city":"kind,name,x,y,seconds\nrider,Ana,0,0,0\ndriver,C1,1,0,0\n",`
+    + `"old_plan":"rider,driver\nAna,\n","new_plan":"rider,driver\nAna,C1\n"},`
+    + `"accepted":[0],"examples":[0],"notes":[[0,"See this"]]}`
+
+test "work from before there were limits opens whole, and takes no more room than it did" {
+  work = Work.from_saved(earlier_save) else panic("it opens")
+  expect (work.title, work.accepted, work.examples, work.notes.get(0), work.limits.value)
+    == ("Mine", [0], [0], "See this", Limits {})
+  expect json.encode(work).size <= earlier_save.size
+}
+
 type Listing = missing | blank | served
 type Listings = List<Listing> where 1 <= it.size <= 25
 

@@ -1,5 +1,6 @@
 // The selected chain, step by step.
 import icons { Icon }
+import ./breaches
 import ./effect { Effect }
 import ./session
 import ./story
@@ -23,6 +24,9 @@ pub view ChainPanel(chain: Size) {
     <p class="summary" class.warning-box={effect.stranded > 0}>
       {story.summary(session.study, chain)}
     </p>
+    for reason in breaches.reasons(session.study, chain, session.limits) {
+      <p class="over tone-bad">{reason}</p>
+    }
     <div class="columns-key" aria-hidden="true">
       <span><b class="old-plan">"Old"</b>" / "<b class="new-plan">"New"</b></span>
       <span>"Wait"</span>

@@ -7,6 +7,8 @@ h2 { margin: 0; font-size: 1rem; }
   .chain-table :global(th) { font-size: 0.76rem; }
 }
 .chain-name { display: flex; gap: 0.5rem; align-items: center; }
+.over { position: relative; margin-right: 0.3rem; padding: 0 0.3rem; font-size: 0.72rem; pointer-events: none; }
+.over + span { display: inline-block; }
 
 /* The first column sorts by a number, but what it shows is a name. */
 .chain-table :global(th:first-child) { text-align: start; }

@@ -1,6 +1,7 @@
 // Every chain in a table, with a switch to accept each.
 import fields
 import extra/data_table
+import ./breaches
 import ./chain_panel { open_panel }
 import ./delays { Worst }
 import ./effect { Effect, Verdict, easy_wins }
@@ -37,10 +38,10 @@ pub view ChainTable() {
   live rows = session.study.chains().map(chain => row_of(session.study, chain))
   live columns = [
     data_table.column("chain", "Chain", width: 146, cell_class: "card-top"),
-    data_table.column("riders", "Riders", width: 68, cell_class: "wide-only"),
+    data_table.column("riders", "Riders", width: 74, cell_class: "wide-only"),
     data_table.column("wait", "Waiting", width: 104),
     data_table.column("meters", "Empty driving", width: 110),
-    data_table.column("worst", "Worst delay", width: 138),
+    data_table.column("worst", "Worst delay", width: 138, cell_class: "wrap"),
     data_table.column("accept", "Accept", width: 58, cell_class: "card-top", has_data: false),
   ]
   live table = data_table.table(@rows, row => "{row.chain}", @columns, is_paged: false)
@@ -101,7 +102,12 @@ view Cell(row: Row, field: Str) {
     "riders" => "{row.riders}"
     "wait" => <Toned figure={words.wait_figure(effect)}/>
     "meters" => <Toned figure={words.driving_figure(effect.meters_change, effect.stranded)}/>
-    "worst" => <Toned figure={words.worst_figure(Worst.of_chain(session.study, row.chain))}/>
+    "worst" => {
+      if breaches.is_over(session.study, row.chain, session.limits) {
+        <span class="over badge danger">"Over"<span class="sr-only">" your limits:"</span></span>
+      }
+      <Toned figure={words.worst_figure(Worst.of_chain(session.study, row.chain))}/>
+    }
     else => <input
       type="checkbox"
       role="switch"

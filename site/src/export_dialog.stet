@@ -19,6 +19,9 @@ pub view ExportButton() {
       if blended.stranding_warning(session.study, session.accepted) is some(warning) {
         <p class="alert danger">{warning}</p>
       }
+      if session.limits_warning is some(warning) {
+        <p class="limits-warning alert danger">{warning}</p>
+      }
       if not session.study.chains().is_empty() { <Examples/> }
       <footer>
         <button class="ghost" on.click={@is_open = false}>"Close"</button>

@@ -23,6 +23,14 @@ pub view Help() {
       " “Stranded” is worse than any figure, and newly served riders don’t count."
     </p>
     <p>
+      <b>"Your limits"</b>
+      " belong to the moment, and a blank is no limit. Equal to a limit is within it."
+      " A chain is over the longest delay if its worst delay is greater, and over the longest wait if a rider waits longer than that, and also longer than in the old plan."
+      " A newly served rider breaks neither, and a stranded one breaks both."
+      " Extra empty driving caps the whole blend’s change, so one chain’s saving can pay for another."
+      " Changing a limit flips nothing. You can still go over one, and the scoreboard, Export and the report then warn."
+    </p>
+    <p>
       <b>"Easy wins"</b>
       " are the chains that give one more rider a car, or that improve waiting or empty driving and worsen neither."
       " None of them strands anyone."

@@ -1,5 +1,6 @@
 // What the figures mean, rider by rider, for claims to use. None of this is built, and it reads the
 // city and the plans for itself, so that a slip in the code can't change it too.
+import ./limits { Limits }
 import ./plan { Plan }
 import ./study { Study }
 
@@ -100,6 +101,38 @@ pub spec fn is_in_uncounted_chain(study: Study, rider: Int) -> Bool {
 // A rider's part in the blend's change in waiting.
 pub spec fn counted_wait(study: Study, plan: Plan, rider: Int) -> Int {
   if is_in_uncounted_chain(study, rider) { 0 } else { extra_wait(study, plan, rider) }
+}
+
+spec fn whole_wait(study: Study, plan: Plan, rider: Int) -> Int {
+  (blocks, seconds) = approach(study, plan, rider)
+  (study.city.riders.get(rider)?.waited else 0) + seconds + 30 * blocks
+}
+
+pub spec fn breaks_delay(study: Study, plan: Plan, rider: Int, limits: Limits) -> Bool {
+  most = limits.delay else return false
+  loses_car(study, plan, rider) or extra_wait(study, plan, rider) > most
+}
+
+pub spec fn breaks_wait(study: Study, plan: Plan, rider: Int, limits: Limits) -> Bool {
+  most = limits.wait else return false
+  loses_car(study, plan, rider)
+    or (whole_wait(study, plan, rider) > most and extra_wait(study, plan, rider) > 0)
+}
+
+pub spec fn is_rider_over(study: Study, plan: Plan, rider: Int, limits: Limits) -> Bool {
+  breaks_delay(study, plan, rider, limits) or breaks_wait(study, plan, rider, limits)
+}
+
+pub spec fn is_chain_over(study: Study, chain: Size, limits: Limits) -> Bool {
+  any rider in riders_of(study, chain) {
+    is_rider_over(study, study.untangled.plans.new_plan, rider, limits)
+  }
+}
+
+pub spec fn keeps_limits(study: Study, plan: Plan, limits: Limits) -> Bool {
+  meters = range_list(0, study.city.riders.size).sum(rider => extra_meters(study, plan, rider))
+  (every rider in 0..study.city.riders.size { not is_rider_over(study, plan, rider, limits) })
+    and (limits.driving is none or (limits.driving is some(most) and meters <= most))
 }
 
 pub spec fn name_of(study: Study, rider: Int) -> Text {

@@ -35,3 +35,6 @@ pub fn set_limit(tab: BrowserTab, field: Str, entry: Str) {
   tab.type(field, entry)
   tab.press_in(field, "enter")
 }
+
+// What the scoreboard says of a blend that's over its limits, and Export too if it's open.
+pub fn warnings(tab: BrowserTab) -> List<Text> { tab.texts(css(".limits-warning")) }

@@ -1,6 +1,7 @@
 // The report that's exported: one HTML file that needs nothing else, to send round or print.
 import markup
 import ./blended { Assignment }
+import ./breaches
 import ./drawing { Pin, sketch_chain }
 import ./effect { Effect }
 import ./geometry { Grid }
@@ -61,6 +62,12 @@ fn overview(work: Work, study: Study) -> Html {
     none => ""
   }
 
+  limits = work.limits.value
+  limits_warning: Html = match breaches.limits_warning(study, work.accepted, limits) {
+    some(text) => "<p class='warning'>{text}</p>"
+    none => ""
+  }
+
   """
     <p>A blend of two dispatch plans, which accepts {work.accepted.size} of {study.chains().size.with_noun("chain", "chains")}.
     Changes are against the old plan, and waiting is summed over the riders who have a car in both.</p>
@@ -70,7 +77,8 @@ fn overview(work: Work, study: Study) -> Html {
       <div><dt>Empty driving</dt><dd>{toned(scores.driving)}</dd></div>
       <div><dt>Worst delay</dt><dd>{toned(scores.worst_delay)}{worst_off}</dd></div>
     </dl>
-    <p>{work.limits.value.sentence()}</p>
+    <p>{limits.sentence()}</p>
+    {limits_warning}
     {warning}
     """
 }

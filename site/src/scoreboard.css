@@ -7,6 +7,9 @@ dd { display: flex; flex-wrap: wrap; gap: 0.3rem; align-items: center; min-heigh
 dd:last-child { line-height: 0.875rem; overflow-wrap: anywhere; }
 .figure { font-size: 1.7rem; font-weight: 650; line-height: 1.3; letter-spacing: -0.02em; font-variant-numeric: tabular-nums; }
 
+.standing { margin: -0.3rem 0 -0.5rem; padding-top: 0.4rem; border-top: 1px solid var(--border); }
+.standing p { max-height: 2.5lh; margin: 0; overflow-y: auto; font-size: 0.87rem; font-weight: 600; }
+
 @container (max-width: 860px) {
   .scoreboard > div { display: grid; grid-row: span 3; grid-template-rows: subgrid; align-items: start; padding: 0 0 0 0.6rem; }
   dt, dd, .badge { font-size: 0.72rem; }

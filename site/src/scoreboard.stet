@@ -1,4 +1,5 @@
 // The blended plan's figures, against the old plan's.
+import ./limits { Limits }
 import ./session
 
 pub view Scoreboard() {
@@ -36,4 +37,15 @@ pub view Scoreboard() {
       <dd>{scores.worst_off else "Nobody waits longer"}</dd>
     </div>
   </dl>
+
+  // This line is always there, so that a warning doesn't push the map down.
+  <div class="standing" role="status">
+    if session.limits_warning is some(warning) {
+      <p class="limits-warning tone-bad" tabindex="0">{warning}</p>
+    } else if session.limits == Limits {} {
+      <p class="muted">"No limits set"</p>
+    } else {
+      <p class="muted">"Within your limits"</p>
+    }
+  </div>
 }

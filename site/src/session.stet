@@ -3,6 +3,7 @@ import format { Flat }
 import storage
 import extra/undo { History }
 import widgets/toasts
+import ./breaches
 import ./lessons
 import ./limits { Limits }
 import ./scores { Scores }
@@ -42,6 +43,7 @@ pub live limits = @current.limits.value
 pub live suggestions = lessons.suggestions(@study)
 pub live headings = lessons.headings(@study)
 pub live scores = Scores.of(@study, @accepted)
+pub live limits_warning = breaches.limits_warning(@study, @accepted, @limits)
 pub live earlier_work = @shelved.value.works.filter(it => it.source != @source)
 pub live can_undo = @history.can_undo()
 pub live can_redo = @history.can_redo()

@@ -60,6 +60,7 @@ pub view ChainTable() {
       <div class="segmented" role="group" aria-label="Accept">
         <Preset chains={[]}>"All old"</Preset>
         <Preset chains={easy_wins(session.study)}>"Easy wins"</Preset>
+        <button class="small" aria-pressed={session.accepted == session.best} on.click={session.accept_best()}>"Best blend"</button>
         <Preset chains={session.study.chains()}>"All new"</Preset>
       </div>
     </header>

@@ -36,6 +36,12 @@ pub view Help() {
       " None of them strands anyone."
     </p>
     <p>
+      <b>"Best blend"</b>
+      " replaces your decisions with the best of all the mixes that strand nobody and keep your limits."
+      " That’s the one with the most riders served, then the least waiting, the least empty driving, the fewest chains and the earliest."
+      " Your notes and examples stay, and one Undo takes it back."
+    </p>
+    <p>
       <b>"In the invented moments,"</b>
       " the old method gives the nearest car to whoever has waited longest."
       " The new one matches everyone at once by estimated arrival, and gives up on a rider who would cost too much."

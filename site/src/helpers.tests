@@ -164,6 +164,34 @@ pub fn looped_city(size: Size, loop_size: Int) -> Study {
   Study(city, plan_of(in_order), plan_of(shifted))
 }
 
+// Each of these 250 chains saves waiting at a cost in driving.
+pub fn costly_city() -> Study {
+  city = City {
+    riders: List.filled_by(250, n => rider("R{n + 1}", 0, 0, 0)),
+    drivers: List.filled_by(250, n => driver("O{n + 1}", 0, 0, 3000 + 13 * (n + 1)))
+      + List.filled_by(250, n => driver("N{n + 1}", (n + 1) % 100, 1, 0)),
+  }
+
+  old_drivers = List.filled_by(250, n => some(Size(n)))
+  Study(city, plan_of(old_drivers), plan_of(List.filled_by(250, n => some(Size(n + 250)))))
+}
+
+// Nearly the most work that Best blend can have. Each of these loops of two saves a drive across
+// the city for both riders, and every other driver could cross it for a rider who has no car.
+pub fn hardest_city(loops: Int) -> Study {
+  city = City {
+    riders: List.filled_by(500, n => rider("R{n}", 99 * (n % 2), 99 * (n % 2), 0)),
+    drivers: List.filled_by(500, n => {
+      driver("D{n}", 99 - 99 * (n % 2), (99 - 99 * (n % 2) - n % 5).abs(), n * n % 7200)
+    }),
+  }
+
+  pickups = 500 - 2 * loops
+  old_drivers = List.filled_by(500, n => if n < pickups { none } else { some(Size(n)) })
+  new_drivers = List.filled_by(500, n => some(Size(if n < pickups { n } else { n ^ 1 })))
+  Study(city, plan_of(old_drivers), plan_of(new_drivers))
+}
+
 pub fn rider(name: Str, x: Street, y: Street, waited: Seconds) -> Rider {
   Rider { name, at: Corner { x, y }, waited }
 }

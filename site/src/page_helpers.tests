@@ -15,7 +15,9 @@ pub fn open_on(study: Study) -> BrowserTab {
 pub fn open_small_town() -> BrowserTab { open_on(small_town()) }
 
 // The riders who have a car, the change in waiting, and the change in empty driving.
-pub fn figures(tab: BrowserTab) -> List<Text> { tab.texts(css(".scoreboard > :not(#worst) .figure")) }
+pub fn figures(tab: BrowserTab) -> List<Text> {
+  tab.texts(css(".scoreboard > :not(#worst) .figure"))
+}
 
 // The blend's worst delay, and whose it is.
 pub fn worst_delay(tab: BrowserTab) -> List<Text> { tab.texts(css("#worst dd")) }

@@ -3,6 +3,7 @@ import format { Flat }
 import storage
 import extra/undo { History }
 import widgets/toasts
+import ./best { best_blend }
 import ./breaches
 import ./lessons
 import ./limits { Limits }
@@ -44,6 +45,7 @@ pub live suggestions = lessons.suggestions(@study)
 pub live headings = lessons.headings(@study)
 pub live scores = Scores.of(@study, @accepted)
 pub live limits_warning = breaches.limits_warning(@study, @accepted, @limits)
+pub live best = best_blend(@study, @limits)
 pub live earlier_work = @shelved.value.works.filter(it => it.source != @source)
 pub live can_undo = @history.can_undo()
 pub live can_redo = @history.can_redo()
@@ -71,6 +73,11 @@ pub fn select_neighbor(step: Int) {
 pub fn flip(chain: Size) { accept_only(toggled(@accepted, chain)) }
 
 pub fn accept_only(chains: [Size]) { commit(Work { ..@current, accepted: chains.list() }) }
+
+pub fn accept_best() {
+  accept_only(@best)
+  if @best.is_empty() { toasts.show("Nothing beats All old.") }
+}
 
 pub fn set_limits(next: Limits) { commit(Work { ..@current, limits: Flat(next) }) }
 

@@ -33,7 +33,7 @@ dialog.wide-dialog { width: min(62rem, 100vw - 1.5rem); max-width: none; }
   .app { height: 100dvh; }
   .side > .chains { max-height: 50%; }
   .side > .panel { flex: 1 1 0; order: 0; overflow-y: auto; }
-  .app > main { grid-template: minmax(0, 1fr) / minmax(0, 1fr) 40rem; min-height: 0; }
+  .app > main { grid-template: minmax(0, 1fr) / minmax(0, 1fr) 40.5rem; min-height: 0; }
 }
 
 @media (max-width: 640px) {

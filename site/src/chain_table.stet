@@ -1,5 +1,7 @@
 // Every chain in a table, with a switch to accept each.
+import browser
 import fields
+import icons { Icon }
 import extra/data_table
 import ./breaches
 import ./chain_panel { open_panel }
@@ -34,17 +36,33 @@ fn row_of(study: Study, chain: Size) -> Row {
 // scroll the whole page, away from the chain's panel.
 const fills_window = "(min-width: 1050px) and (min-height: 620px)"
 
+// Where the table has rows that are scrolled out of its box. Many browsers hide the scroll bar.
+type Hidden = nowhere | above | below
+
+fn hidden_in(box: HTMLElement) -> Hidden {
+  beyond = F64(box.scroll_height - box.client_height)
+  if beyond - box.scroll_top > 1.0 { :below } else if beyond > 1.0 { :above } else { :nowhere }
+}
+
 pub view ChainTable() {
+  var hidden = Hidden.nowhere
   live rows = session.study.chains().map(chain => row_of(session.study, chain))
   live columns = [
     data_table.column("chain", "Chain", width: 146, cell_class: "card-top"),
     data_table.column("riders", "Riders", width: 74, cell_class: "wide-only"),
-    data_table.column("wait", "Waiting", width: 104),
+    data_table.column("wait", "Waiting", width: 108),
     data_table.column("meters", "Empty driving", width: 110),
-    data_table.column("worst", "Worst delay", width: 138, cell_class: "wrap"),
+    data_table.column("worst", "Worst delay", width: 134, cell_class: "wrap"),
     data_table.column("accept", "Accept", width: 58, cell_class: "card-top", has_data: false),
   ]
   live table = data_table.table(@rows, row => "{row.chain}", @columns, is_paged: false)
+
+  fn watch(box: HTMLElement) {
+    observer = ResizeObserver(_ => @hidden = hidden_in(box))
+    observer.observe(box)
+    observer.observe(box.query_selector("table") else panic("the box holds the table"))
+    box.on_scroll(_ => @hidden = hidden_in(box))
+  }
 
   // A chain that's selected on the map or by a key may be scrolled out of the table.
   task reveal_selected {
@@ -60,7 +78,13 @@ pub view ChainTable() {
       <div class="segmented" role="group" aria-label="Accept">
         <Preset chains={[]}>"All old"</Preset>
         <Preset chains={easy_wins(session.study)}>"Easy wins"</Preset>
-        <button class="small" aria-pressed={session.accepted == session.best} on.click={session.accept_best()}>"Best blend"</button>
+        <button
+          class="small"
+          aria-pressed={session.accepted == session.best}
+          on.click={session.accept_best()}
+        >
+          "Best blend"
+        </button>
         <Preset chains={session.study.chains()}>"All new"</Preset>
       </div>
     </header>
@@ -70,9 +94,16 @@ pub view ChainTable() {
       id="chain-table"
       class="chain-table"
       empty="The two plans agree on every rider."
+      on.mount={watch(element)}
     >
       view cell(row, field) { <Cell row={row} field={field}/> }
     </data_table.Table>
+    if @hidden != :nowhere {
+      <p class="more">
+        <Icon name={if @hidden == :below { icons.arrow_down } else { icons.arrow_up }}/>
+        "More chains {@hidden.name}. Scroll to see all {@rows.size}."
+      </p>
+    }
   </section>
 }
 

@@ -1,6 +1,6 @@
-import test_tabs { css }
-import ./helpers { paying_town, short_town }
-import ./page_helpers { listed_letters, open_on }
+import test_tabs { becomes_true, css }
+import ./helpers { costly_city, paying_town, short_town }
+import ./page_helpers { listed_letters, open_on, pick }
 
 with test_tabs
 
@@ -35,4 +35,27 @@ test "each chain has its worst delay, and a stranding sorts as worse than any fi
   expect listed_letters(tab) == "BCDEGHAF"
   tab.click("Worst delay")
   expect listed_letters(tab) == "FAHBCDEG"
+}
+
+test "the table says that it has more rows, just when some are out of view" {
+  set_time_limit(2m)
+  tab = open_on(costly_city())
+  tab.resize(1440, 900)
+  expect becomes_true(5s, () => tab.is_visible("More chains below. Scroll to see all 250."))
+  tab.press("k")
+  expect becomes_true(5s, () => tab.is_visible("More chains above. Scroll to see all 250."))
+  pick(tab, "Quiet night")
+  expect becomes_true(5s, () => tab.count(css(".more")) == 0)
+
+  pick(tab, "Weekday morning")
+  tab.resize(1440, 1200)
+  expect becomes_true(5s, () => tab.count(css(".more")) == 0)
+  tab.resize(1440, 700)
+  expect becomes_true(5s, () => tab.is_visible("More chains below. Scroll to see all 10."))
+
+  // Neither the box's size nor its scrolling changes here.
+  tab.press("k")
+  expect becomes_true(5s, () => tab.is_visible("More chains above. Scroll to see all 10."))
+  pick(tab, "Small town")
+  expect becomes_true(5s, () => tab.is_visible("More chains below. Scroll to see all 250."))
 }

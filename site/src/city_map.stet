@@ -137,12 +137,17 @@ view Backing(chain: Size, card: Card) {
       {verdict.label}
     </text>
     for at, pin in card.sketch.pins key at {
+      name = words.shortened(pin.name)
+
+      // A longer name is squeezed, so that it doesn't run into the next.
       <text
         class="caption"
+        textLength={if name.char_count() > 11 { some(78.0 * size) } else { none }}
+        lengthAdjust="spacingAndGlyphs"
         x={pin.at.x}
         y={pin.at.y + size * if pin.is_rider() { 26.0 } else { -14.0 }}
       >
-        {words.shortened(pin.name, 11)}
+        {name}
       </text>
     }
   </g>
@@ -154,7 +159,7 @@ view Names(sketch: Sketch) {
       class="name"
       x={label.at.x}
       y={label.at.y + 5.0}
-      textLength={label.fitted_width()}
+      textLength={label.fitted_width}
       lengthAdjust="spacingAndGlyphs"
     >
       {label.text}

@@ -1,6 +1,6 @@
-import test_tabs { css, wait }
+import test_tabs { becomes_true, css, wait }
 import ./city { City }
-import ./helpers { driver, plan_of, rider, short_town }
+import ./helpers { driver, paying_town, plan_of, rider, short_town }
 import ./page_helpers { open_on }
 import ./study { Study }
 
@@ -33,4 +33,24 @@ test "a long name at the city's edge isn't cut off" {
   for name in names {
     expect map.x <= name.x and name.x + name.width <= map.x + map.width
   }
+}
+
+test "a long name is shortened on the maps, and nowhere else" {
+  set_time_limit(2m)
+  (name, short) = ("123e4567-e89b-12d3-a456-426614174000", "123e45…174000")
+  tab = open_on(paying_town(ben: name))
+  tab.click("Chain A, Clear gain")
+  expect tab.texts(css(".frame .name")) == ["C2", "Ana", "C1", short, "C3"]
+  expect tab.texts(css(".sentence"))[1] == "C1 takes {name} from C3."
+  tab.click("Untangled")
+  wait(2s)
+  expect tab.texts(css("#chain-0 .caption")) == ["C2", "Ana", "C1", short, "C3"]
+
+  tab.click("Export")
+  tab.click("Download the plan (CSV)")
+  tab.click("Download the report (HTML)")
+  expect becomes_true(5s, () => tab.downloads().size == 2)
+  [plan, report] = tab.downloads().map(file => file.text()) else panic("there are two")
+  expect plan.contains("\n{name},C3,") and not plan.contains(short)
+  expect report.contains(">{short}</text>") and report.contains("C1 takes {name} from C3.")
 }

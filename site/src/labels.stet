@@ -1,19 +1,14 @@
 // Finds room for each pin's name.
 import ./drawing { Pin }
 import ./geometry { Point }
+import ./words
 
-// A name's width is estimated from its length. Beyond this many characters that can be far out, so
-// the name is drawn to fit the estimate.
-const longest_unfitted = 30
+// A name's width is estimated from its length.
 const letter_width = 8.5
 
-// `at` is the middle of the text.
-pub data Label { text: Text, at: Point }
-
-pub fn Label.fitted_width(self) -> F64? {
-  length = @text.char_count()
-  if length > longest_unfitted { letter_width * F64(length) } else { none }
-}
+// `at` is the middle of the text. A shortened name may be a code in capitals, for which the
+// estimate is far out, so it's drawn to fit that.
+pub data Label { text: Text, at: Point, fitted_width: F64? }
 
 data Space { middle: Point, width: F64, height: F64 }
 
@@ -24,18 +19,24 @@ pub fn labels_for(pins: [Pin], scale: F64, across: F64 = geometry.width) -> List
   var taken = pins.map(pin => Space { middle: pin.at, width: size, height: size })
   var labels = List<Label>()
   for pin in pins {
-    choices = spaces_around(pin, size).map(space => space.within(across))
+    text = words.shortened(pin.name)
+    width = letter_width * F64(text.char_count())
+    choices = spaces_around(pin, size, width).map(space => space.within(across))
     best = choices.min_by(choice => taken.sum(other => overlap(choice, other)))
       else panic("a pin has four sides")
     taken.push(best)
-    labels.push(Label { text: pin.name, at: best.middle })
+    labels.push(Label {
+      text,
+      at: best.middle,
+      fitted_width: if text == pin.name { none } else { width },
+    })
   }
 
   labels
 }
 
-fn spaces_around(pin: Pin, pin_size: F64) -> List<Space> {
-  (width, height) = (letter_width * F64(pin.name.char_count()) + 8.0, 16.0)
+fn spaces_around(pin: Pin, pin_size: F64, text_width: F64) -> List<Space> {
+  (width, height) = (text_width + 8.0, 16.0)
   (across, down) = ((pin_size + width) / 2.0 + 3.0, (pin_size + height) / 2.0 + 2.0)
   [(0.0, down), (0.0, -down), (across, 0.0), (-across, 0.0)].map(((x, y)) => Space {
     middle: pin.at.moved(x, y),

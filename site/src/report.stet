@@ -137,7 +137,7 @@ fn pin_shape(pin: Pin) -> Html {
 
 fn label_shape(label: Label) -> Html {
   (x, y) = (label.at.x.to_fixed(1), (label.at.y + 5.0).to_fixed(1))
-  width = label.fitted_width() else return "<text x='{x}' y='{y}'>{label.text}</text>"
+  width = label.fitted_width else return "<text x='{x}' y='{y}'>{label.text}</text>"
   "<text x='{x}' y='{y}' textLength='{width.to_fixed(1)}' lengthAdjust='spacingAndGlyphs'>{label.text}</text>"
 }
 

@@ -182,8 +182,10 @@ test "every name on an example's map is within it" (wishes: List<Wish>, seed: u1
       middle = label.cut('\'').0.to_float() else panic("a label has a position")
 
       // A letter is about 8 wide.
-      expect 4.0 * F64(width) <= middle <= map_width - 4.0 * F64(width)
-      expect label.contains("textLength='{(8.5 * F64(width)).to_fixed(1)}'") == (width > 30)
+      shown = part(label, ">", "<").char_count()
+      expect shown == (if width > 14 { 13 } else { width })
+      expect 4.0 * F64(shown) <= middle <= map_width - 4.0 * F64(shown)
+      expect label.contains("textLength='110.5'") == (width > 14)
     }
   }
 }

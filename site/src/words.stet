@@ -108,12 +108,16 @@ pub fn letter(chain: Size) -> Text {
   if chain < 26 { last } else { letter(chain / 26 - 1) + last }
 }
 
-pub fn shortened(name: Str, most: Size) -> Text {
-  if name.char_count() <= most { return name }
-  var kept = ""
+// A long name as a map shows it. Both ends are kept, since names often differ only at one.
+pub fn shortened(name: Str) -> Text {
+  count = name.char_count()
+  if count <= 14 { return name }
+  var kept = "", at = 0
   for character in name.chars {
-    if kept.char_count() + 1 < most { kept.push_char(character) }
+    if at == 6 { kept.add("…") }
+    if at < 6 or at >= count - 6 { kept.push_char(character) }
+    at += 1
   }
 
-  "{kept}…"
+  kept
 }

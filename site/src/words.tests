@@ -10,4 +10,5 @@ expect driving_figure(-400, 0) == Figure { text: "−0.4 km", tone: :good }
 expect driving_figure(-400, 1) == Figure { text: "−0.4 km", tone: :plain }
 expect driving_figure(400, 1) == Figure { text: "+0.4 km", tone: :bad }
 
-expect shortened("Zoë", 3) == "Zoë" and shortened("Zoë Lee", 4) == "Zoë…"
+expect shortened("Zoë Montgomery") == "Zoë Montgomery"
+expect shortened("Zoë de la Muñoz") == "Zoë de… Muñoz"

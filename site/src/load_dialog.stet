@@ -9,6 +9,9 @@ import ./work { Check, Source, Work }
 // Five hundred riders and drivers take a tenth of this.
 const largest_file = 500_000
 
+// This tells changed sheets from the moment whose name they still have.
+const edited = " (edited)"
+
 pub view LoadButton() {
   var is_open = false
   var title = ""
@@ -16,12 +19,14 @@ pub view LoadButton() {
 
   // The moment that the draft began as. A draft outlasts Escape, so that a slip loses nothing.
   var origin: Source? = none
+  var origin_title = ""
   var was_refused = false
   live checks = @draft.check()
 
   fn open() {
     if @origin != session.source {
       (@title, @draft, @origin) = (session.title, session.source, session.source)
+      @origin_title = session.title
     }
 
     (@is_open, @was_refused) = (true, false)
@@ -31,7 +36,11 @@ pub view LoadButton() {
 
   fn load() {
     study = @draft.study() else return
-    work = Work.on(if @title.is_blank() { "Untitled moment" } else { @title.trim() }, study)
+    var work = Work.on(if @title.is_blank() { "Untitled moment" } else { @title.trim() }, study)
+    if work.source != @origin and work.title == @origin_title and not work.title.ends_with(edited) {
+      work.title += edited
+    }
+
     if session.open(work) { close() } else { @was_refused = true }
   }
 

@@ -40,3 +40,9 @@ pub fn set_limit(tab: BrowserTab, field: Str, entry: Str) {
 
 // What the scoreboard says of a blend that's over its limits, and Export too if it's open.
 pub fn warnings(tab: BrowserTab) -> List<Text> { tab.texts(css(".limits-warning")) }
+
+// Pasting is far quicker than typing.
+pub fn fill(tab: BrowserTab, field: Str, text: Str) {
+  tab.type(field, "")
+  tab.paste(field, text)
+}

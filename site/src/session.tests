@@ -1,7 +1,7 @@
 import random
 import test_tabs { BrowserTab, becomes_true, css, open_tab }
 import ./helpers { looped_city, short_town, small_town }
-import ./page_helpers { accepted_letters, open_on, open_small_town, pick }
+import ./page_helpers { accepted_letters, fill, open_on, open_small_town, pick }
 import ./study { Study }
 import ./words { letter }
 import ./work { Source }
@@ -61,12 +61,6 @@ test "earlier work can be forgotten, and that can be taken back" {
   tab.reload()
   tab.click(css("#moment"))
   expect tab.count(css("[role=menuitem]", showing: "Small town")) == Int(is_kept)
-}
-
-// Pasting is far quicker than typing.
-fn fill(tab: BrowserTab, field: Str, text: Str) {
-  tab.type(field, "")
-  tab.paste(field, text)
 }
 
 fn load(tab: BrowserTab, name: Str, moment: Study) {

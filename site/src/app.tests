@@ -1,6 +1,8 @@
 import test_tabs { becomes_true, css, open_tab, wait }
-import ./helpers { largest_city, slow_town, small_town }
-import ./page_helpers { accepted_letters, figures, listed_letters, open_on, open_small_town }
+import ./helpers { largest_city, paying_town, slow_town, small_town }
+import ./page_helpers {
+  accepted_letters, figures, listed_letters, open_on, open_small_town, set_limit,
+}
 import ./study { Study }
 
 with test_tabs
@@ -365,6 +367,20 @@ test "a long name is whole in the steps and the downloads, and fits a phone" {
   tab.type("Old plan", "rider,driver")
   expect tab.is_visible("Not listed, so no car: Ana, {name}, Cy")
   expect not tab.overflows_horizontally(css("dialog"))
+}
+
+test "four figures, four buttons, the limits and their warnings fit a phone" {
+  set_time_limit(2m)
+  tab = open_on(paying_town(ben: "123e4567-e89b-12d3-a456-426614174000"))
+  tab.resize(each(320, 390), 800)
+  tab.click("All new")
+  set_limit(tab, "Longest delay", "0")
+  set_limit(tab, "Extra empty driving", "soon")
+  tab.click("Chain A, Clear gain")
+  expect tab.is_visible("Over your limits: A, F, H") and tab.is_visible("Best blend")
+  for part in ["html", ".scoreboard", ".limits", ".chains header", "#chain-table", "#chain-panel"] {
+    expect not tab.overflows_horizontally(css(part))
+  }
 }
 
 test "no run of random steps breaks the page" {

@@ -6,6 +6,9 @@ h2 { margin: 0; font-size: 1rem; }
   .chain-table :global(:is(td, th)) { height: auto; padding: 0.3rem 0.5rem; }
   .chain-table :global(th) { font-size: 0.76rem; }
 }
+@media (max-width: 360px) {
+  .segmented button { padding-inline: 0.4rem; }
+}
 .chain-name { display: flex; gap: 0.5rem; align-items: center; }
 .over { position: relative; margin-right: 0.3rem; padding: 0 0.3rem; font-size: 0.72rem; pointer-events: none; }
 .over + span { display: inline-block; }

@@ -34,7 +34,7 @@ view Field(limit: Limit) {
         <input
           aria-label={limit.label}
           aria-describedby="unit-{limit.name} refusal-{limit.name}"
-          placeholder="No limit"
+          placeholder="none"
           autocomplete="off"
           value={edit @typed}
           on.input={@is_refused = false}

@@ -20,5 +20,6 @@ dd:last-child { line-height: 0.875rem; overflow-wrap: anywhere; }
 
 @container (max-width: 540px) {
   .scoreboard { grid-template-columns: repeat(2, minmax(0, 1fr)); }
+  .scoreboard > div:nth-child(n + 3) dt { padding-top: 0.4rem; }
   .scoreboard > div:nth-child(3) { padding-left: 0; border-left: 0; }
 }

@@ -1,7 +1,7 @@
 // Which riders, chains and blends are over the analyst's limits, and the words for that.
 import ./limits { Limit, Limits }
 import ./measures {
-  breaks_delay, breaks_wait, extra_meters, is_chain_over, keeps_limits, riders_of,
+  breaks_delay, breaks_wait, extra_meters, is_chain_over, is_rider_over, keeps_limits, riders_of,
 }
 import ./study { Study, Swap }
 import ./totals { Totals }
@@ -50,8 +50,11 @@ pub fn reasons(study: Study, chain: Size, limits: Limits) -> List<Text> {
 
 // The scoreboard, Export and the report all show this.
 pub fn limits_warning(study: Study, accepted: [Size], limits: Limits) -> Text? {
-  claim (result is none) == keeps_limits(study, study.untangled.blend(accepted), limits)
+  claim if study.untangled.blend(accepted) returns plan {
+    (result is none) == keeps_limits(study, plan, limits)
+  }
 
+  proof only_a_chain_is_over(study, accepted, limits)
   var parts = List<Text>()
   over = chains_over(study, accepted, limits)
   if not over.is_empty() {
@@ -63,6 +66,14 @@ pub fn limits_warning(study: Study, accepted: [Size], limits: Limits) -> Text? {
   }
 
   if parts.is_empty() { none } else { "Over your limits: {parts.join("; ")}" }
+}
+
+// So a warning that names the chains misses no rider.
+pub proof fn only_a_chain_is_over(study: Study, accepted: [Size], limits: Limits) {
+  claim if study.untangled.blend(accepted) returns blend {
+    (any rider in 0..study.city.riders.size { is_rider_over(study, blend, rider, limits) })
+      == any chain in accepted { is_chain_over(study, chain, limits) }
+  }
 }
 
 fn chains_over(study: Study, accepted: [Size], limits: Limits) -> List<Size> {

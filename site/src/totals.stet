@@ -59,6 +59,47 @@ pub proof fn stranding_never_lowers_waiting(study: Study, accepted: [Size], more
   counted_waits_grow(study, study.chains_among(accepted), study.chains_among(more))
 }
 
+// A figure of each accepted chain, added up.
+pub spec fn over_chains(study: Study, accepted: [Size], figure: fn(Size) -> Int) -> Int {
+  range_list(0, study.untangled.chains.size)
+    .sum(chain => if accepted.has(chain) { figure(chain) } else { 0 })
+}
+
+// So blends can be compared by their chains' figures alone.
+pub proof fn chains_add_up(study: Study, accepted: [Size], blend: Plan) {
+  spec riders = range_list(0, study.city.riders.size)
+
+  require study.untangled.blend(accepted) returns _ and study.untangled.blend(accepted) == blend
+
+  claim riders.count(rider => has_car(blend, rider))
+    == riders.count(rider => has_car(study.untangled.plans.old_plan, rider))
+      + over_chains(study, accepted, chain => chain_gains(study, chain))
+      - over_chains(study, accepted, chain => chain_losses(study, chain))
+  claim riders.sum(rider => counted_wait(study, blend, rider))
+    == over_chains(study, accepted, chain => chain_counted_wait(study, chain))
+  claim riders.sum(rider => extra_meters(study, blend, rider))
+    == over_chains(study, accepted, chain => chain_meters(study, chain))
+
+  chains = study.chains_among(accepted)
+  count = study.untangled.chains.size
+  prove follows(study, chains, blend)
+  prove riders.count(rider => has_car(blend, rider))
+    == riders.count(rider => has_car(study.untangled.plans.old_plan, rider))
+      + riders.count(rider => gains_car(study, blend, rider))
+      - riders.count(rider => loses_car(study, blend, rider))
+  riders_add_up(study, chains, blend)
+  meters_add_up(study, chains, blend)
+  waits_add_up(study, chains, blend)
+  sum_of_members(chains, count, chain => chain_gains(study, chain))
+  sum_of_members(chains, count, chain => chain_losses(study, chain))
+  sum_of_members(chains, count, chain => chain_counted_wait(study, chain))
+  sum_of_members(chains, count, chain => chain_meters(study, chain))
+  prove chains.sum(chain => chain_gains(study, chain))
+    == over_chains(study, accepted, chain => chain_gains(study, chain))
+  prove chains.sum(chain => chain_losses(study, chain))
+    == over_chains(study, accepted, chain => chain_losses(study, chain))
+}
+
 fn meters(study: Study, plan: Plan) -> Int {
   claim result == range_list(0, study.city.riders.size).sum(rider => meters_in(study, plan, rider))
 

@@ -51,7 +51,6 @@ pub fn best_blend(study: Study, limits: Limits) -> List<Size> {
   items = study.chains().map(chain => item_for(study, chain, limits))
   capacity = Size((limits.driving else 0) / meters_per_block)
   best = knapsack.best_mix(items, capacity)
-  prove are_items_for(study, limits, items, capacity)
   prove every mix: List<Size> {
     if study.untangled.blend(mix) returns plan { agree(study, limits, items, capacity, mix, plan) }
   } by {

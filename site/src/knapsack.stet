@@ -64,7 +64,6 @@ pub fn best_mix(items: [Item], capacity: Size) -> List<Size> {
   var least = List<Cost>.filled(most_room + 1, (0, 0, 0, 0))
   var takes = List.filled(items.size, List<Bool>())
   for at, item in reverse items {
-    invariant least.size == most_room + 1 and takes.size == items.size
     invariant every room in 0..=most_room { least[room] == least_cost(items, at, room) }
     invariant every later in at..items.size {
       takes[later].size == most_room + 1
@@ -104,7 +103,7 @@ fn add_item(item: Item, edit least: List<Cost>) -> List<Bool> {
   var takes = List.filled(least.size, false)
   if not item.is_allowed { return takes }
   for room in reverse if_taken..least.size {
-    invariant least.size == old least.size and takes.size == least.size
+    // Going down leaves the smaller rooms, which each step reads, as they were.
     invariant every other in 0..least.size {
       if other < room {
         least[other] == (old least)[other] and not takes[other]

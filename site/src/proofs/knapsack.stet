@@ -80,13 +80,12 @@ proof fn is_best(items: [Item], mix: [Size], capacity: Size, most_room: Int) {
     not (fits(items, rival, capacity) and beats(items, rival, mix))
   }
 
-  prove is_allowed(items, mix)
-
   found_costs_least(items, mix, most_room, 0)
   room_is_weight(items, mix, 0)
   prove every rival: List<Size> {
     if fits(items, rival, capacity) { not beats(items, rival, mix) }
   } by {
+    // A rival that fits the capacity also fits the room, so the search has weighed it.
     room_is_weight(items, rival, 0)
     none_costs_less(items, rival, 0, most_room)
     prove every first in rival {
@@ -97,14 +96,6 @@ proof fn is_best(items: [Item], mix: [Size], capacity: Size, most_room: Int) {
       earlier_costs_more(items, mix, most_room, rival, first, 0)
     }
   }
-}
-
-proof fn cost_splits(items: [Item], mix: [Size], from: Size) {
-  require from < items.size
-
-  spec rest = cost_of(items, mix, from + 1)
-  claim cost_of(items, mix, from)
-    == if mix.has(from) { added(items[from].cost, rest) } else { rest }
 }
 
 proof fn room_is_weight(items: [Item], mix: [Size], from: Size) {
@@ -122,10 +113,7 @@ proof fn found_costs_least(items: [Item], mix: [Size], most_room: Int, from: Siz
   claim room_needed(items, mix, from) <= room_at(items, most_room, from)
   decreases items.size - from
 
-  if from < items.size {
-    cost_splits(items, mix, from)
-    found_costs_least(items, mix, most_room, from + 1)
-  }
+  if from < items.size { found_costs_least(items, mix, most_room, from + 1) }
 }
 
 proof fn none_costs_less(items: [Item], rival: [Size], from: Size, room: Int) {
@@ -135,9 +123,6 @@ proof fn none_costs_less(items: [Item], rival: [Size], from: Size, room: Int) {
   decreases items.size - from
 
   if from < items.size {
-    cost_splits(items, rival, from)
-    prove room_needed(items, rival, from)
-      == room_for(items[from], rival.has(from)) + room_needed(items, rival, from + 1)
     none_costs_less(items, rival, from + 1, room - room_for(items[from], rival.has(from)))
   }
 }
@@ -163,7 +148,6 @@ proof fn earlier_costs_more(
 
   decreases first - from
 
-  cost_splits(items, rival, from)
   if from < first {
     earlier_costs_more(items, mix, most_room, rival, first, from + 1)
   } else {

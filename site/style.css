@@ -67,3 +67,4 @@ dialog.wide-dialog { width: min(62rem, 100vw - 1.5rem); max-width: none; }
 
 dialog.help { width: min(36rem, 100vw - 1.5rem); max-width: none; font-size: 0.92rem; }
 dialog.help p { color: inherit; }
+dialog.help h2 { outline: none; }

@@ -5,7 +5,8 @@ import ./commands { close_help, commands }
 
 pub view Help() {
   <dialog.Dialog class="help" aria-label="How it works" on.close={close_help()}>
-    <h2>"How it works"</h2>
+    // Otherwise Close gets the focus, and the sheet opens at its end.
+    <h2 tabindex="-1" autofocus>"How it works"</h2>
     <p>
       <b>"A wait"</b>
       " is the time that a rider has waited so far, plus the time until their driver is free, plus the drive."
@@ -24,11 +25,13 @@ pub view Help() {
     </p>
     <p>
       <b>"Your limits"</b>
-      " belong to the moment, and a blank is no limit. Equal to a limit is within it."
+      " are saved with the moment, and follow Undo and Redo."
+      " A blank is no limit, and equal to a limit is within it."
       " A chain is over the longest delay if its worst delay is greater, and over the longest wait if a rider waits longer than that, and also longer than in the old plan."
       " A newly served rider breaks neither, and a stranded one breaks both."
       " Extra empty driving caps the whole blend’s change, so one chain’s saving can pay for another."
-      " Changing a limit flips nothing. You can still go over one, and the scoreboard, Export and the report then warn."
+      " Changing a limit flips nothing. A chain that’s over is marked, and you can still accept it."
+      " The scoreboard, Export and the report warn of a blend that breaks a limit."
     </p>
     <p>
       <b>"Easy wins"</b>

@@ -62,7 +62,7 @@ A newly served rider breaks neither limit on time, and a stranded one breaks bot
 
 An entry counts when you press Enter or leave its field. It's digits, with a point before any decimal. Anything else is refused beside the field, which goes back to the earlier limit. Changing a limit flips nothing, and is a step of Undo. Limits are saved with their moment, and work from before there were limits opens with none.
 
-A chain that's over is marked in the table, and its panel names the riders and the limit. It can still be accepted, and the scoreboard, Export and the report then warn, as in "Over your limits: A, F; empty driving by 0.6 km".
+A chain that's over is marked in the table, and its panel names the riders and the limit. It can still be accepted, and the scoreboard, Export and the report then warn, as in "Over your limits: A, F; empty driving by 0.6 km". The report also states the limits and the blend's worst delay.
 
 **Best blend** replaces your decisions in one step of Undo, and keeps your notes and examples. Among all mixes that strand nobody and keep your limits, it takes the one with the most riders served, then the least waiting, the least empty driving, the fewest chains, and the earliest chains, so that A and D beat B and C. All old always qualifies, and the page says so when nothing beats it. The answer is exact, and comes within two seconds.
 
@@ -90,6 +90,12 @@ The proofs begin with a city and two plans that have been read, and end with the
 
 **The figures** are proved to be as described above, against definitions of their own in measures.stet. That covers each chain's changes and verdict, which chains are easy wins, and the blend's totals. The totals are what the blended plan does rider by rider, so no chain counts twice.
 
+**Best blend strands nobody and keeps every limit, and no other mix that does so beats it.** This is proved in best and knapsack, for all five steps of the ranking. The claim judges each mix by what its blended plan does, rider by rider. That the search returns, and how soon, is only tested.
+
+**A blend has the warning exactly when it breaks a limit.** This is proved in breaches, of the one warning that the scoreboard, Export and the report are given. So is which chains are over, which riders put them over, and by how much the driving is. Putting those into words is only tested.
+
+**The worst delay** of a chain and of a blend is proved in delays, with whose it is and how ties go. The scoreboard's figure and name are proved to be the blend's.
+
 **Each suggested example's title fits its chain.** For one, "One rider pays for the rest" is proved to go only to a chain in which just one rider waits longer. That a chain is the *biggest* saving or the *longest* ripple is only tested.
 
 **Checked at run time:** that a city's riders have different names and none is blank, and the same of its drivers, and that a study's plans fit its city. The sheet reader refuses a sheet that would break these, which is proved for the plans and tested for the names.
@@ -97,6 +103,10 @@ The proofs begin with a city and two plans that have been read, and end with the
 **Only tested:**
 
 - That the views and the report show what they're given, for the right chain and blend, and that the table sorts stranding chains last. The tests read them back for three towns that were worked out by hand, in helpers.tests. One is short of cars, and the scoreboard is read for all 32 of its blends. The report is also tested on generated moments.
+- That the table sorts by worst delay and marks the right chains, and that the page and the report show the warning. These are read back for a fourth town, and the report's warning for generated moments too.
+- What a limit's field accepts, that limits stay with their moment and follow Undo, and that earlier work opens whole.
+- That Best blend comes in time. Its work is the number of chains times the blocks of driving that it could spend or save. `stet profile site/src/best.tests --only hardest` times about the most that a moment can have, which took under a second on a 4-core Linux machine. It's worked out when a limit or the moment changes, and not at a flip.
+- The sign that the table has more rows, the shortened names, and " (edited)".
 - That a city and a plan say what their sheets say, and that the exported CSV has the proved lines, with the right word for each rider's outcome.
 - That the page's list of accepted chains stays in order with no repeats, which "2 of 5 chains accepted" relies on. The page tests check it after every event.
 - The text of every figure for empty driving, the letters and the steps. For a chain that strands nobody, its summary, its gist and the name of its verdict. Which chain best shows each lesson.
@@ -110,7 +120,7 @@ The proofs begin with a city and two plans that have been read, and end with the
 
 | In site/src | Files |
 |-|-|
-| The rules | city, plan, chains, study, effect, totals |
+| The rules | city, plan, chains, study, effect, totals, delays, limits, breaches, and best with knapsack |
 | Only for proofs | promises, measures, and proofs/ |
 | Words | words, story, lessons, scores |
 | In and out | sheets, blended, report, work, shelf, and invent with dispatch |

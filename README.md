@@ -19,7 +19,7 @@ It's written in Stet, whose pages are experimental. It has only been tried in Ch
 
 Press `?` for the keys.
 
-When you open another moment, the one that you leave stays in the menu with its decisions, limits and notes, until you choose **Forget** there. An invented moment that you haven't touched isn't kept. Sheets that you've edited are a new moment, with no decisions or limits yet, and the earlier version keeps its own. If you leave the name alone, the new one gets " (edited)" after it, once. Sheets that only differ in layout, such as a blank line, are the same moment and keep their name.
+When you open another moment, the one that you leave stays in the menu with its decisions, limits and notes, until you choose **Forget** there. The menu counts them, as in "0 accepted, 0 notes, 1 limit", and only mentions limits if there are any. An invented moment that you haven't touched isn't kept. Sheets that you've edited are a new moment, with no decisions or limits yet, and the earlier version keeps its own. If you leave the name alone, the new one gets " (edited)" after it, once. Sheets that only differ in layout, such as a blank line, are the same moment and keep their name.
 
 The browser has room for about 5 MB, and the page says so if a save fails. However little room is left, your saved sheets, decisions, limits and notes are only dropped by Forget:
 
@@ -47,6 +47,16 @@ A plan that uses a rider or a driver twice is refused. A plan needn't list every
 - Stranding chains add delays, never savings. If such a chain's change in waiting is above zero, it's added to the blend's, and the chain's summary gives it. Otherwise the chain adds nothing and has no figure. This goes chain by chain, so one's saving can't cancel another's delay.
 - An extra pickup that strands nobody is an easy win, whatever it costs the other riders.
 - A chain's *worst delay* is the most that any of its riders waits longer than in the old plan, or "None". If it strands a rider it's "Stranded", which is worse than any figure. Newly served riders don't count. The blend's is the worst of its chains', and a tie goes to the rider who is first in the city's order.
+
+## The average wait
+
+"Average wait 3 min 43 s → 3 min 25 s" goes from the old plan to the blend on the scoreboard, for the whole city. In a chain's panel it goes from the old plan to the new, for that chain's riders, whether the chain is accepted or not. The report has the same, for the blend and for each example.
+
+- The riders who count are those whom the old plan serves, even if their car doesn't change. A newly served rider is left out of both figures. Where nobody counts, there's no average.
+- Each figure is rounded to the nearest second, with a half going up. The second is green if it's lower and red if it's higher, and plain if the two read the same.
+- A stranded rider counts too, and that wait has no end. So a chain or a blend that strands someone has no second figure, and reads "Average wait 3 min 43 s → Stranded", in red. *The owner may want to look at this, since the ticket left it open.* Leaving that rider out, or counting them as 0 s, could make a stranding look like a saving.
+
+A flip never moves the map.
 
 ## Limits, and the best blend
 

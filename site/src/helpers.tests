@@ -150,6 +150,32 @@ pub fn paying_town(ben: Str = "Ben") -> Study {
   )
 }
 
+// A town whose averages have halves to round. Hal keeps his car and waits 130 s, and Ivy has none.
+//
+//   Chain  Riders    Old waits     New waits
+//   A      Ana, Ben  61 s, 300 s   181 s, 120 s
+//   B      Cy        390 s         90 s
+//   C      Dee       60 s          150 s
+//   D      Eli       no car        810 s
+//   E      Fay, Gus  30 s, no car  120 s, 240 s
+pub fn average_town() -> Study {
+  riders = [
+    rider("Ana", 0, 0, 1), rider("Ben", 6, 0, 0), rider("Cy", 0, 20, 0), rider("Dee", 0, 30, 0),
+    rider("Eli", 0, 40, 600), rider("Fay", 0, 50, 0), rider("Gus", 5, 50, 120),
+    rider("Hal", 0, 60, 100), rider("Ivy", 0, 70, 900),
+  ]
+  drivers = [
+    driver("C1", 2, 0, 0), driver("C2", 0, 6, 0), driver("C3", 16, 0, 0), driver("C4", 0, 20, 390),
+    driver("C5", 3, 20, 0), driver("C6", 2, 30, 0), driver("C7", 5, 30, 0), driver("C8", 7, 40, 0),
+    driver("C9", 1, 50, 0), driver("C10", 0, 54, 0), driver("C11", 1, 60, 0),
+  ]
+  Study(
+    City { riders: riders.list(), drivers: drivers.list() },
+    plan_of([0, 2, 3, 5, none, 8, none, 10, none]),
+    plan_of([1, 0, 4, 6, 7, 9, 8, 10, none]),
+  )
+}
+
 // As many riders as a sheet may have, who all trade drivers in loops of this size.
 pub fn largest_city(loop_size: Int) -> Study { looped_city(500, loop_size) }
 

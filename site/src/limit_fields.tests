@@ -1,5 +1,5 @@
 import test_tabs { BrowserTab, becomes_true, css, open_tab }
-import ./helpers { paying_town }
+import ./helpers { average_town, paying_town }
 import ./page_helpers { accepted_letters, open_on, pick, set_limit }
 
 with test_tabs
@@ -44,6 +44,20 @@ test "each moment has its own limits, even an invented one with nothing else cha
     expect entries(tab) == ["", "300", ""]
     tab.reload()
   }
+}
+
+test "the menu counts the limits of a moment that was left, and fits a phone" {
+  set_time_limit(2m)
+  (count, ending) = each((0, ""), (1, ", 1 limit"), (2, ", 2 limits"), (3, ", 3 limits"))
+  tab = open_on(average_town())
+  tab.resize(320, 800)
+  for limit in Limit.all[..count] { set_limit(tab, limit.label, "0") }
+  pick(tab, "Quiet night")
+  tab.click(css("#moment"))
+  progress = css("[role=menuitem] small", showing: "accepted")
+  expect tab.texts(progress) == ["0 accepted, 0 notes{ending}"]
+  box = tab.bounding_box(progress)
+  expect box.x + box.width <= 320.0
 }
 
 test "a limit flips nothing, and follows Undo and Redo" {

@@ -24,6 +24,9 @@ pub fn Limits.entry(self, limit: Limit) -> Text {
   }
 }
 
+// How many of them are set.
+pub fn Limits.count(self) -> Size { Limit.all.count(limit => not @entry(limit).is_empty()) }
+
 // These limits with one of them as it's typed, or none if that's refused.
 pub fn Limits.with_entry(self, limit: Limit, typed: Str) -> Limits? {
   entry = typed.trim()

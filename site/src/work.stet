@@ -108,7 +108,9 @@ pub fn Work.is_as_invented(self) -> Bool {
 // How far the analyst has got, which tells apart two moments of one name.
 pub fn Work.progress(self) -> Text {
   notes = @notes.count((_, note) => not note.is_blank())
-  "{@accepted.size} accepted, {notes.with_noun("note", "notes")}"
+  limit_count = @limits.value.count()
+  limits_set = if limit_count > 0 { ", {limit_count.with_noun("limit", "limits")}" } else { "" }
+  "{@accepted.size} accepted, {notes.with_noun("note", "notes")}{limits_set}"
 }
 
 pub fn Work.from_saved(text: Str) -> Work? {

@@ -36,7 +36,7 @@ test "flipping chains changes the blend's figures, and flipping back restores th
 test "accepting a chain that strands a rider saves no waiting, and turns nothing green" {
   tab = open_small_town()
   tab.click("Accept chain A")
-  expect tab.count(css(".scoreboard .tone-good")) == 2
+  expect tab.texts(css(".scoreboard .tone-good")) == ["−4 min", "2 min 16 s", "−1.6 km"]
   tab.click("Accept chain B")
   expect figures(tab) == ["7 of 10", "−4 min", "−3.8 km"]
   expect tab.is_visible("1 stranded")

@@ -176,6 +176,12 @@ pub fn average_town() -> Study {
   )
 }
 
+// The same town and new plan, with an old plan that gives nobody a car.
+pub fn unserved_town() -> Study {
+  town = average_town()
+  Study(town.city, Plan.empty(town.city.riders.size), town.untangled.plans.new_plan)
+}
+
 // As many riders as a sheet may have, who all trade drivers in loops of this size.
 pub fn largest_city(loop_size: Int) -> Study { looped_city(500, loop_size) }
 

@@ -4,17 +4,18 @@
 dt, dd { margin: 0; font-size: 0.8rem; font-weight: 400; }
 dt, dd:not([class]) { color: var(--muted-foreground); }
 dd { display: flex; flex-wrap: wrap; gap: 0.3rem; align-items: center; min-height: 1.75rem; }
-dd:last-child { line-height: 0.875rem; overflow-wrap: anywhere; }
+.figure + dd { line-height: 0.875rem; overflow-wrap: anywhere; }
 .figure { font-size: 1.7rem; font-weight: 650; line-height: 1.3; letter-spacing: -0.02em; font-variant-numeric: tabular-nums; }
+.average-line { min-height: 0; padding-top: 0.15rem; line-height: 0.95rem; }
 
 .standing { margin: -0.3rem 0 -0.5rem; padding-top: 0.4rem; border-top: 1px solid var(--border); }
 .standing p { max-height: 2.5lh; margin: 0; overflow-y: auto; font-size: 0.87rem; font-weight: 600; }
 
 @container (max-width: 860px) {
-  .scoreboard > div { display: grid; grid-row: span 3; grid-template-rows: subgrid; align-items: start; padding: 0 0 0 0.6rem; }
+  .scoreboard > div { display: grid; grid-row: span 4; grid-template-rows: subgrid; align-items: start; padding: 0 0 0 0.6rem; }
   dt, dd, .badge { font-size: 0.72rem; }
   .badge { padding-block: 0; line-height: 0.875rem; }
-  dd:last-child { row-gap: 0; }
+  .figure + dd { row-gap: 0; }
   .figure { font-size: 1.3rem; }
 }
 

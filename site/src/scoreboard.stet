@@ -1,4 +1,5 @@
 // The blended plan's figures, against the old plan's.
+import ./average_wait { AverageWait }
 import ./limits { Limits }
 import ./session
 
@@ -24,6 +25,9 @@ pub view Scoreboard() {
         <dd class="tone-bad">{caveat}</dd>
       } else {
         <dd>"For riders with a car in both"</dd>
+      }
+      if scores.average_wait is some(average) {
+        <dd class="average-line"><AverageWait average={average}/></dd>
       }
     </div>
     <div id="driving">

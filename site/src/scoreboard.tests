@@ -41,10 +41,13 @@ test "every blend that strands a rider warns, whether it newly serves fewer, as 
       "For riders with a car in both"
     }
 
-    expect tab.texts(css("#waiting dd")) == [words.signed_duration(wait), note]
+    // The old plan's six riders wait 1530 s in all.
+    after = if stranded > 0 { "Stranded".text() } else { words.duration((1530 + wait) / 6) }
+    expect tab.texts(css("#waiting dd"))
+      == [words.signed_duration(wait), note, "Average wait 4 min 15 s → {after}"]
     expect tab.is_visible(note) and tab.is_visible(css("#served .danger")) == (stranded > 0)
-    expect tab.count(css("#waiting .tone-bad")) == Int(stranded > 0)
-    expect tab.count(css("#waiting .tone-good")) == Int(stranded == 0 and wait < 0)
+    expect tab.count(css("#waiting .tone-bad")) == 2 * Int(stranded > 0)
+    expect tab.count(css("#waiting .tone-good")) == 2 * Int(stranded == 0 and wait < 0)
 
     expect tab.texts(css("#driving dd"))
       == [words.driving_figure(meters, 0).text, "8.0 km → {words.distance(8000 + meters)}"]

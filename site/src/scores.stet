@@ -1,9 +1,10 @@
 // All that the scoreboard says about a blend, so that the view has nothing left to decide.
+import ./averages { Average }
 import ./delays { Worst }
 import ./measures { counted_wait, gains_car, has_car, loses_car, name_of, strands_a_rider }
 import ./study { Study }
 import ./totals { Totals }
-import ./words { Figure, written_change, written_worst }
+import ./words { Comparison, Figure, written_change, written_worst }
 
 pub type Scores {
   pub readonly served: Text,
@@ -11,6 +12,7 @@ pub type Scores {
   pub readonly picked_up_badge: Text?,
   pub readonly waiting: Figure,
   pub readonly waiting_caveat: Text?,
+  pub readonly average_wait: Comparison?,
   pub readonly driving: Figure,
   pub readonly driving_span: Text,
   pub readonly worst_delay: Figure,
@@ -65,6 +67,7 @@ pub fn Scores.of(study: Study, accepted: [Size]) -> Scores {
     } else {
       none
     },
+    average_wait: Average.of_blend(study, accepted).map(words.average_figures),
     driving: words.driving_figure(totals.meters_change, totals.stranded),
     driving_span: "{words.distance(old_meters)} → {words.distance(totals.meters)}",
     worst_delay: words.worst_figure(worst),

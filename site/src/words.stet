@@ -1,4 +1,5 @@
 // How figures are worded and colored, on the page and in what it exports.
+import ./averages { Average }
 import ./delays { Worst }
 import ./effect { Effect }
 import ./totals { Totals }
@@ -52,6 +53,18 @@ pub spec fn written_worst(worst: Worst) -> [u8] {
     :delayed(_, seconds) => written_change(seconds)
     :stranded(_) => "Stranded".bytes
   }
+}
+
+// A figure of the old plan, and what it becomes.
+pub data Comparison { before: Text, after: Figure }
+
+pub fn average_figures(average: Average) -> Comparison {
+  after = match average.after {
+    some(seconds) => Figure { text: duration(seconds), tone: tone_of(seconds - average.before, 0) }
+    none => Figure { text: "Stranded", tone: :bad }
+  }
+
+  Comparison { before: duration(average.before), after }
 }
 
 // A chain's effect in a few words.

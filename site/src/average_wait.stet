@@ -1,0 +1,13 @@
+import ./words { Comparison }
+
+pub view AverageWait(average: Comparison) {
+  <span class="average">
+    "Average wait "
+    <span class="pair">
+      "{average.before} "
+      <span class="after">
+        "→ "<b class="tone-{average.after.tone.name}">{average.after.text}</b>
+      </span>
+    </span>
+  </span>
+}

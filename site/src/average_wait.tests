@@ -1,6 +1,6 @@
-import test_tabs { BrowserTab, css }
+import test_tabs { BrowserTab, becomes_true, css }
 import ./city { City }
-import ./helpers { average_town, driver, plan_of, rider, unserved_town }
+import ./helpers { average_town, driver, plan_of, rider, short_town, small_town, unserved_town }
 import ./page_helpers { accepted_letters, figures, open_on, set_limit }
 import ./study { Study }
 import ./words { Tone }
@@ -55,6 +55,64 @@ test "two averages that read the same are plain, though the total has changed" {
   tab.click("All new")
   expect figures(tab)[1] == "−1 s"
   expect averages(tab, "#waiting") == ["Average wait 1 min → 1 min, plain"]
+}
+
+fn open_chain(tab: BrowserTab, letter: Str) { tab.click(css("[aria-label^='Chain {letter},']")) }
+
+test "a panel has its chain's average, accepted or not" {
+  tab = open_on(average_town())
+  tab.click(each("All old", "All new"))
+  for (letter, average) in [
+    ("A", "3 min 1 s → 2 min 31 s, good"),
+    ("B", "6 min 30 s → 1 min 30 s, good"),
+    ("C", "1 min → 2 min 30 s, bad"),
+    ("E", "30 s → 2 min, bad"),
+  ] {
+    open_chain(tab, letter)
+    expect averages(tab, "#chain-panel") == ["Average wait {average}"]
+  }
+
+  tab.click("Chain D, Extra pickup")
+  expect averages(tab, "#chain-panel").is_empty()
+}
+
+test "a stranding chain's panel has no second figure, though its other rider waits less" {
+  tab = open_on(short_town())
+  tab.click("Chain C, Strands a rider")
+  expect averages(tab, "#chain-panel") == ["Average wait 4 min 5 s → Stranded, bad"]
+}
+
+// The averages in the downloaded report, in the same form.
+fn reported_averages(tab: BrowserTab) -> List<Text> {
+  tab.click("Export")
+  tab.click("Download the report (HTML)")
+  expect becomes_true(5s, () => tab.downloads().size == 1)
+  tab.downloads()[0].text().split_text("<p class='average'>").list()[1..].map(line => {
+    (start, some(rest)) = line.cut_text("<span class='") else panic("the second figure has a color")
+    (tone, some(after)) = rest.cut_text("'>") else panic("its tag ends")
+    "{start}{after.cut('<').0}, {tone}"
+  })
+}
+
+test "the page and its report give the same averages, for the blend and for each chain" {
+  set_time_limit(2m)
+  (town, button, count) = each(
+    (average_town(), "Easy wins", 5),
+    (small_town(), "All new", 6),
+    (short_town(), "Best blend", 5),
+    (unserved_town(), "All old", 0),
+    (unserved_town(), "All new", 0),
+  )
+  tab = open_on(town)
+  tab.click(button)
+  var shown = averages(tab, ".scoreboard")
+  for chain in town.chains() {
+    open_chain(tab, words.letter(chain))
+    shown += averages(tab, "#chain-panel")
+    if not tab.is_checked("Export as an example") { tab.click("Export as an example") }
+  }
+
+  expect shown.size == count and reported_averages(tab) == shown
 }
 
 test "there's no average if the old plan serves nobody" {

@@ -6,6 +6,7 @@ h2 { display: flex; flex: 1; gap: 0.55rem; align-items: center; margin: 0; font-
 p { margin: 0; text-wrap: pretty; overflow-wrap: anywhere; }
 .summary { white-space: pre-line; }
 .warning-box { padding: 0.5rem 0.7rem; border-radius: 0.5rem; background: color-mix(in srgb, var(--bad) 11%, transparent); }
+.average-line { font-size: 0.87rem; }
 .over { font-size: 0.87rem; font-weight: 600; }
 
 ol { margin: 0; padding: 0; list-style: none; counter-reset: step; font-size: 0.87rem; }

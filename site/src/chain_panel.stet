@@ -1,5 +1,7 @@
 // The selected chain, step by step.
 import icons { Icon }
+import ./average_wait { AverageWait }
+import ./averages { Average }
 import ./breaches
 import ./effect { Effect }
 import ./session
@@ -24,6 +26,9 @@ pub view ChainPanel(chain: Size) {
     <p class="summary" class.warning-box={effect.stranded > 0}>
       {story.summary(session.study, chain)}
     </p>
+    if Average.of_chain(session.study, chain) is some(average) {
+      <p class="average-line"><AverageWait average={words.average_figures(average)}/></p>
+    }
     for reason in breaches.reasons(session.study, chain, session.limits) {
       <p class="over tone-bad">{reason}</p>
     }

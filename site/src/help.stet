@@ -19,6 +19,12 @@ pub view Help() {
       " each counts in the blend’s waiting only if its other riders wait longer in all."
     </p>
     <p>
+      <b>"The average wait"</b>
+      " counts the riders whom the old plan serves, in the whole city or in one chain."
+      " A newly served rider is left out of both figures, so that an extra pickup doesn’t look like a delay."
+      " A stranded rider’s wait has no end, so the second figure is then “Stranded”."
+    </p>
+    <p>
       <b>"The worst delay"</b>
       " of a chain or a blend is the most that any of its riders waits longer than in the old plan."
       " “Stranded” is worse than any figure, and newly served riders don’t count."

@@ -9,3 +9,9 @@ test "the help opens at its top, and explains the worst delay, the limits and Be
   topics = tab.texts(css(".help b"))
   expect topics.has("The worst delay") and topics.has("Your limits") and topics.has("Best blend")
 }
+
+test "the help says who counts in the average wait" with test_tabs {
+  tab = open_tab("/")
+  tab.click("How it works")
+  expect tab.has_text(css(".help"), "The average wait counts the riders whom the old plan serves")
+}

@@ -1,5 +1,6 @@
 // The report that's exported: one HTML file that needs nothing else, to send round or print.
 import markup
+import ./averages { Average }
 import ./blended { Assignment }
 import ./breaches
 import ./drawing { Pin, sketch_chain }
@@ -11,7 +12,7 @@ import ./scores { Scores }
 import ./story
 import ./strand { stops_of }
 import ./study { Study, Swap, Trip }
-import ./words { Figure }
+import ./words { Comparison, Figure }
 import ./work { Work }
 
 const style: Html = embed "report_style.html"
@@ -77,6 +78,7 @@ fn overview(work: Work, study: Study) -> Html {
       <div><dt>Empty driving</dt><dd>{toned(scores.driving)}</dd></div>
       <div><dt>Worst delay</dt><dd>{toned(scores.worst_delay)}{worst_off}</dd></div>
     </dl>
+    {average_line(scores.average_wait)}
     <p>{limits.sentence()}</p>
     {limits_warning}
     {warning}
@@ -94,12 +96,18 @@ fn example(work: Work, study: Study, chain: Size, title: Str) -> Html {
       <div>
         <h3>Chain {words.letter(chain)}: {title} <small>{decision(work, chain)}</small></h3>
         <p>{story.summary(study, chain)}</p>
+        {average_line(Average.of_chain(study, chain).map(words.average_figures))}
         <ol>{steps}</ol>
         <p>{story.ending(study, chain) else ""}</p>
         {note}
       </div>
     </article>
     """
+}
+
+fn average_line(average: Comparison?) -> Html {
+  shown = average else return ""
+  "<p class='average'>Average wait {shown.before} → {toned(shown.after)}</p>"
 }
 
 fn step(study: Study, swap: Swap) -> Html {

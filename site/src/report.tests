@@ -1,6 +1,6 @@
 import format { Flat }
 import ./city { City, Driver, Rider }
-import ./helpers { Wish, paying_town, short_town, slow_town, small_town, study_from }
+import ./helpers { Wish, average_town, paying_town, short_town, slow_town, small_town, study_from }
 import ./limits { Limits }
 
 fn town_report(accepted: List<Size>, examples: List<Size>, note: Str) -> Text {
@@ -24,7 +24,8 @@ test "the report has the totals, the examples, every chain and every rider" {
   text = without_tags(town_report([0, 2], [2, 3], "See this"))
   expect text.contains("accepts 2 of 5 chains")
   expect text.contains(
-    "Riders with a car 9 of 10 Waiting −3 min Empty driving −0.8 km Worst delay +1 min Fay No limits are set. Instructive"
+    "Riders with a car 9 of 10 Waiting −3 min Empty driving −0.8 km Worst delay +1 min Fay "
+      + "Average wait 2 min 46 s → 2 min 24 s No limits are set. Instructive"
   )
   expect text.contains("Chain C: Room for one more Accepted Gus gets a car")
   expect text.contains("C7 takes Fay from C6. Old: 30 s wait, 0.2 km New: 1 min 30 s wait, 0.6 km")
@@ -41,7 +42,8 @@ test "a report that strands a rider says so, and shows no saving for it" {
   html = town_report([1], [1], "")
   text = without_tags(html)
   expect text.contains(
-    "Waiting 0 s Empty driving −2.2 km Worst delay Stranded Dee No limits are set. This blend strands 1 rider"
+    "Waiting 0 s Empty driving −2.2 km Worst delay Stranded Dee "
+      + "Average wait 2 min 46 s → Stranded No limits are set. This blend strands 1 rider"
   )
   expect text.contains("Dee Stranded no car B new")
   expect html.contains("<rect class='stranded'")
@@ -53,7 +55,7 @@ test "a report counts a stranding chain's delay" {
   text = without_tags(report(Work { ..Work.on("Slow", town), accepted: [0, 1] }, town))
   expect text.contains(
     "Riders with a car 2 of 3 Waiting +9 min 30 s Empty driving +3.6 km Worst delay Stranded Ben "
-      + "No limits are set. "
+      + "Average wait 40 s → Stranded No limits are set. "
       + "This blend strands 1 rider whom the old plan serves: Ben. "
       + "Stranding chains add delays, never savings."
   )
@@ -63,7 +65,8 @@ test "a report counts a stranding chain's delay" {
 test "the report states the limits" {
   work = Work { ..Work.on("Any", paying_town()), limits: Flat(Limits { delay: 119, driving: 600 }) }
   expect without_tags(report(work, paying_town())).contains(
-    "Worst delay None Longest delay: 119 s. Longest wait: no limit. Extra empty driving: 0.6 km."
+    "Worst delay None Average wait 4 min → 4 min "
+      + "Longest delay: 119 s. Longest wait: no limit. Extra empty driving: 0.6 km."
   )
 }
 
@@ -83,6 +86,17 @@ fn rows_under(html: Str, heading: Str) -> List<Text> {
   rows[2..].map(row => without_tags(row))
 }
 
+test "the report has the blend's average and each example's, accepted or not" {
+  town = average_town()
+  html = report(Work { ..Work.on("Any", town), accepted: [0, 3, 4], examples: [0, 1, 3] }, town)
+  expect html.split_text("<article>").list().map(it => part(it, "<p class='average'>", "</p>")) == [
+    "Average wait 2 min 42 s → <span class='bad'>2 min 47 s</span>",
+    "Average wait 3 min 1 s → <span class='good'>2 min 31 s</span>",
+    "Average wait 6 min 30 s → <span class='good'>1 min 30 s</span>",
+    "",
+  ]
+}
+
 test "a report warns of stranded riders though more are newly served, and praises no example" {
   town = short_town()
   html = report(Work { ..Work.on("Short", town), accepted: [0, 1, 2, 3], examples: [1, 2] }, town)
@@ -90,15 +104,17 @@ test "a report warns of stranded riders though more are newly served, and praise
     == "A blend of two dispatch plans, which accepts 4 of 5 chains. "
       + "Changes are against the old plan, and waiting is summed over the riders who have a car in both. "
       + "Riders with a car 7 of 9 Waiting −6 min Empty driving −5.2 km Worst delay Stranded Cal "
-      + "No limits are set. "
+      + "Average wait 4 min 15 s → Stranded No limits are set. "
       + "This blend strands 2 riders whom the old plan serves: Cal, Ed. "
       + "Stranding chains add delays, never savings."
   expect not html.cut_text("Every chain").0.contains("class='good'")
 
   examples = html.split_text("<article>").list()[1..]
   expect examples.map(it => without_tags(part(it, "</figure>", "<ol>"))) == [
-    "Chain B: Strands a rider Accepted Cal is left with no car. {no_saving}",
-    "Chain C: A false economy Accepted Ed is left with no car. {no_saving}",
+    "Chain B: Strands a rider Accepted Cal is left with no car. {no_saving} "
+      + "Average wait 7 min 20 s → Stranded",
+    "Chain C: A false economy Accepted Ed is left with no car. {no_saving} "
+      + "Average wait 4 min 5 s → Stranded",
   ]
 }
 

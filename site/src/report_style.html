@@ -7,6 +7,7 @@
   dl { display: flex; flex-wrap: wrap; gap: 1rem 3rem; }
   dd { margin: 0; font-size: 1.7rem; font-weight: 650; }
   dd small { font-size: 1rem; font-weight: 400; overflow-wrap: anywhere; }
+  .average span { font-weight: 650; white-space: nowrap; }
   .good { color: #0b7a4b; }
   .bad { color: #c8233c; }
   .old { margin-right: 0.6rem; color: #a85a06; }

@@ -2,6 +2,7 @@
 import ./average_wait { AverageWait }
 import ./limits { Limits }
 import ./session
+import ./words { Figure }
 
 pub view Scoreboard() {
   scores = session.scores
@@ -20,7 +21,7 @@ pub view Scoreboard() {
     </div>
     <div id="waiting">
       <dt>"Change in waiting"</dt>
-      <dd class="figure tone-{scores.waiting.tone.name}">{scores.waiting.text}</dd>
+      <LargeFigure figure={scores.waiting}/>
       if scores.waiting_caveat is some(caveat) {
         <dd class="tone-bad">{caveat}</dd>
       } else {
@@ -32,17 +33,17 @@ pub view Scoreboard() {
     </div>
     <div id="driving">
       <dt>"Change in empty driving"</dt>
-      <dd class="figure tone-{scores.driving.tone.name}">{scores.driving.text}</dd>
+      <LargeFigure figure={scores.driving}/>
       <dd>{scores.driving_span}</dd>
     </div>
     <div id="worst">
       <dt>"Worst delay"</dt>
-      <dd class="figure tone-{scores.worst_delay.tone.name}">{scores.worst_delay.text}</dd>
+      <LargeFigure figure={scores.worst_delay}/>
       <dd>{scores.worst_off else "Nobody waits longer"}</dd>
     </div>
   </dl>
 
-  // This line is always there, so that a warning doesn't push the map down.
+  // This line is always there and of one height, so that a warning doesn't push the map down.
   <div class="standing" role="status">
     if session.limits_warning is some(warning) {
       <p class="limits-warning tone-bad" tabindex="0">{warning}</p>
@@ -52,4 +53,11 @@ pub view Scoreboard() {
       <p class="muted">"Within your limits"</p>
     }
   </div>
+}
+
+// A long figure is set smaller, since a second line would push the map down.
+view LargeFigure(figure: Figure) {
+  <dd class="figure tone-{figure.tone.name}" style.--length={figure.text.char_count()}>
+    {figure.text}
+  </dd>
 }

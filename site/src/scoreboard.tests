@@ -1,7 +1,9 @@
-import test_tabs { css }
+import test_tabs { BrowserTab, css }
 import ./city { City }
-import ./helpers { driver, paying_town, plan_of, rider, short_town, slow_town }
-import ./page_helpers { figures, listed_letters, open_on, worst_delay }
+import ./helpers {
+  average_town, costly_city, driver, paying_town, plan_of, rider, short_town, slow_town,
+}
+import ./page_helpers { figures, listed_letters, open_on, set_limit, worst_delay }
 import ./study { Study }
 import ./words
 
@@ -118,4 +120,54 @@ test "the fourth figure is the blend's worst delay, with its rider's name" {
   expect worst_delay(tab) == ["+2 min", "Ana"]
   tab.click("All new")
   expect worst_delay(tab) == ["Stranded", "Gus"]
+}
+
+// Phones, and each layout of the scoreboard at its narrowest.
+const all_widths = [320, 390, 568, 904, 1050, 1234, 1280, 1555]
+
+// Where the map is on the page, however far that has scrolled, in a window of each width.
+fn map_places(tab: BrowserTab, widths: [Int]) -> List<(F64, F64)> {
+  widths.map(width => {
+    tab.resize(width, 800)
+    for part in ["html", ".scoreboard", "#waiting", "#driving", "#worst"] {
+      expect not tab.overflows_horizontally(css(part))
+    }
+
+    (map, top) = (tab.bounding_box(css("#map")), tab.bounding_box(css(".top-bar")))
+    ((map.y - top.y).round(), map.height.round())
+  })
+}
+
+// These riders all wait 0 s in the old plan, and over five hours in the new.
+fn distant_city() -> Study {
+  city = City {
+    riders: List.filled_by(40, n => rider("{"W".repeat(38)}{n}", 0, 0, 0)),
+    drivers: List.filled_by(40, n => driver("O{n}", 0, 0, 0))
+      + List.filled_by(40, n => driver("N{n}", 99, 99, 7199)),
+  }
+
+  old_drivers = List.filled_by(40, n => some(Size(n)))
+  Study(city, plan_of(old_drivers), plan_of(List.filled_by(40, n => some(Size(n + 40)))))
+}
+
+test "no figure, name or warning is long enough to move the map" {
+  set_time_limit(3m)
+  tab = open_on(each(average_town(), short_town(), distant_city()))
+  set_limit(tab, "Longest delay", "0")
+  set_limit(tab, "Extra empty driving", "0")
+  before = map_places(tab, all_widths)
+  for button in ["Accept chain A", "All new"] {
+    tab.click(button)
+    expect map_places(tab, all_widths) == before
+  }
+}
+
+test "an average of over an hour can be read on a phone, and doesn't move the map" {
+  set_time_limit(3m)
+  tab = open_on(costly_city())
+  set_limit(tab, "Extra empty driving", "1000")
+  before = map_places(tab, [320, 390])
+  tab.click("Best blend")
+  expect tab.texts(css("#waiting .average")) == ["Average wait 77 min 12 s → 34 min 28 s"]
+  expect map_places(tab, [320, 390]) == before
 }

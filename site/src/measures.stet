@@ -103,7 +103,7 @@ pub spec fn counted_wait(study: Study, plan: Plan, rider: Int) -> Int {
   if is_in_uncounted_chain(study, rider) { 0 } else { extra_wait(study, plan, rider) }
 }
 
-spec fn whole_wait(study: Study, plan: Plan, rider: Int) -> Int {
+pub spec fn whole_wait(study: Study, plan: Plan, rider: Int) -> Int {
   (blocks, seconds) = approach(study, plan, rider)
   (study.city.riders.get(rider)?.waited else 0) + seconds + 30 * blocks
 }

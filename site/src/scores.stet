@@ -4,7 +4,7 @@ import ./delays { Worst }
 import ./measures { counted_wait, gains_car, has_car, loses_car, name_of, strands_a_rider }
 import ./study { Study }
 import ./totals { Totals }
-import ./words { Comparison, Figure, written_change, written_worst }
+import ./words { Comparison, Figure, is_written_average, written_change, written_worst }
 
 pub type Scores {
   pub readonly served: Text,
@@ -32,6 +32,9 @@ pub fn Scores.of(study: Study, accepted: [Size]) -> Scores {
       and result.waiting_caveat == "Stranding chains add delays, never savings"
       and result.waiting.tone != :good
       and result.driving.tone != :good
+      and result.average_wait is some(average)
+      and average.after.text == "Stranded"
+      and average.after.tone == :bad
   } else {
     result.stranded_badge is none and result.waiting_caveat is none
   }
@@ -46,6 +49,11 @@ pub fn Scores.of(study: Study, accepted: [Size]) -> Scores {
     some(badge) =>
       picked_up > 0 and badge.bytes == signed_decimal(picked_up) + " newly served".bytes
     none => picked_up == 0
+  }
+
+  claim match Average.of_blend(study, accepted) {
+    some(average) => result.average_wait is some(written) and is_written_average(written, average)
+    none => result.average_wait is none
   }
 
   claim result.worst_delay.text.bytes == written_worst(Worst.of_blend(study, accepted))

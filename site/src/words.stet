@@ -59,12 +59,23 @@ pub spec fn written_worst(worst: Worst) -> [u8] {
 pub data Comparison { before: Text, after: Figure }
 
 pub fn average_figures(average: Average) -> Comparison {
+  claim is_written_average(result, average)
+
   after = match average.after {
     some(seconds) => Figure { text: duration(seconds), tone: tone_of(seconds - average.before, 0) }
     none => Figure { text: "Stranded", tone: :bad }
   }
 
   Comparison { before: duration(average.before), after }
+}
+
+pub spec fn is_written_average(written: Comparison, average: Average) -> Bool {
+  written.before.bytes == written_duration(average.before) and match average.after {
+    some(after) => written.after.text.bytes == written_duration(after)
+      and (written.after.tone == :good) == (after < average.before)
+      and (written.after.tone == :bad) == (after > average.before)
+    none => written.after.text == "Stranded" and written.after.tone == :bad
+  }
 }
 
 // A chain's effect in a few words.

@@ -13,7 +13,7 @@ It's written in Stet, whose pages are experimental. It has only been tried in Ch
 
 1. Pick an invented moment from the menu, or press **Load plans** for your own.
 2. Select a chain on the map or in the table, to read it swap by swap. **Untangled** pulls all the chains out of the city and straight.
-3. Flip chains between old and new. The map and the four figures follow your blend.
+3. Flip chains between old and new. The map, the four figures and the average wait follow your blend.
 4. Set your own limits, and press **Best blend** for the best mix within them.
 5. Press **Export** for the blended plan as CSV, and for an HTML report with instructive examples. The page suggests those, and you can change them and add notes.
 
@@ -56,7 +56,7 @@ A plan that uses a rider or a driver twice is refused. A plan needn't list every
 - Each figure is rounded to the nearest second, with a half going up. The second is green if it's lower and red if it's higher, and plain if the two read the same.
 - A stranded rider counts too, and that wait has no end. So a chain or a blend that strands someone has no second figure, and reads "Average wait 3 min 43 s → Stranded", in red. *The owner may want to look at this, since the ticket left it open.* Leaving that rider out, or counting them as 0 s, could make a stranding look like a saving.
 
-A flip never moves the map.
+The scoreboard keeps its height, so that a flip doesn't move the map. A long figure is set smaller, and a long name or warning scrolls in its own box.
 
 ## Limits, and the best blend
 
@@ -90,12 +90,13 @@ The proofs begin with a city and two plans that have been read, and end with the
 - A rider whose driver changes is in one chain, any other rider is in none, and the list of chains leaves none out.
 - Each rider in a chain hands their old driver to the next, and no driver passes between chains.
 
-**A chain that strands a rider is never presented as a saving in waiting time.** This much of it is proved, in effect, words, story, lessons, scores and blended:
+**A chain that strands a rider is never presented as a saving in waiting time.** This much of it is proved, in effect, averages, words, story, lessons, scores and blended:
 
 - A chain's verdict is "Strands a rider" exactly when it does, and its waiting is then worded "Not a saving". Its summary names the rider, says that it's not a saving, and gives the others' total waiting just when that's up, in words that the claim spells out.
 - It's never among the easy wins. Its title can only be "Strands a rider", "A false economy" or "The longest ripple", and its gist says that it's not a saving.
 - It adds its other riders' net delay to the blend's change in waiting, and nothing if they have none, as a number and as written. Whatever else is accepted, accepting it never lowers that figure.
 - A blend that accepts it has the "stranded" badge with the right count, has the note "Stranding chains add delays, never savings", and has neither change marked as good. That holds however many riders are newly served. Any other blend has no such badge or note.
+- Its average wait has "Stranded", marked as bad, in place of a second figure. So does that of any blend that accepts it.
 - The export's warning is there exactly when the blend strands someone, and counts and names them all.
 
 **The figures** are proved to be as described above, against definitions of their own in measures.stet. That covers each chain's changes and verdict, which chains are easy wins, and the blend's totals. The totals are what the blended plan does rider by rider, so no chain counts twice.
@@ -106,6 +107,8 @@ The proofs begin with a city and two plans that have been read, and end with the
 
 **The worst delay** of a chain and of a blend is proved in delays, with whose it is and how ties go. The scoreboard's figure and name are proved to be the blend's.
 
+**The average wait** of a chain and of a blend is proved in averages and words: who counts, when there's none, the rounding, and how each figure is written and colored. The scoreboard and the top of the report are given one value, which is proved to be the blend's.
+
 **Each suggested example's title fits its chain.** For one, "One rider pays for the rest" is proved to go only to a chain in which just one rider waits longer. That a chain is the *biggest* saving or the *longest* ripple is only tested.
 
 **Checked at run time:** that a city's riders have different names and none is blank, and the same of its drivers, and that a study's plans fit its city. The sheet reader refuses a sheet that would break these, which is proved for the plans and tested for the names.
@@ -114,6 +117,9 @@ The proofs begin with a city and two plans that have been read, and end with the
 
 - That the views and the report show what they're given, for the right chain and blend, and that the table sorts stranding chains last. The tests read them back for three towns that were worked out by hand, in helpers.tests. One is short of cars, and the scoreboard is read for all 32 of its blends. The report is also tested on generated moments.
 - That the table sorts by worst delay and marks the right chains, and that the page and the report show the warning. These are read back for a fourth town, and the report's warning for generated moments too.
+- That the page and the report show the same averages, for the blend and for each chain, and that the scoreboard's follows flips, the buttons, Undo and a reload.
+- That a flip doesn't move the map, at eight widths from 320 to 1555 pixels, in one font.
+- The menu's count of limits.
 - What a limit's field accepts, that limits stay with their moment and follow Undo, and that earlier work opens whole.
 - That Best blend comes in time. Its work is the number of chains times the blocks of driving that it could spend or save. `stet profile site/src/best.tests --only hardest` times about the most that a moment can have, which took under a second on a 4-core Linux machine. It's worked out when a limit or the moment changes, and not at a flip.
 - The sign that the table has more rows, the shortened names, and " (edited)".
@@ -130,7 +136,7 @@ The proofs begin with a city and two plans that have been read, and end with the
 
 | In site/src | Files |
 |-|-|
-| The rules | city, plan, chains, study, effect, totals, delays, limits, breaches, and best with knapsack |
+| The rules | city, plan, chains, study, effect, totals, averages, delays, limits, breaches, and best with knapsack |
 | Only for proofs | promises, measures, and proofs/ |
 | Words | words, story, lessons, scores |
 | In and out | sheets, blended, report, work, shelf, and invent with dispatch |

@@ -78,7 +78,9 @@ A chain that's over is marked in the table, and its panel names the riders and t
 
 ## The rules, and what holds them
 
-The proofs begin with a city and two plans that have been read, and end with the words, colors and lines that a view or an export is given. They're about calls that return. Untangling is also proved to end, and untangling and blending never to panic. The files are in site/src.
+The proofs cover what's worked out from a city and its two plans. Reading your sheets, showing the answers on the page or in a download, and saving your work are only tested. So are wording and colors, except where a rule below names them.
+
+A proof says that an answer is right, and not that one always comes. Untangling is also proved to finish, and untangling and blending never to crash. The files named below are in site/src.
 
 **Any mix of accepted chains gives each driver at most one rider, and each rider at most one driver.** This is proved in plan, chains, promises and blended:
 
@@ -92,26 +94,26 @@ The proofs begin with a city and two plans that have been read, and end with the
 
 **A chain that strands a rider is never presented as a saving in waiting time.** This much of it is proved, in effect, averages, words, story, lessons, scores and blended:
 
-- A chain's verdict is "Strands a rider" exactly when it does, and its waiting is then worded "Not a saving". Its summary names the rider, says that it's not a saving, and gives the others' total waiting just when that's up, in words that the claim spells out.
-- It's never among the easy wins. Its title can only be "Strands a rider", "A false economy" or "The longest ripple", and its gist says that it's not a saving.
-- It adds its other riders' net delay to the blend's change in waiting, and nothing if they have none, as a number and as written. Whatever else is accepted, accepting it never lowers that figure.
-- A blend that accepts it has the "stranded" badge with the right count, has the note "Stranding chains add delays, never savings", and has neither change marked as good. That holds however many riders are newly served. Any other blend has no such badge or note.
+- A chain's verdict is "Strands a rider" exactly when it does, and its waiting is then worded "Not a saving". Its summary names the rider, says that it's not a saving, and gives the other riders' total waiting only if that goes up.
+- It's never among the easy wins. Its title can only be "Strands a rider", "A false economy" or "The longest ripple", and the line beside the title says that it's not a saving.
+- If its other riders wait longer in all, that's added to the blend's change in waiting. Otherwise it adds nothing. So accepting it never lowers that figure, whatever else is accepted.
+- When it's accepted, the scoreboard has the "stranded" badge with the right count and the note "Stranding chains add delays, never savings", and marks neither waiting nor empty driving as good. That holds however many riders are newly served. Any other blend has no such badge or note.
 - Its average wait has "Stranded", marked as bad, in place of a second figure. So does that of any blend that accepts it.
 - The export's warning is there exactly when the blend strands someone, and counts and names them all.
 
-**The figures** are proved to be as described above, against definitions of their own in measures.stet. That covers each chain's changes and verdict, which chains are easy wins, and the blend's totals. The totals are what the blended plan does rider by rider, so no chain counts twice.
+**The figures are worked out as described above.** This is proved in effect and totals, for each chain's changes and verdict, which chains are easy wins, and the blend's totals, in which no chain counts twice. The scoreboard's riders with a car and change in waiting are proved as they're written, too. That its empty driving is the proved total, rightly written, is only tested.
 
-**Best blend strands nobody and keeps every limit, and no other mix that does so beats it.** This is proved in best and knapsack, for all five steps of the ranking. The claim judges each mix by what its blended plan does, rider by rider. That the search returns, and how soon, is only tested.
+**Best blend strands nobody and keeps every limit, and no other mix that does so beats it.** This is proved in best and knapsack, for all five steps of the ranking. The claim judges each mix by what its blended plan does, rider by rider. That it finishes, and how soon, is only tested.
 
-**A blend has the warning exactly when it breaks a limit.** This is proved in breaches, of the one warning that the scoreboard, Export and the report are given. So is which chains are over, which riders put them over, and by how much the driving is. Putting those into words is only tested.
+**A blend has the warning exactly when it breaks a limit.** This is proved in breaches. So is which chains are over, which riders put them over, and how far over the driving is. What the warning then says is only tested.
 
 **The worst delay** of a chain and of a blend is proved in delays, with whose it is and how ties go. The scoreboard's figure and name are proved to be the blend's.
 
-**The average wait** of a chain and of a blend is proved in averages and words: who counts, when there's none, the rounding, and how each figure is written and colored. The scoreboard and the top of the report are given one value, which is proved to be the blend's.
+**The average wait** of a chain and of a blend is proved in averages and words: who counts, when there's none, the rounding, and how each figure is written and colored. The scoreboard's average is proved to be the blend's. That a chain's panel and the report show the right one is only tested.
 
-**Each suggested example's title fits its chain.** For one, "One rider pays for the rest" is proved to go only to a chain in which just one rider waits longer. That a chain is the *biggest* saving or the *longest* ripple is only tested.
+**Each suggested example's title fits its chain.** For one, "One rider pays for the rest" is proved to go only to a chain in which just one rider waits longer. That's proved in lessons, for the suggestions that the page lists. It's only tested that any are found, that Export and the report use the same titles, and that a chain is the *biggest* saving or the *longest* ripple.
 
-**Checked at run time:** that a city's riders have different names and none is blank, and the same of its drivers, and that a study's plans fit its city. The sheet reader refuses a sheet that would break these, which is proved for the plans and tested for the names.
+**Checked whenever a moment is opened:** no two riders or two drivers share a name, no name is blank, and both plans use only the city's riders and drivers. The sheet reader refuses a sheet that would break these, which is proved for the plans and tested for the names.
 
 **Only tested:**
 
@@ -125,9 +127,9 @@ The proofs begin with a city and two plans that have been read, and end with the
 - The sign that the table has more rows, the shortened names, and " (edited)".
 - That a city and a plan say what their sheets say, and that the exported CSV has the proved lines, with the right word for each rider's outcome.
 - That the page's list of accepted chains stays in order with no repeats, which "2 of 5 chains accepted" relies on. The page tests check it after every event.
-- The text of every figure for empty driving, the letters and the steps. For a chain that strands nobody, its summary, its gist and the name of its verdict. Which chain best shows each lesson.
+- The text of every figure for empty driving, the letters and the steps. For a chain that strands nobody, its summary, the line beside its title and the name of its verdict. Which chain best shows each lesson.
 - That a moment comes back with its decisions and notes, by the menu, by loading it again, or by Undo. Sheets that are still in the Load plans dialog aren't saved.
-- That saved work survives a lack of room. The tests fill Chromium's real storage to drawn levels, before each step of a session.
+- That saved work survives a lack of room. The tests fill Chromium's real storage to drawn levels, before each step of a session. REVIEWS.md has two ways in which work can still be lost, and one in which a moment loses its name.
 - The warning of riders who aren't listed, and that the page fits a phone with the longest names. The report's layout has only been looked at.
 - The drawings and the two invented methods.
 - That "Strands a rider" and "Not a saving" are red on the page, and "Not a saving" in the report. A test can't see a drawn color, so style.tests reads their classes' rules from the style sheets. It would miss a rule that recolored them by another selector.

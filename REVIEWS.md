@@ -62,3 +62,52 @@ I saw each of these. Most are deliberate, or are gaps that README.md names.
 - **A driver called `007` is exported unmarked,** so a spreadsheet is likely to show 7. I didn't try a spreadsheet.
 - **On a phone, Forget's list hides the count of limits.** At 390 pixels, the entry for "Weekday morning (edited)" runs 43 pixels off the screen, which hides the limit in "0 accepted, 0 notes, 1 limit". That's the look that the ticket meant to end. The list does scroll sideways. With a name of 36 characters, the main menu cuts the count off too.
 - **In a 1050 x 620 window the city is drawn about 100 pixels high,** since the scoreboard, the limits and the legend take the rest.
+
+## 2027-01-09, a second look, of b31d7fc
+
+Two more bugs, both in keeping work. The code hasn't changed since the review above, so its three stand. Again I found no wrong figure, chain or sentence.
+
+### What I tried
+
+I looked where that review didn't, all on the released page in Chromium.
+
+- 60 random moments of up to 17 riders, against a separate model. The steps, summaries, endings and pins of all 139 chains agreed, as did the biggest saving, the longest ripple and the report's titles.
+- 30 odd files through Open file, with byte-order marks, other encodings and line ends, odd numbers, open quotes, cut ends and the same content twice. Each was read rightly, or refused with a reason.
+- Five moments of 250 or 500 riders, from one loop to 500 chains. Each loaded in about 3 s or less, and Best blend came in time. All rows of a table of 250 chains could be reached at seven window sizes.
+- Clicks on the map, touch on an emulated phone, where the keys leave the focus, a limit that's typed and then clicked away from, and notes with odd characters or an input method.
+- Back to a cached page after another tab had saved, blocked storage, one tab with almost no room, and 1,200 random steps in two tabs, with no panic.
+
+### Bugs
+
+**1. With storage nearly full, a reload opens an older version of a moment, which then erases the saved one.** This takes only one tab.
+
+1. In Weekday morning, give chain A a note of 200 characters. Pick Quiet night, and then Weekday morning.
+2. Fill the browser's storage until about 20 characters are free.
+3. Clear the note, paste one of 300 characters, and accept chain B. The page says that it couldn't save.
+4. Pick Rainy rush hour, which opens unsaved. The menu says "Weekday morning, 1 accepted, 1 note", and both are now in storage.
+5. Reload, and pick Quiet night.
+
+*Right:* Weekday morning keeps its decision and note. The page only lets her leave a moment once it's kept, and README.md says that saved decisions and notes "are only dropped by Forget".
+
+*Seen:* the reload opens Weekday morning with no decision, no note and no warning, and the menu doesn't list the saved version. After Quiet night is picked, that's gone from storage too, the menu says "0 accepted, 0 notes", and Undo doesn't bring it back. In a loaded moment of 200 chains, Easy wins, All old and All new in place of the two notes and the clearing lost all 200 decisions in the same way.
+
+**2. Picking an invented moment takes away the name that the analyst gave it.** This is like bug 3 above, but by the menu.
+
+1. In Weekday morning, press Load plans, change only the name to "For Tuesday’s meeting", and press Untangle these. Accept chain B.
+2. Pick Quiet night. The menu lists both "Weekday morning" and "For Tuesday’s meeting".
+3. Pick Weekday morning, and press Undo.
+
+*Right:* "For Tuesday’s meeting" is still in the menu. README.md says that a moment stays there until she chooses Forget, and that the same sheets keep their name.
+
+*Seen:* her work opens as "Weekday morning", as if it were the plain sample, and "For Tuesday’s meeting" is gone from the menu. After Undo, the work is still listed as "Weekday morning".
+
+### For the owner to decide
+
+I saw each of these.
+
+- **One Dismiss silences the failed saves that follow.** With storage full, flip a chain and dismiss "Your changes couldn't be saved". A further flip, a note and a limit then get no notice, and a reload loses them all without asking. README.md says that "the page says so if a save fails".
+- **A refused file leaves the last plan ready to load.** Open a UTF-16 file as the new plan. Under "new.csv isn’t UTF-8 text", the box still passes with "Serves 26 of 28", and Untangle these loads the earlier plan under whatever name she types.
+- **With site data blocked, one flip shuts her in a moment.** The menu, Load plans and Undo won't leave a moment that has her work or her sheets. The page blames a lack of room, and doesn't offer to leave without saving or say that a reload would.
+- **A plan that's cut short just after its last rider's name gets no warning.** A row with no comma counts as a blank driver, so the rider has no car and isn't among the "Not listed". Only "Serves 1 of 2" shows it.
+- **A click on a pin can open another chain,** whose route passes over it. On the first screen, Vik is in chain C, and a click on Vik opens E. That's so for 10 of about 200 pins in the three larger invented moments.
+- **Riders and cars that are both numbered can't be told apart in the steps,** which read "2 takes 1 from 1."

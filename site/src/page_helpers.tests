@@ -3,7 +3,7 @@ import json
 import test_tabs { BrowserTab, css, open_blank_tab }
 import ./helpers { small_town }
 import ./study { Study }
-import ./work { Work }
+import ./work { Source, Work }
 
 pub fn open_on(study: Study) -> BrowserTab {
   tab = open_blank_tab()
@@ -45,4 +45,36 @@ pub fn warnings(tab: BrowserTab) -> List<Text> { tab.texts(css(".limits-warning"
 pub fn fill(tab: BrowserTab, field: Str, text: Str) {
   tab.type(field, "")
   tab.paste(field, text)
+}
+
+pub fn load(tab: BrowserTab, name: Str, moment: Study) {
+  sheets = Source.of(moment)
+  tab.click("Load plans")
+  fill(tab, "City", sheets.city)
+  fill(tab, "Old plan", sheets.old_plan)
+  fill(tab, "New plan", sheets.new_plan)
+  fill(tab, "Name of this moment", name)
+  tab.click("Untangle these")
+}
+
+pub fn open_first_chain(tab: BrowserTab) { tab.click(css("[aria-label^='Chain A,']")) }
+
+// Chromium gives a site this many characters, for its keys and their values together.
+const quota = 5 * 1024 * 1024
+
+// Unlike `set_storage_full`, this still allows a save that fits, or that frees room. Once the page
+// has saved, about 100 of the characters go to something that `stored_keys` doesn't list.
+pub fn leave_room(tab: BrowserTab, characters: Int) {
+  make_room(tab)
+  used = tab.stored_keys(:local).sum(key => "{key}{tab.stored(:local, key) else ""}".char_count())
+  tab.store(:local, "filler", "x".repeat(quota - used - "filler".size - characters))
+}
+
+pub fn make_room(tab: BrowserTab) { tab.store(:local, "filler", none) }
+
+pub fn open_title(tab: BrowserTab) -> Text { tab.texts(css("#moment"))[0] }
+
+pub fn forget_in(tab: BrowserTab, name: Str) {
+  pick(tab, "Forget")
+  tab.click(css("[role=menuitem]", showing: "Forget {name}"))
 }

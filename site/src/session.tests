@@ -1,8 +1,10 @@
 import random
 import test_tabs { BrowserTab, becomes_true, css, open_tab }
 import ./helpers { looped_city, short_town, small_town }
-import ./page_helpers { accepted_letters, fill, open_on, open_small_town, pick }
-import ./study { Study }
+import ./page_helpers {
+  accepted_letters, forget_in, leave_room, load, make_room, open_first_chain, open_on,
+  open_small_town, open_title, pick,
+}
 import ./words { letter }
 import ./work { Source }
 
@@ -63,16 +65,6 @@ test "earlier work can be forgotten, and that can be taken back" {
   expect tab.count(css("[role=menuitem]", showing: "Small town")) == Int(is_kept)
 }
 
-fn load(tab: BrowserTab, name: Str, moment: Study) {
-  sheets = Source.of(moment)
-  tab.click("Load plans")
-  fill(tab, "City", sheets.city)
-  fill(tab, "Old plan", sheets.old_plan)
-  fill(tab, "New plan", sheets.new_plan)
-  fill(tab, "Name of this moment", name)
-  tab.click("Untangle these")
-}
-
 type Step = flip | write | load_small | load_short | pick_night | undo | redo | reload
 
 fn perform(tab: BrowserTab, step: Step, note: Str) {
@@ -87,8 +79,6 @@ fn perform(tab: BrowserTab, step: Step, note: Str) {
     :reload => tab.reload()
   }
 }
-
-fn open_first_chain(tab: BrowserTab) { tab.click(css("[aria-label^='Chain A,']")) }
 
 test "however a moment is reached, it has its last note, and only a flip or Undo changes its blend" {
   set_time_limit(3m)
@@ -114,21 +104,6 @@ test "however a moment is reached, it has its last note, and only a flip or Undo
   }
 }
 
-// Chromium gives a site this many characters, for its keys and their values together.
-const quota = 5 * 1024 * 1024
-
-// Unlike `set_storage_full`, this still allows a save that fits, or that frees room. Once the page
-// has saved, about 100 of the characters go to something that `stored_keys` doesn't list.
-fn leave_room(tab: BrowserTab, characters: Int) {
-  make_room(tab)
-  used = tab.stored_keys(:local).sum(key => "{key}{tab.stored(:local, key) else ""}".char_count())
-  tab.store(:local, "filler", "x".repeat(quota - used - "filler".size - characters))
-}
-
-fn make_room(tab: BrowserTab) { tab.store(:local, "filler", none) }
-
-fn open_title(tab: BrowserTab) -> Text { tab.texts(css("#moment"))[0] }
-
 test "the page stays on a moment that there's no room to keep, until there is" {
   set_time_limit(2m)
   tab = open_on(looped_city(200, 20))
@@ -146,11 +121,6 @@ test "the page stays on a moment that there's no room to keep, until there is" {
   expect open_title(tab) == "Quiet night" and tab.screen().contains("Opened")
   pick(tab, "Small town")
   expect accepted_letters(tab) == "A"
-}
-
-fn forget_in(tab: BrowserTab, name: Str) {
-  pick(tab, "Forget")
-  tab.click(css("[role=menuitem]", showing: "Forget {name}"))
 }
 
 fn refusals(tab: BrowserTab) -> Int { tab.count(css("[data-kind=error]", showing: "Forget")) }

@@ -196,16 +196,22 @@ pub fn looped_city(size: Size, loop_size: Int) -> Study {
   Study(city, plan_of(in_order), plan_of(shifted))
 }
 
-// Each of these 250 chains saves waiting at a cost in driving.
-pub fn costly_city() -> Study {
+// Each of these chains saves waiting at a cost in driving.
+pub fn costly_city(size: Size = 250) -> Study {
   city = City {
-    riders: List.filled_by(250, n => rider("R{n + 1}", 0, 0, 0)),
-    drivers: List.filled_by(250, n => driver("O{n + 1}", 0, 0, 3000 + 13 * (n + 1)))
-      + List.filled_by(250, n => driver("N{n + 1}", (n + 1) % 100, 1, 0)),
+    riders: List.filled_by(size, n => rider("R{n + 1}", 0, 0, 0)),
+    drivers: List.filled_by(size, n => driver("O{n + 1}", 0, 0, 3000 + 13 * (n + 1)))
+      + List.filled_by(size, n => driver("N{n + 1}", (n + 1) % 100, 1, 0)),
   }
 
-  old_drivers = List.filled_by(250, n => some(Size(n)))
-  Study(city, plan_of(old_drivers), plan_of(List.filled_by(250, n => some(Size(n + 250)))))
+  old_drivers = List.filled_by(size, n => some(Size(n)))
+  Study(city, plan_of(old_drivers), plan_of(List.filled_by(size, n => some(Size(n + size)))))
+}
+
+// One rider, who gets a nearer car.
+pub fn monday() -> Study {
+  city = City { riders: [rider("Ana", 0, 0, 0)], drivers: [driver("C1", 5, 0, 0), driver("C2", 1, 0, 0)] }
+  Study(city, plan_of([some(0)]), plan_of([some(1)]))
 }
 
 // Nearly the most work that Best blend can have. Each of these loops of two saves a drive across

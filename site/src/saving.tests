@@ -1,7 +1,9 @@
 // What's saved has to outlast a lack of room, reloads and other tabs.
-import test_tabs { BrowserTab, open_tab }
+import test_tabs { BrowserTab, becomes_true, open_tab }
+import ./helpers { costly_city, monday }
 import ./page_helpers {
-  accepted_letters, fill, leave_room, make_room, open_first_chain, open_title, pick,
+  accepted_letters, fill, forget_in, leave_room, load, make_room, open_first_chain, open_title,
+  pick,
 }
 
 with test_tabs
@@ -45,4 +47,43 @@ test "if what was open can't be read, the first moment opens with its own work" 
   tab.store(:local, "work", "spoiled")
   tab.reload()
   expect work_shown(tab) == ("Weekday morning", "B", "")
+}
+
+// A tab hears of another's saves a moment later.
+fn hear(listener: BrowserTab, speaker: BrowserTab) {
+  expect becomes_true(
+    5s,
+    () => ["work", "shelf"].all(key => listener.stored(:local, key) == speaker.stored(:local, key)),
+  )
+}
+
+test "a tab that opened a moment unsaved leaves the work that another has since saved on it" {
+  set_time_limit(3m)
+  first = open_tab("/")
+  load(first, "Spare", costly_city(size: 101))
+  load(first, "Big", costly_city(size: 100))
+  load(first, "Small", monday())
+  pick(first, "Big")
+  pick(first, "Small")
+  leave_room(first, 2000)
+  pick(first, "Big")
+
+  second = open_tab("/")
+  forget_in(second, "Spare")
+  pick(second, "Big")
+  second.click("Accept chain A")
+  open_first_chain(second)
+  second.click("Export as an example")
+  fill(second, note_field, "Saved")
+  pick(second, "Small")
+  hear(first, second)
+  second.close()
+
+  pick(first, "Quiet night")
+  first.reload()
+  pick(first, "Big")
+  expect accepted_letters(first) == "A"
+  expect work_shown(first) == ("Big", "A", "Saved")
+  pick(first, "Small")
+  expect open_title(first) == "Small"
 }

@@ -1,7 +1,8 @@
 // Opens the page on a moment of the test's choosing, and reads it back.
 import json
-import test_tabs { BrowserTab, css, open_blank_tab }
+import test_tabs { BrowserTab, becomes_true, css, open_blank_tab }
 import ./helpers { small_town }
+import ./shelf { Shelf }
 import ./study { Study }
 import ./work { Source, Work }
 
@@ -62,12 +63,17 @@ pub fn open_first_chain(tab: BrowserTab) { tab.click(css("[aria-label^='Chain A,
 // Chromium gives a site this many characters, for its keys and their values together.
 const quota = 5 * 1024 * 1024
 
+// This much is filled once and left, since writing it at every step is slow.
+const ballast = quota - 100_000
+
 // Unlike `set_storage_full`, this still allows a save that fits, or that frees room. Once the page
 // has saved, about 100 of the characters go to something that `stored_keys` doesn't list.
 pub fn leave_room(tab: BrowserTab, characters: Int) {
   make_room(tab)
-  used = tab.stored_keys(:local).sum(key => "{key}{tab.stored(:local, key) else ""}".char_count())
-  tab.store(:local, "filler", "x".repeat(quota - used - "filler".size - characters))
+  keys = tab.stored_keys(:local)
+  if not keys.has("ballast") { tab.store(:local, "ballast", "x".repeat(ballast - "ballast".size)) }
+  used = keys.filter(key => key != "ballast").sum(key => "{key}{tab.stored(:local, key) else ""}".char_count())
+  tab.store(:local, "filler", "x".repeat(quota - ballast - used - "filler".size - characters))
 }
 
 pub fn make_room(tab: BrowserTab) { tab.store(:local, "filler", none) }
@@ -77,4 +83,19 @@ pub fn open_title(tab: BrowserTab) -> Text { tab.texts(css("#moment"))[0] }
 pub fn forget_in(tab: BrowserTab, name: Str) {
   pick(tab, "Forget")
   tab.click(css("[role=menuitem]", showing: "Forget {name}"))
+}
+
+// A tab hears of another's saves a moment later.
+pub fn hear(listener: BrowserTab, speaker: BrowserTab) {
+  expect becomes_true(
+    5s,
+    () => ["work", "shelf"].all(key => listener.stored(:local, key) == speaker.stored(:local, key)),
+  )
+}
+
+// What a new tab would find: the moment that was open, and then those that were left.
+pub fn stored_works(tab: BrowserTab) -> List<Work> {
+  in_use = Work.from_saved(tab.stored(:local, "work") else "")
+  left = (Shelf.from_saved(tab.stored(:local, "shelf") else "") else Shelf {}).works
+  if in_use is some(work) { [work].list() + left } else { left }
 }

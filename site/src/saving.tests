@@ -1,8 +1,8 @@
 // What's saved has to outlast a lack of room, reloads and other tabs.
-import test_tabs { BrowserTab, becomes_true, open_tab }
+import test_tabs { BrowserTab, open_tab }
 import ./helpers { costly_city, monday }
 import ./page_helpers {
-  accepted_letters, fill, forget_in, leave_room, load, make_room, open_first_chain, open_title,
+  accepted_letters, fill, forget_in, hear, leave_room, load, make_room, open_first_chain, open_title,
   pick,
 }
 
@@ -47,14 +47,6 @@ test "if what was open can't be read, the first moment opens with its own work" 
   tab.store(:local, "work", "spoiled")
   tab.reload()
   expect work_shown(tab) == ("Weekday morning", "B", "")
-}
-
-// A tab hears of another's saves a moment later.
-fn hear(listener: BrowserTab, speaker: BrowserTab) {
-  expect becomes_true(
-    5s,
-    () => ["work", "shelf"].all(key => listener.stored(:local, key) == speaker.stored(:local, key)),
-  )
 }
 
 test "a tab that opened a moment unsaved leaves the work that another has since saved on it" {

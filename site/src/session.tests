@@ -3,7 +3,7 @@ import test_tabs { BrowserTab, becomes_true, css, open_tab }
 import ./helpers { looped_city, short_town, small_town }
 import ./page_helpers {
   accepted_letters, forget_in, leave_room, load, make_room, open_first_chain, open_on,
-  open_small_town, open_title, pick,
+  open_small_town, open_title, pick, stored_works,
 }
 import ./words { letter }
 import ./work { Source }
@@ -207,9 +207,7 @@ test "an invented moment that hasn't been touched can be left with no room at al
 
 // The work that a new tab would find under this title.
 fn stored_work(tab: BrowserTab, name: Str) -> Work? {
-  in_use = Work.from_saved(tab.stored(:local, "work") else "") else panic("a moment is saved")
-  shelf = Shelf.from_saved(tab.stored(:local, "shelf") else "") else Shelf {}
-  ([in_use].list() + shelf.works).first_where(it => it.title == name and not it.is_as_invented())
+  stored_works(tab).first_where(it => it.title == name and not it.is_as_invented())
 }
 
 test "however little room there is, saved work stays, and a moment is only left once it's saved" {

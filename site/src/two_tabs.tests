@@ -1,0 +1,125 @@
+// Two tabs take drawn steps, with a drawn amount of room before each.
+import random
+import test_tabs { BrowserTab, css, open_tab }
+import ./invent { Setting }
+import ./page_helpers {
+  accepted_letters, fill, forget_in, hear, leave_room, make_room, open_title, pick, stored_works,
+}
+import ./words { letter }
+
+with test_tabs
+
+const moments: List<Setting> = [:night, :morning, :stadium]
+const note_field = "Note for the report"
+
+// It's an example in each of those moments, so it has a field for a note.
+fn open_noted_chain(tab: BrowserTab) { tab.click(css("[aria-label^='Chain D,']")) }
+
+// What has been done to a moment: its accepted chains, and the length of the note on chain D.
+data Progress { letters: Text = "", note: Int = 0 }
+
+fn saved_progress(tab: BrowserTab) -> Map<Setting, Progress> {
+  works = stored_works(tab)
+  Map.of(moments, moment => {
+    work = works.first_where(it => it.title == moment.title) else return (moment, Progress {})
+    (
+      moment,
+      Progress {
+        letters: work.accepted.map(letter).join(""),
+        note: (work.notes.get(3) else "").size,
+      },
+    )
+  })
+}
+
+// `base` is what was saved of the moment when the tab last showed just that.
+data Shown { moment: Setting, progress: Progress, base: Progress }
+
+fn look(tab: BrowserTab, saved: Map<Setting, Progress>, before: Shown?) -> Shown {
+  if tab.count(css("#chain-panel")) == 0 { open_noted_chain(tab) }
+  title = open_title(tab)
+  moment = moments.first_where(it => it.title == title) else panic("no other is opened")
+  progress = Progress { letters: accepted_letters(tab), note: tab.value(note_field).size }
+  is_ahead = before?.moment == moment and progress != saved[moment]
+  Shown { moment, progress, base: if is_ahead and before is some(it) { it.base } else { progress } }
+}
+
+type Step = flip | lengthen | clear | pick_one | forget | undo | reload
+
+fn perform(tab: BrowserTab, step: Step, moment: Setting) {
+  match step {
+    :flip => tab.click("Accept chain B")
+    :lengthen => tab.paste(note_field, "x".repeat(100))
+    :clear => tab.type(note_field, "")
+    :pick_one => pick(tab, "{moment.riders} riders")
+    :undo => tab.press_in("Take new", "ctrl+z")
+    :reload => tab.reload()
+    :forget => {
+      tab.click(css("#moment"))
+      is_listed = tab.count(css("[role=menuitem]", showing: moment.title)) == 2
+      tab.press("escape")
+      if is_listed { forget_in(tab, moment.title) }
+    }
+  }
+}
+
+const mix: List<Step> = [
+  :flip, :flip, :lengthen, :lengthen, :lengthen, :clear, :pick_one, :pick_one, :pick_one, :pick_one,
+  :forget, :undo, :reload,
+]
+
+test "whatever the room and the other tab, saved work only gives way to Forget or to a change of it" {
+  set_time_limit(5m)
+  var rng = random.new(each(3, 6, 1, 2))
+  first = open_tab("/")
+  for moment in moments {
+    perform(first, :pick_one, moment)
+    open_noted_chain(first)
+    fill(first, note_field, "x".repeat(300))
+  }
+
+  tabs = [first, open_tab("/")]
+  var saved = saved_progress(first)
+  var shown = tabs.map(tab => look(tab, saved, none))
+  for _ in 0..40 {
+    (actor, step, target) = (rng.below(2), mix[rng.below(mix.size)], moments[rng.below(3)])
+    (tab, other, was) = (tabs[actor], tabs[1 - actor], shown[actor])
+    has_room = rng.below(3) == 0
+    if has_room { make_room(tab) } else { leave_room(tab, 150) }
+    perform(tab, step, target)
+    hear(other, tab)
+
+    before = replace(edit saved, saved_progress(tab))
+    now = look(tab, saved, if step == :reload { none } else { was })
+    has_left = now.moment != was.moment
+    is_up_to_date = before[was.moment] == was.base or before[was.moment] == Progress {}
+
+    // Undo can go back to a moment that has been forgotten.
+    is_brought_back = step == :undo and has_left and before[now.moment] == Progress {}
+    for moment in moments {
+      if saved[moment] == before[moment] or (is_brought_back and moment == now.moment) { continue }
+      if step == :forget and moment == target and moment != was.moment {
+        expect saved[moment] == Progress {}
+      } else {
+        expect moment == was.moment and is_up_to_date
+        expect saved[moment] == if has_left { was.progress } else { now.progress }
+      }
+    }
+
+    // A moment opens with its latest saved work, and is only left once its changes are saved.
+    if (has_left or step == :reload) and not is_brought_back {
+      expect now.progress == saved[now.moment]
+    }
+
+    if has_left and step != :reload and was.progress != was.base {
+      expect saved[was.moment] == was.progress
+    }
+
+    // With room, only another tab's newer work stands in the way.
+    if has_room and is_up_to_date and step == :flip { expect now.progress == saved[now.moment] }
+    if has_room and is_up_to_date and step == :pick_one { expect now.moment == target }
+
+    shown[actor] = now
+    shown[1 - actor] = look(other, saved, shown[1 - actor])
+  }
+}

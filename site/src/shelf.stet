@@ -17,7 +17,8 @@ pub fn Shelf.find(self, moment: Source) -> Work? { @works.first_where(it => it.s
 // Takes the place of any older work on the same moment. There's no need to keep an invented moment
 // that hasn't been touched.
 pub fn Shelf.put(edit self, work: Work) {
-  claim work.is_as_invented() or @find(work.source) == work
+  claim identical(@find(work.source), if work.is_as_invented() { none } else { some(work) })
+  claim every other: Source { other == work.source or identical(@find(other), old @find(other)) }
   claim every other in old @works { other.source == work.source or @works.has(other) }
 
   @forget(work.source)
@@ -26,6 +27,7 @@ pub fn Shelf.put(edit self, work: Work) {
 
 pub fn Shelf.forget(edit self, moment: Source) {
   claim @works == (old @works).filter(it => it.source != moment)
+  claim every other: Source { identical(@find(other), if other == moment { none } else { old @find(other) }) }
 
   @works.retain(it => it.source != moment)
 }

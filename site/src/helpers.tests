@@ -210,7 +210,11 @@ pub fn costly_city(size: Size = 250) -> Study {
 
 // One rider, who gets a nearer car.
 pub fn monday() -> Study {
-  city = City { riders: [rider("Ana", 0, 0, 0)], drivers: [driver("C1", 5, 0, 0), driver("C2", 1, 0, 0)] }
+  city = City {
+    riders: [rider("Ana", 0, 0, 0)],
+    drivers: [driver("C1", 5, 0, 0), driver("C2", 1, 0, 0)],
+  }
+
   Study(city, plan_of([some(0)]), plan_of([some(1)]))
 }
 

@@ -66,13 +66,17 @@ const quota = 5 * 1024 * 1024
 // This much is filled once and left, since writing it at every step is slow.
 const ballast = quota - 100_000
 
-// Unlike `set_storage_full`, this still allows a save that fits, or that frees room. Once the page
-// has saved, about 100 of the characters go to something that `stored_keys` doesn't list.
+// Unlike `set_storage_full`, this still allows a save that fits, or that frees room.
 pub fn leave_room(tab: BrowserTab, characters: Int) {
   make_room(tab)
   keys = tab.stored_keys(:local)
-  if not keys.has("ballast") { tab.store(:local, "ballast", "x".repeat(ballast - "ballast".size)) }
-  used = keys.filter(key => key != "ballast").sum(key => "{key}{tab.stored(:local, key) else ""}".char_count())
+  if not keys.has("ballast") {
+    tab.store(:local, "ballast", "x".repeat(ballast - "ballast".size))
+  }
+
+  used = keys
+    .filter(key => key != "ballast")
+    .sum(key => "{key}{tab.stored(:local, key) else ""}".char_count())
   tab.store(:local, "filler", "x".repeat(quota - ballast - used - "filler".size - characters))
 }
 

@@ -1,9 +1,9 @@
 // What's saved has to outlast a lack of room, reloads and other tabs.
-import test_tabs { BrowserTab, open_tab }
-import ./helpers { costly_city, monday }
+import test_tabs { BrowserTab, open_blank_tab, open_tab }
+import ./helpers { costly_city, monday, short_town, small_town }
 import ./page_helpers {
-  accepted_letters, fill, forget_in, hear, leave_room, load, make_room, open_first_chain, open_title,
-  pick,
+  accepted_letters, fill, forget_in, hear, leave_room, load, make_room, open_first_chain,
+  open_small_town, open_title, pick, stored_works,
 }
 
 with test_tabs
@@ -24,7 +24,7 @@ test "a reload opens the work that was saved on leaving, and not an older versio
   pick(tab, "Quiet night")
   pick(tab, "28 riders")
   open_first_chain(tab)
-  leave_room(tab, 150)
+  leave_room(tab, 20)
   fill(tab, note_field, "b".repeat(300))
   tab.click("Accept chain B")
   pick(tab, "Rainy rush hour")
@@ -47,6 +47,8 @@ test "if what was open can't be read, the first moment opens with its own work" 
   tab.store(:local, "work", "spoiled")
   tab.reload()
   expect work_shown(tab) == ("Weekday morning", "B", "")
+  tab.click("Accept chain C")
+  expect tab.stored(:local, "work.unread") == "spoiled"
 }
 
 test "a tab that opened a moment unsaved leaves the work that another has since saved on it" {
@@ -78,4 +80,87 @@ test "a tab that opened a moment unsaved leaves the work that another has since 
   expect work_shown(first) == ("Big", "A", "Saved")
   pick(first, "Small")
   expect open_title(first) == "Small"
+}
+
+test "a tab with unsaved work on one moment leaves another's work on the next" {
+  set_time_limit(2m)
+  first = open_small_town()
+  load(first, "Short town", short_town())
+  pick(first, "Small town")
+  open_first_chain(first)
+  leave_room(first, 50)
+  fill(first, note_field, "a".repeat(200))
+  make_room(first)
+
+  second = open_tab("/")
+  pick(second, "Short town")
+  second.click("Accept chain B")
+  hear(first, second)
+  second.close()
+
+  first.click("Accept chain D")
+  first.reload()
+  expect work_shown(first) == ("Small town", "D", "a".repeat(200))
+  pick(first, "Short town")
+  expect work_shown(first) == ("Short town", "B", "")
+}
+
+test "a tab that hasn't heard of another's save doesn't write over it" {
+  set_time_limit(2m)
+  tab = open_small_town()
+  open_first_chain(tab)
+  theirs = Work { ..Work.on("Small town", small_town()), accepted: [2] }
+  tab.store(:local, open_key, json.encode(theirs), is_heard: false)
+  match each("flip", "note", "leave") {
+    "flip" => tab.click("Accept chain D")
+    "note" => tab.paste(note_field, "Mine")
+    else => pick(tab, "Quiet night")
+  }
+
+  expect stored_works(tab).filter(it => it.source == theirs.source) == [theirs]
+}
+
+test "a moment that was left for one that opened unsaved can be forgotten, to make room" {
+  set_time_limit(2m)
+  tab = open_small_town()
+  leave_room(tab, 1200)
+  pick(tab, "Rainy rush hour")
+  expect stored_works(tab).map(it => it.title) == ["Small town", "Small town"]
+  forget_in(tab, "Small town")
+  expect stored_works(tab).is_empty()
+  tab.reload()
+  expect open_title(tab) == "Weekday morning"
+}
+
+// This is as the page saved them when it used slots.
+fn earlier_save(title: Str, plan: Str, accepted: Str, note: Str) -> Text {
+  `{"title":"`
+    + title
+    + `","source":{"city":"kind,name,x,y,seconds\nrider,Ana,0,0,0\n`
+    + `driver,C1,5,0,0\ndriver,C2,1,0,0\n","old_plan":"rider,driver\nAna,C1\n",`
+    + `"new_plan":"rider,driver\n`
+    + plan
+    + `\n"},"accepted":[`
+    + accepted
+    + `],"examples":[0],`
+    + `"notes":[[0,"`
+    + note
+    + `"]],"delay":60}`
+}
+
+test "work that an earlier page saved opens whole, under its name" {
+  set_time_limit(2m)
+  tab = open_blank_tab()
+  left = [
+    earlier_save("Dropped", "Ana,", "0", "Left"),
+    earlier_save("Monday", "Ana,C2", "", "Older"),
+  ]
+  tab.store(:local, "shelf", `{"works":[` + left.join(",") + "]}")
+  tab.store(:local, "work", earlier_save("Monday", "Ana,C2", "0", "Newer"))
+  tab.visit("/")
+  expect work_shown(tab) == ("Monday", "A", "Newer") and tab.value("Longest delay") == "60"
+  pick(tab, "Dropped")
+  expect work_shown(tab) == ("Dropped", "A", "Left") and tab.value("Longest delay") == "60"
+  pick(tab, "Monday")
+  expect work_shown(tab) == ("Monday", "A", "Newer")
 }

@@ -5,35 +5,29 @@ import extra/undo { History }
 import widgets/toasts
 import ./best { best_blend }
 import ./breaches
+import ./draft { Draft }
 import ./lessons
 import ./limits { Limits }
+import ./saving
 import ./scores { Scores }
-import ./shelf { Shelf }
 import ./work { Source, Work, toggled }
 
 var history = History<Work>.new(100)
 var chosen: Size? = none
 
-// Undo mustn't erase what another tab has done.
-live saved = storage.slot(
-  "work",
-  Work.sample(:morning),
-  from_text: Work.from_saved,
-  on.outside_change: @history.clear(),
-)
+// What this tab shows, for as long as a reload would show something else.
+var unsaved: Draft? = none
 
-// While a save has failed, `saved` doesn't follow other tabs. If one of them changes the shelf
-// then, it may have newer work on the open moment than this tab does.
-var is_behind = false
+live open_watch = storage.watch(saving.open_key, on.outside_change: catch_up())
+live shelf_watch = storage.watch(saving.shelf_key, on.outside_change: catch_up())
 
-live shelved = storage.slot(
-  "shelf",
-  Shelf {},
-  from_text: Shelf.from_saved,
-  on.outside_change: @is_behind = @saved.has_failed,
-)
+live first_moment = Work.sample(:morning)
 
-pub live current = @saved.value
+// What a reload would show.
+live saved = saving.kept.open else saving.kept.latest(@first_moment.source) else @first_moment
+live draft = @unsaved else Draft.of(@saved)
+
+pub live current = @draft.work
 pub live title = @current.title
 pub live source = @current.source
 pub live study = @source.study() else panic("only a source that reads is ever kept")
@@ -46,7 +40,7 @@ pub live headings = lessons.headings(@study)
 pub live scores = Scores.of(@study, @accepted)
 pub live limits_warning = breaches.limits_warning(@study, @accepted, @limits)
 pub live best = best_blend(@study, @limits)
-pub live earlier_work = @shelved.value.works.filter(it => it.source != @source)
+pub live earlier_work = saving.kept.others(@source)
 pub live can_undo = @history.can_undo()
 pub live can_redo = @history.can_redo()
 
@@ -86,11 +80,16 @@ pub fn toggle_example(chain: Size) {
 }
 
 // Typing isn't a step for Undo, since the field has an undo of its own.
-pub fn write_note(chain: Size, note: Text) { save(it => it.notes[chain] = copy note) }
+pub fn write_note(chain: Size, note: Text) {
+  var next = copy @current
+  next.notes[chain] = note
+  change_to(next)
+}
 
 // A moment that has been open before keeps the decisions about it. Returns false if the page has to
 // stay where it is.
 pub fn open(next: Work) -> ignorable Bool {
+  catch_up()
   left = @current
   if not commit(Work { ..(latest_on(next.source) else next), title: next.title }) { return false }
   if next.source != left.source {
@@ -103,21 +102,30 @@ pub fn open(next: Work) -> ignorable Bool {
 pub action forget(work: Work) {
   overlap if running
 
-  @shelved.change(it => it.forget(work.source))
+  catch_up()
+  forgotten = saving.kept.latest(work.source) else return
+  if not saving.write(saving.kept.forgetting(work.source)) {
+    toasts.show("This browser wouldn’t forget {work.title}.", kind: :error)
+    return
+  }
+
   retry_save()
   var offer = "Forgot {work.title}."
   while await toasts.show_with_button(offer, "Keep it") {
-    if @shelved.value.find(work.source) is not none or shelve(work) { return }
+    catch_up()
+    if saving.kept.latest(work.source) is not none or shelve(Draft.of(forgotten)) { return }
     offer = "There’s no room to keep {work.title}. Forget another moment first."
   }
 }
 
 pub fn undo() {
+  catch_up()
   var earlier = copy @current
   if @history.undo(edit earlier) and not show(earlier) { @history.redo(edit earlier) }
 }
 
 pub fn redo() {
+  catch_up()
   var later = copy @current
   if @history.redo(edit later) and not show(later) { @history.undo(edit later) }
 }
@@ -133,18 +141,20 @@ fn commit(next: Work) -> ignorable Bool {
 // A moment is only replaced once it's shelved, and its notes stay as they were last typed.
 fn show(next: Work) -> Bool {
   shown = Work { ..next, notes: (latest_on(next.source) else next).notes }
-  if next.source != @source {
-    retry_save()
-    if @is_behind or not shelve(@current) {
-      explain_stay()
-      return false
-    }
-
-    explain_stay.stop()
-    @chosen = none
+  if next.source == @source {
+    change_to(shown)
+    return true
   }
 
-  save(it => it = copy shown)
+  if not shelve(@draft) {
+    retry_save()
+    explain_stay()
+    return false
+  }
+
+  explain_stay.stop()
+  @chosen = none
+  save(Draft { work: shown, base: saving.kept.latest(next.source) else shown })
   true
 }
 
@@ -153,7 +163,7 @@ action explain_stay() {
   restart if running
 
   no_room = "There’s no room to keep {@title} in this browser, so it’s still open."
-  why = if @is_behind {
+  why = if @draft.is_behind(saving.kept) {
     "{@title} isn’t saved, and another tab has saved since. Export it if you need it, and reload."
   } else if @earlier_work.is_empty() {
     "{no_room} The menu has no earlier moment to Forget, but you can Export this one."
@@ -164,32 +174,52 @@ action explain_stay() {
   _ = await toasts.show_with_button(why, "OK", kind: :error, duration: 20s)
 }
 
-// This uses `change`, since after a failed save `set` would erase what another tab has saved.
-fn save(make_change: pure fn(edit Work)) {
-  @saved.change(make_change)
-  if not @saved.has_failed { @is_behind = false }
-}
+// Takes in what other tabs have saved. Every save begins with this, since a tab may not have heard.
+fn catch_up() {
+  if not saving.read_again() { return }
 
-fn retry_save() {
-  if @saved.has_failed {
-    save(_ => {})
+  // Undo mustn't erase what another tab has done.
+  @history.clear()
+  if @unsaved is some(mine) {
+    next = mine.following(saving.kept)
+    @unsaved = if next.work == @saved { none } else { next }
   }
 }
 
-// Returns false if there's no room. The work is then taken off again, since the slot would include
-// it in every later save, and so make Forget fail too.
-fn shelve(work: Work) -> Bool {
-  before = @shelved.change(it => {
-    was = copy it
-    it.put(work)
-    was
-  })
+// `next` is a new version of the open moment.
+fn change_to(next: Work) {
+  base = @draft.base
+  catch_up()
+  save(Draft { work: next, base })
+}
 
-  if not @shelved.has_failed or @shelved.value == before { return true }
-  @shelved.change(it => it = copy before)
-  false
+fn save(next: Draft) {
+  is_saved = next.work == @saved
+    or (not next.is_behind(saving.kept) and saving.write(saving.kept.saving(next.work)))
+  @unsaved = if is_saved { none } else { next }
+}
+
+fn retry_save() {
+  if @unsaved is some(mine) { save(mine) }
+}
+
+// Returns false if there's no room, or if another tab has newer work on that moment.
+fn shelve(left: Draft) -> Bool {
+  not left.is_behind(saving.kept) and saving.write(saving.kept.shelving(left.work))
+}
+
+// Only the first of a run of failed saves gets a notice.
+task announce_unsaved {
+  run while @unsaved is not none
+
+  _ = await toasts.show_with_button(
+    "Your changes couldn’t be saved on this device.",
+    "OK",
+    kind: :warning,
+    duration: 0s,
+  )
 }
 
 fn latest_on(moment: Source) -> Work? {
-  if moment == @source { @current } else { @shelved.value.find(moment) }
+  if moment == @source { @current } else { saving.kept.latest(moment) }
 }

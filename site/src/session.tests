@@ -134,7 +134,7 @@ test "an Undo or a Redo that's refused for lack of room can be made later" {
   ] {
     open_first_chain(tab)
     tab.paste("Note for the report", "x".repeat(200))
-    leave_room(tab, 150)
+    leave_room(tab, 50)
     tab.click(button)
     tab.click(button)
     pick(tab, "Quiet night")
@@ -149,7 +149,7 @@ test "with no room, Load plans keeps its draft, Export works, and Forget makes r
   set_time_limit(2m)
   tab = open_on(looped_city(40, 20))
   load(tab, "Short town", short_town())
-  leave_room(tab, 150)
+  leave_room(tab, 50)
   load(tab, "Draft", small_town())
   expect (refusals(tab), tab.value("City")) == (1, Source.of(small_town()).city)
   tab.click("Keep draft")
@@ -172,12 +172,12 @@ test "Forget is saved though it frees too little, and Keep it says when the room
   set_time_limit(2m)
   tab = open_small_town()
   load(tab, "Loops", looped_city(40, 20))
-  leave_room(tab, 150)
+  leave_room(tab, 50)
   pick(tab, "Quiet night")
   forget_in(tab, "Small town")
   expect stored_work(tab, "Small town") is none
 
-  leave_room(tab, 150)
+  leave_room(tab, 50)
   tab.click("Keep it")
   expect tab.screen().contains("There’s no room to keep Small town.")
   make_room(tab)
@@ -189,7 +189,7 @@ test "Forget saves a note that there was no room for" {
   set_time_limit(2m)
   tab = open_small_town()
   load(tab, "Short town", short_town())
-  leave_room(tab, 150)
+  leave_room(tab, 50)
   open_first_chain(tab)
   tab.paste("Note for the report", "x".repeat(200))
   expect note_of(stored_work(tab, "Short town")) == ""
@@ -224,7 +224,7 @@ test "however little room there is, saved work stays, and a moment is only left 
     before = names.map(name => stored_work(tab, name))
 
     // Each of these moments takes from 600 to 1,000 characters.
-    leave_room(tab, [150, 150, 150, 300, 800, 1200][rng.below(6)])
+    leave_room(tab, [50, 50, 50, 200, 700, 1100][rng.below(6)])
     if step == :write {
       tab.paste("Note for the report", "and so on ".repeat(7))
     } else {

@@ -5,7 +5,7 @@ import ./work { Source, Work }
 // The latest to be left comes first.
 pub data Shelf { works: List<Work> = [] }
 
-pub Shelf is Json
+pub Shelf is Json { is_saved = true }
 
 // One entry that has been spoiled by hand doesn't hide the rest.
 pub fn Shelf.from_saved(text: Str) -> Shelf? {
@@ -18,7 +18,10 @@ pub fn Shelf.find(self, moment: Source) -> Work? { @works.first_where(it => it.s
 // that hasn't been touched.
 pub fn Shelf.put(edit self, work: Work) {
   claim identical(@find(work.source), if work.is_as_invented() { none } else { some(work) })
-  claim every other: Source { other == work.source or identical(@find(other), old @find(other)) }
+  claim every other: Source {
+    other == work.source or identical(@find(other), old @find(other))
+  }
+
   claim every other in old @works { other.source == work.source or @works.has(other) }
 
   @forget(work.source)
@@ -27,7 +30,9 @@ pub fn Shelf.put(edit self, work: Work) {
 
 pub fn Shelf.forget(edit self, moment: Source) {
   claim @works == (old @works).filter(it => it.source != moment)
-  claim every other: Source { identical(@find(other), if other == moment { none } else { old @find(other) }) }
+  claim every other: Source {
+    identical(@find(other), if other == moment { none } else { old @find(other) })
+  }
 
   @works.retain(it => it.source != moment)
 }

@@ -85,7 +85,7 @@ test "whatever the room and the other tab, saved work only gives way to Forget o
     (actor, step, target) = (rng.below(2), mix[rng.below(mix.size)], moments[rng.below(3)])
     (tab, other, was) = (tabs[actor], tabs[1 - actor], shown[actor])
     has_room = rng.below(3) == 0
-    if has_room { make_room(tab) } else { leave_room(tab, 150) }
+    if has_room { make_room(tab) } else { leave_room(tab, 50) }
     perform(tab, step, target)
     hear(other, tab)
 

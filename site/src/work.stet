@@ -79,7 +79,7 @@ pub data Work {
   limits: Flat<Limits> = Flat(Limits {}),
 }
 
-pub Work is Json
+pub Work is Json { is_saved = true }
 
 pub fn Work.on(title: Str, study: Study) -> Work {
   examples = lessons.suggestions(study).map(example => example.chain).sorted()

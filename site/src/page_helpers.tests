@@ -103,3 +103,5 @@ pub fn stored_works(tab: BrowserTab) -> List<Work> {
   left = (Shelf.from_saved(tab.stored(:local, "shelf") else "") else Shelf {}).works
   if in_use is some(work) { [work].list() + left } else { left }
 }
+
+pub fn shows_unsaved(tab: BrowserTab) -> Bool { tab.is_visible("Not saved") }

@@ -1,9 +1,9 @@
 // What's saved has to outlast a lack of room, reloads and other tabs.
-import test_tabs { BrowserTab, open_blank_tab, open_tab }
+import test_tabs { BrowserTab, open_blank_tab, open_tab, wait }
 import ./helpers { costly_city, monday, short_town, small_town }
 import ./page_helpers {
   accepted_letters, fill, forget_in, hear, leave_room, load, make_room, open_first_chain,
-  open_small_town, open_title, pick, stored_works,
+  open_small_town, open_title, pick, set_limit, shows_unsaved, stored_works,
 }
 
 with test_tabs
@@ -163,4 +163,31 @@ test "work that an earlier page saved opens whole, under its name" {
   expect work_shown(tab) == ("Dropped", "A", "Left") and tab.value("Longest delay") == "60"
   pick(tab, "Monday")
   expect work_shown(tab) == ("Monday", "A", "Newer")
+}
+
+test "a sign shows for as long as a change is unsaved, whatever is dismissed" {
+  set_time_limit(2m)
+  tab = open_tab("/")
+  tab.click("Accept chain A")
+  expect not shows_unsaved(tab)
+
+  leave_room(tab, 0)
+  tab.click("Accept chain B")
+  tab.click("Dismiss")
+  expect shows_unsaved(tab) and tab.count("Dismiss") == 0
+  tab.click("Accept chain C")
+  expect shows_unsaved(tab)
+  open_first_chain(tab)
+  tab.paste(note_field, "Mine")
+  expect shows_unsaved(tab)
+  set_limit(tab, "Longest delay", "60")
+  wait(10m)
+  expect shows_unsaved(tab)
+
+  make_room(tab)
+  tab.click("Accept chain D")
+  expect not shows_unsaved(tab)
+  tab.reload()
+  expect work_shown(tab) == ("Weekday morning", "ABCD", "Mine")
+  expect tab.value("Longest delay") == "60"
 }

@@ -3,9 +3,11 @@ import random
 import test_tabs { BrowserTab, css, open_tab }
 import ./invent { Setting }
 import ./page_helpers {
-  accepted_letters, fill, forget_in, hear, leave_room, make_room, open_title, pick, stored_works,
+  accepted_letters, fill, forget_in, hear, leave_room, make_room, open_title, pick, shows_unsaved,
+  stored_works,
 }
 import ./words { letter }
+import ./work { Work }
 
 with test_tabs
 
@@ -40,6 +42,11 @@ fn look(tab: BrowserTab, saved: Map<Setting, Progress>, before: Shown?) -> Shown
   title = open_title(tab)
   moment = moments.first_where(it => it.title == title) else panic("no other is opened")
   progress = Progress { letters: accepted_letters(tab), note: tab.value(note_field).size }
+
+  // The sign is there just when a reload would show something else.
+  reopened = Work.from_saved(tab.stored(:local, "work") else "")?.title else "Weekday morning"
+  expect shows_unsaved(tab) == (title != reopened or progress != saved[moment])
+
   is_ahead = before?.moment == moment and progress != saved[moment]
   Shown { moment, progress, base: if is_ahead and before is some(it) { it.base } else { progress } }
 }

@@ -11,19 +11,26 @@
   --bad: light-dark(#c8233c, #ff8291);
 }
 
-.app { display: flex; flex-direction: column; min-height: 100dvh; }
-.app > main { display: grid; flex: 1; grid-template-columns: minmax(0, 1fr); gap: 1.4rem; padding: 1rem 1.4rem 1.2rem; }
+.app { --margin: 1.4rem; display: flex; flex-direction: column; min-height: 100dvh; }
+.app > main { display: grid; flex: 1; grid-template-columns: minmax(0, 1fr); gap: 1.4rem; padding: 1rem var(--margin) 1.2rem; }
 .side > .panel { order: -1; }
 .stage, .side { display: flex; flex-direction: column; gap: 0.8rem; min-width: 0; min-height: 0; }
 
 .stage { container-type: inline-size; }
 
-.top-bar { display: flex; flex-wrap: wrap; gap: 0.6rem; align-items: center; padding: 0.65rem 1.4rem; border-bottom: 1px solid var(--border); }
+.top-bar { display: flex; flex-wrap: wrap; gap: 0.6rem; align-items: center; padding: 0.65rem var(--margin); border-bottom: 1px solid var(--border); }
 .top-bar h1 { display: flex; gap: 0.6rem; align-items: center; margin: 0 0.4rem 0 0; font-size: 1.15rem; letter-spacing: -0.01em; }
 .top-bar h1 img { width: 1.9rem; }
 .top-bar > .row { --gap: 0.4rem; margin-left: auto; }
 #moment span { max-width: 16rem; overflow: hidden; text-overflow: ellipsis; white-space: nowrap; }
 [role="menuitem"] small { margin-left: auto; padding-left: 1rem; }
+
+/* Where the page scrolls, only its margin is always in view and free of controls. */
+.unsaved {
+  position: fixed; top: 30%; right: 0; margin: 0; padding-inline: 0.9rem; border-radius: 0.4rem 0 0 0.4rem;
+  background: var(--bad); color: var(--background); writing-mode: vertical-rl; white-space: nowrap;
+  font-size: 0.8rem; font-weight: 700; line-height: var(--margin); letter-spacing: 0.03em;
+}
 
 dialog.wide-dialog { width: min(62rem, 100vw - 1.5rem); max-width: none; }
 .toasts { --toasts-inset: auto auto 4rem 2.2rem; }
@@ -31,13 +38,15 @@ dialog.wide-dialog { width: min(62rem, 100vw - 1.5rem); max-width: none; }
 /* With enough room, the page fills the window and only its panels scroll. */
 @media (min-width: 1050px) and (min-height: 620px) {
   .app { height: 100dvh; }
+  .top-bar { position: relative; }
+  .unsaved { position: absolute; inset: calc(100% - 0.5rem) auto auto var(--margin); border-radius: 0.7rem; writing-mode: horizontal-tb; }
   .side > .chains { max-height: 50%; }
   .side > .panel { flex: 1 1 0; order: 0; overflow-y: auto; }
   .app > main { grid-template: minmax(0, 1fr) / minmax(0, 1fr) 40.5rem; min-height: 0; }
 }
 
 @media (max-width: 640px) {
-  .app > main, .top-bar { padding-inline: 0.8rem; }
+  .app { --margin: 0.8rem; }
   .top-bar { gap: 0.3rem; }
   .top-bar h1 { font-size: 1rem; }
   .top-bar > .row { --gap: 0.2rem; }

@@ -1,5 +1,5 @@
 // What's saved has to outlast a lack of room, reloads and other tabs.
-import test_tabs { BrowserTab, open_blank_tab, open_tab, wait }
+import test_tabs { BoundingBox, BrowserTab, css, open_blank_tab, open_tab, wait }
 import ./helpers { costly_city, monday, short_town, small_town }
 import ./page_helpers {
   accepted_letters, fill, forget_in, hear, leave_room, load, make_room, open_first_chain,
@@ -190,4 +190,42 @@ test "a sign shows for as long as a change is unsaved, whatever is dismissed" {
   tab.reload()
   expect work_shown(tab) == ("Weekday morning", "ABCD", "Mine")
   expect tab.value("Longest delay") == "60"
+}
+
+// Where the map is on the page, however far that has scrolled.
+fn map_place(tab: BrowserTab) -> List<F64> {
+  (map, top) = (tab.bounding_box(css("#map")), tab.bounding_box(css(".top-bar")))
+  [map.x, map.y - top.y, map.width, map.height].map(it => it.round())
+}
+
+fn are_apart(a: BoundingBox, b: BoundingBox) -> Bool {
+  a.x + a.width <= b.x or b.x + b.width <= a.x or a.y + a.height <= b.y or b.y + b.height <= a.y
+}
+
+test "the sign stays in view as the page scrolls, covers no control, and doesn't move the map" {
+  set_time_limit(2m)
+  tab = open_tab("/")
+  width = each(320, 390, 800, 1050, 1280)
+  tab.resize(width, 700)
+  before = map_place(tab)
+  tab.set_storage_full(true)
+  tab.click("Accept chain B")
+  tab.click("Dismiss")
+  for control in ["Accept chain J", "Longest delay", "Export"] {
+    tab.focus(control)
+    sign = tab.bounding_box(css(".unsaved"))
+    expect 0.0 <= sign.x <= F64(width) - sign.width and 0.0 <= sign.y <= 700.0 - sign.height
+    expect tab.bounding_boxes(css("button, input, select, #map")).all(it => are_apart(it, sign))
+    expect map_place(tab) == before
+  }
+}
+
+test "the sign and its notice go when the change is taken back" {
+  tab = open_tab("/")
+  tab.set_storage_full(true)
+  tab.click("Accept chain B")
+  notice = "Your changes couldn’t be saved on this device."
+  expect shows_unsaved(tab) and tab.is_visible(notice)
+  tab.click("Undo")
+  expect not shows_unsaved(tab) and not tab.is_visible(notice)
 }

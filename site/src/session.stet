@@ -41,6 +41,7 @@ pub live scores = Scores.of(@study, @accepted)
 pub live limits_warning = breaches.limits_warning(@study, @accepted, @limits)
 pub live best = best_blend(@study, @limits)
 pub live earlier_work = saving.kept.others(@source)
+pub live is_unsaved = @unsaved is not none
 pub live can_undo = @history.can_undo()
 pub live can_redo = @history.can_redo()
 
@@ -208,9 +209,9 @@ fn shelve(left: Draft) -> Bool {
   not left.is_behind(saving.kept) and saving.write(saving.kept.shelving(left.work))
 }
 
-// Only the first of a run of failed saves gets a notice.
+// This explains the sign, which stays when it's dismissed.
 task announce_unsaved {
-  run while @unsaved is not none
+  run while @is_unsaved
 
   _ = await toasts.show_with_button(
     "Your changes couldn’t be saved on this device.",

@@ -11,6 +11,7 @@ pub view TopBar() {
   <header class="top-bar">
     <h1><img src="/icon.svg" alt=""/>"Two Dispatch Plans Untangled"</h1>
     <MomentMenu/>
+    if session.is_unsaved { <p class="unsaved" role="status">"Not saved"</p> }
     <div class="row end">
       <button
         class="ghost icon"

@@ -1,6 +1,12 @@
 // Taking back a Forget.
 import test_tabs { BrowserTab, css, open_tab }
-import ./page_helpers { accepted_letters, fill, forget_in, open_first_chain, pick, set_limit }
+import ./helpers { small_town }
+import ./page_helpers {
+  accepted_letters, fill, forget_in, hear, load, open_first_chain, open_title, pick, set_limit,
+  stored_works,
+}
+import ./words { letter }
+import ./work { Work }
 
 with test_tabs
 
@@ -50,4 +56,70 @@ test "Keep it leaves new work as it is, and says that the earlier work can't com
   tab.click("Accept chain B")
   tab.click("Keep it")
   expect work_shown(tab) == ("B", "", "") and says_it_is_gone(tab)
+}
+
+type Kind = invented | renamed | loaded
+type Place = unopened | open | left | left_and_undone | open_in_another_tab
+type Since = nothing | flip_twice | erased_note | flip | example | note | limit
+
+// Forgets a moment that has work, reaches it again, does something there, and presses Keep it.
+// Either the earlier work is back, whole and under its name, or the new work is whole.
+fn check_keep_it(kind: Kind, place: Place, since: Since) {
+  tab = open_tab("/")
+  if kind == :renamed {
+    load(tab, "Mine", Work.sample(:morning).source.study() else panic("it reads"))
+  }
+
+  if kind == :loaded { load(tab, "Mine", small_town()) }
+  work_on(tab)
+  tab.click(css("[aria-label^='Chain C,']"))
+  tab.click("Export as an example")
+  earlier = stored_works(tab)[0]
+  pick(tab, "Quiet night")
+  forget_in(tab, earlier.title)
+
+  var expected = copy earlier
+  if place != :unopened {
+    other = if place == :open_in_another_tab { open_tab("/") } else { tab }
+    if kind == :loaded {
+      load(other, "Quiet night", small_town())
+    } else {
+      pick(other, "28 riders")
+    }
+
+    open_first_chain(other)
+    match since {
+      :nothing => {}
+      :flip_twice => for _ in 0..2 { other.click("Accept chain B") }
+      :erased_note => for text in ["New", ""] { other.type(note_field, text) }
+      :flip => other.click("Accept chain B")
+      :example => other.click("Export as an example")
+      :note => other.type(note_field, "New")
+      :limit => set_limit(other, "Longest wait", "60")
+    }
+
+    if since is :flip | :example | :note | :limit { expected = stored_works(other)[0] }
+    if place is :left | :left_and_undone { pick(other, "10 riders") }
+    hear(tab, other)
+  }
+
+  tab.click("Keep it")
+  expect says_it_is_gone(tab) == (expected != earlier)
+  if place == :left_and_undone { tab.click("Undo") }
+  expect stored_works(tab).first_where(it => it.source == earlier.source) == expected
+  if place is not :unopened | :left {
+    expect open_title(tab) == expected.title
+    expect accepted_letters(tab) == expected.accepted.map(letter).join("")
+  }
+}
+
+test "Keep it brings back any kind of moment, wherever that has got to" {
+  set_time_limit(3m)
+  check_keep_it(each(Kind.all), each(Place.all), :nothing)
+}
+
+test "any new work stays in place of the earlier, unless it has been taken back" {
+  set_time_limit(3m)
+  (kind, place) = each((Kind.invented, Place.open), (Kind.loaded, Place.left))
+  check_keep_it(kind, place, each(Since.all[1..]))
 }

@@ -123,3 +123,16 @@ test "any new work stays in place of the earlier, unless it has been taken back"
   (kind, place) = each((Kind.invented, Place.open), (Kind.loaded, Place.left))
   check_keep_it(kind, place, each(Since.all[1..]))
 }
+
+test "neither Undo nor Redo erases what Keep it has brought back" {
+  set_time_limit(2m)
+  tab = morning_opened_afresh()
+  (steps, key) = each((0, "ctrl+z"), (1, "ctrl+shift+z"), (2, "ctrl+z"))
+  for _ in 0..steps { tab.click("Accept chain B") }
+  if steps == 1 { tab.click("Undo") }
+  tab.click("Keep it")
+  tab.press_in("All old", key)
+  expect open_title(tab) == if steps == 0 { "Quiet night" } else { "Weekday morning" }
+  pick(tab, "28 riders")
+  expect work_shown(tab) == ("A", "Earlier", "60")
+}

@@ -4,13 +4,10 @@ import uploads
 import extra/code_view { CodeField }
 import widgets/dialog
 import ./session
-import ./work { Check, Source, Work }
+import ./work { Check, Source, Work, edited, untitled }
 
 // Five hundred riders and drivers take a tenth of this.
 const largest_file = 500_000
-
-// This tells changed sheets from the moment whose name they still have.
-const edited = " (edited)"
 
 pub view LoadButton() {
   var is_open = false
@@ -36,7 +33,7 @@ pub view LoadButton() {
 
   fn load() {
     study = @draft.study() else return
-    var work = Work.on(if @title.is_blank() { "Untitled moment" } else { @title.trim() }, study)
+    var work = Work.on(if @title.is_blank() { untitled } else { @title.trim() }, study)
     if work.source != @origin and work.title == @origin_title and not work.title.ends_with(edited) {
       work.title += edited
     }

@@ -15,6 +15,9 @@ import ./work { Source, Work, toggled }
 var history = History<Work>.new(100)
 var chosen: Size? = none
 
+// The moments that have had a step of Undo since they were last forgotten.
+var stepped = Set<Source>()
+
 // What this tab shows, for as long as a reload would show something else.
 var unsaved: Draft? = none
 
@@ -110,25 +113,48 @@ pub action forget(work: Work) {
     return
   }
 
+  _ = @stepped.swap_remove(work.source)
   retry_save()
   var offer = "Forgot {work.title}."
   while await toasts.show_with_button(offer, "Keep it") {
-    catch_up()
-    if saving.kept.latest(work.source) is not none or shelve(Draft.of(forgotten)) { return }
+    if bring_back(forgotten) { return }
     offer = "There’s no room to keep {work.title}. Forget another moment first."
   }
+}
+
+// Returns false if there's no room.
+fn bring_back(forgotten: Work) -> Bool {
+  catch_up()
+  since = latest_on(forgotten.source) else forgotten
+  work = since.restoring(forgotten) else {
+    why = "You’ve done new work on {since.title} since, so the earlier work can’t come back."
+    toasts.show(why, kind: :warning, duration: 20s)
+    return true
+  }
+
+  // Undo or Redo of those steps would erase what comes back.
+  if @stepped.has(work.source) { @history.clear() }
+  if work.source != @source { return shelve(Draft { work, base: since }) }
+  change_to(work)
+  true
 }
 
 pub fn undo() {
   catch_up()
   var earlier = copy @current
-  if @history.undo(edit earlier) and not show(earlier) { @history.redo(edit earlier) }
+  if @history.undo(edit earlier) and not revisit(earlier) { @history.redo(edit earlier) }
 }
 
 pub fn redo() {
   catch_up()
   var later = copy @current
-  if @history.redo(edit later) and not show(later) { @history.undo(edit later) }
+  if @history.redo(edit later) and not revisit(later) { @history.undo(edit later) }
+}
+
+// Notes stay as they were last typed, and another moment opens with its latest work.
+fn revisit(step: Work) -> Bool {
+  if step.source == @source { return show(Work { ..step, notes: @notes }) }
+  show(latest_on(step.source) else step)
 }
 
 fn commit(next: Work) -> ignorable Bool {
@@ -136,14 +162,14 @@ fn commit(next: Work) -> ignorable Bool {
   if next == before { return true }
   if not show(next) { return false }
   @history.record(before)
+  if next.source == before.source { @stepped.add(next.source) }
   true
 }
 
-// A moment is only replaced once it's shelved, and its notes stay as they were last typed.
+// A moment is only replaced once it's shelved.
 fn show(next: Work) -> Bool {
-  shown = Work { ..next, notes: (latest_on(next.source) else next).notes }
   if next.source == @source {
-    change_to(shown)
+    change_to(next)
     return true
   }
 
@@ -155,7 +181,7 @@ fn show(next: Work) -> Bool {
 
   explain_stay.stop()
   @chosen = none
-  save(Draft { work: shown, base: saving.kept.latest(next.source) else shown })
+  save(Draft { work: next, base: saving.kept.latest(next.source) else next })
   true
 }
 

@@ -105,6 +105,28 @@ pub fn Work.is_as_invented(self) -> Bool {
   Setting.all.any(setting => setting.title == @title and self == Work.sample(setting))
 }
 
+// The names that the page gives to loaded sheets. " (edited)" tells changed sheets from the moment
+// whose name they still have.
+pub const untitled = "Untitled moment"
+pub const edited = " (edited)"
+
+// What Keep it brings back, if the moment has been opened again and this is it now. That's none if
+// there's new work, which has to stay. A name that has been typed since stays too.
+pub fn Work.restoring(self, forgotten: Work) -> Work? {
+  fresh = Work.on(@title, @source.study() else panic("only a source that reads is ever kept"))
+  if not @does_same_as(fresh) and not @does_same_as(forgotten) { return none }
+  is_named_by_page = fresh.is_as_invented() or @title == untitled or @title.ends_with(edited)
+  Work { ..forgotten, title: if is_named_by_page { forgotten.title } else { @title } }
+}
+
+// A note that has been erased is no note.
+fn Work.does_same_as(self, other: Work) -> Bool {
+  (@accepted, @examples, @limits) == (other.accepted, other.examples, other.limits)
+    and (@notes.keys() + other.notes.keys()).all(
+      chain => (@notes.get(chain) else "").trim() == (other.notes.get(chain) else "").trim()
+    )
+}
+
 // How far the analyst has got, which tells apart two moments of one name.
 pub fn Work.progress(self) -> Text {
   notes = @notes.count((_, note) => not note.is_blank())

@@ -83,3 +83,20 @@ test "a warning is of just the riders who have no row, in the city's order" (lis
   :passes(_, warning) = check_of(listings) else panic("the plan loads")
   expect warning == unlisted_warning(names) and (warning is none) == names.is_empty()
 }
+
+test "Keep it brings back a moment's name, unless another has been typed since" {
+  forgotten = Work { ..Work.sample(:night), title: "Mine", accepted: [1] }
+  (since, name) = each(
+    ("Quiet night", "Mine"),
+    ("Monday (edited)", "Mine"),
+    ("Untitled moment", "Mine"),
+    ("Typed", "Typed"),
+  )
+  expect Work { ..Work.sample(:night), title: since }.restoring(forgotten)
+    == Work { ..forgotten, title: name }
+}
+
+test "work that Undo has already brought back isn't new work" {
+  forgotten = Work { ..Work.sample(:night), accepted: [1] }
+  expect forgotten.restoring(forgotten) == forgotten
+}

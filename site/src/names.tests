@@ -1,0 +1,83 @@
+// A moment's name only changes when the analyst changes it.
+import test_tabs { BrowserTab, css, open_tab }
+import ./helpers { monday }
+import ./page_helpers { accepted_letters, fill, load, open_first_chain, open_title, pick }
+import ./work { Source }
+
+with test_tabs
+
+// Loads these sheets, and leaves the name alone if none is given.
+fn load_sheets(tab: BrowserTab, sheets: Source, name: Str? = none) {
+  tab.click("Load plans")
+  fill(tab, "City", sheets.city)
+  fill(tab, "Old plan", sheets.old_plan)
+  fill(tab, "New plan", sheets.new_plan)
+  if name is some(text) { tab.type("Name of this moment", text) }
+  tab.click("Untangle these")
+}
+
+fn mondays_sheets() -> Source { Source.of(monday()) }
+
+fn changed_sheets() -> Source {
+  Source { ..mondays_sheets(), new_plan: "rider,driver\nAna,\n" }
+}
+
+// Each moment that's kept in the menu, with how far it has got.
+fn kept_in_menu(tab: BrowserTab) -> List<Text> {
+  tab.click(css("#moment"))
+  items = tab.texts(css("[role=menuitem]", showing: "accepted"))
+  tab.press("escape")
+  items
+}
+
+// The open moment's name, its accepted chains, and the note on chain A.
+fn work_shown(tab: BrowserTab) -> (Text, Text, Text) {
+  open_first_chain(tab)
+  (open_title(tab), accepted_letters(tab), tab.value("Note for the report"))
+}
+
+test "a kept moment's sheets open under its own name, unless another is typed" {
+  set_time_limit(2m)
+  tab = open_tab("/")
+  load(tab, "Monday", monday())
+  tab.click("Accept chain A")
+  open_first_chain(tab)
+  fill(tab, "Note for the report", "Mine")
+  pick(tab, "Quiet night")
+  load_sheets(tab, mondays_sheets())
+  expect work_shown(tab) == ("Monday", "A", "Mine")
+  expect tab.is_visible("Opened Monday. Undo can bring back Quiet night.")
+
+  pick(tab, "Quiet night")
+  load_sheets(tab, mondays_sheets(), name: "Tuesday")
+  expect work_shown(tab) == ("Tuesday", "A", "Mine") and kept_in_menu(tab).is_empty()
+  tab.click("Undo")
+  expect (open_title(tab), kept_in_menu(tab)) == ("Quiet night", ["Monday 1 accepted, 1 note"])
+  tab.click("Redo")
+  expect work_shown(tab) == ("Tuesday", "A", "Mine")
+}
+
+test "sheets that are changed and changed back are the first moment again" {
+  set_time_limit(2m)
+  tab = open_tab("/")
+  load(tab, "Monday", monday())
+  load_sheets(tab, changed_sheets())
+  expect open_title(tab) == "Monday (edited)"
+  load_sheets(tab, mondays_sheets())
+  expect (open_title(tab), kept_in_menu(tab)) == ("Monday", ["Monday (edited) 0 accepted, 0 notes"])
+}
+
+test "an invented moment opens under the name that it was given" {
+  set_time_limit(2m)
+  name = "For Tuesday’s meeting"
+  tab = open_tab("/")
+  tab.click("Load plans")
+  fill(tab, "Name of this moment", name)
+  tab.click("Untangle these")
+  tab.click("Accept chain B")
+  pick(tab, "Quiet night")
+  pick(tab, "Weekday morning")
+  expect (open_title(tab), accepted_letters(tab)) == (name, "B")
+  tab.click("Undo")
+  expect (open_title(tab), kept_in_menu(tab)) == ("Quiet night", ["{name} 1 accepted, 0 notes"])
+}

@@ -1,8 +1,11 @@
 // A moment's name only changes when the analyst changes it.
-import test_tabs { BrowserTab, css, open_tab }
+import random
+import test_tabs { BrowserTab, css, open_tab, wait }
 import ./helpers { monday }
-import ./page_helpers { accepted_letters, fill, load, open_first_chain, open_title, pick }
-import ./work { Source }
+import ./page_helpers {
+  accepted_letters, fill, load, open_first_chain, open_title, pick, stored_works,
+}
+import ./work { Source, Work }
 
 with test_tabs
 
@@ -80,4 +83,80 @@ test "an invented moment opens under the name that it was given" {
   expect (open_title(tab), accepted_letters(tab)) == (name, "B")
   tab.click("Undo")
   expect (open_title(tab), kept_in_menu(tab)) == ("Quiet night", ["{name} 1 accepted, 0 notes"])
+}
+
+type Step = pick_invented | load_alone | load_blank | load_named | undo | redo
+
+// A step of Undo: where it led from and to, and any name that it replaced, with the new one.
+data Move { from: Int, to: Int, renaming: (Text, Text)? }
+
+test "however a moment is reached, only typing a name or taking that back renames it" {
+  set_time_limit(3m)
+  var rng = random.new(each(1, 2, 3))
+  var steps =
+    Step.all.flat_map(it => List.filled(if it is :load_alone | :undo { 6 } else { 3 }, it))
+  rng.shuffle(edit steps)
+
+  invented = [Work.sample(:morning), Work.sample(:night)]
+  sheets = invented.map(it => it.source) + [mondays_sheets(), changed_sheets()]
+  var names = Map.of([0, 1], at => (at, invented[at].title))
+  var open = 0, done = List<Move>(), undone = List<Move>()
+  tab = open_tab("/")
+  for at, step in steps {
+    var to = rng.below(if step == :pick_invented { 2 } else { 4 })
+    var renaming: (Text, Text)? = none
+    match step {
+      :pick_invented => pick(tab, ["28 riders", "10 riders"][to])
+      :load_alone => {
+        load_sheets(tab, sheets[to])
+        if not names.has(to) {
+          names[to] = "{names[open].replace(" (edited)", "")} (edited)"
+        }
+      }
+      :load_blank => {
+        load_sheets(tab, sheets[to], name: " ")
+        if not names.has(to) {
+          names[to] = if names[open] == "Untitled moment" {
+            "Untitled moment (edited)"
+          } else {
+            "Untitled moment"
+          }
+        }
+      }
+      :load_named => {
+        load_sheets(tab, sheets[to], name: "N{at}")
+        renaming = names.get(to).map(former => (former, "N{at}"))
+        names[to] = "N{at}"
+      }
+      :undo => {
+        move = done.pop() else continue
+        tab.click("Undo")
+        if move.renaming is some((former, _)) { names[move.to] = former }
+        to = move.from
+        undone.push(move)
+      }
+      :redo => {
+        move = undone.pop() else continue
+        tab.click("Redo")
+        if move.renaming is some((_, typed)) { names[move.to] = typed }
+        to = move.to
+        done.push(move)
+      }
+    }
+
+    if step is not :undo | :redo and (to != open or renaming is not none) {
+      done.push(Move { from: open, to, renaming })
+      undone.clear()
+    }
+
+    open = to
+    expect open_title(tab) == names[open]
+    kept = stored_works(tab) + invented
+    for moment, name in names {
+      expect kept.first_where(it => it.source == sheets[moment])?.title == name
+    }
+
+    // The toasts would pile up over the dialog's buttons.
+    wait(6s)
+  }
 }

@@ -21,11 +21,9 @@ pub view LoadButton() {
   live checks = @draft.check()
 
   fn open() {
-    if @origin != session.source {
-      (@title, @draft, @origin) = (session.title, session.source, session.source)
-      @origin_title = session.title
-    }
-
+    if @origin != session.source or @title == @origin_title { @title = session.title }
+    if @origin != session.source { (@draft, @origin) = (session.source, session.source) }
+    @origin_title = session.title
     (@is_open, @was_refused) = (true, false)
   }
 
@@ -38,7 +36,13 @@ pub view LoadButton() {
       work.title += edited
     }
 
-    if session.open(work) { close() } else { @was_refused = true }
+    is_typed = not @title.is_blank() and @title.trim() != @origin_title
+    new_title = if is_typed { some(work.title) } else { none }
+    if session.open(Work.sample_of(study) else work, new_title) {
+      close()
+    } else {
+      @was_refused = true
+    }
   }
 
   <button on.click={open()}><Icon name={icons.upload}/>"Load plans"</button>

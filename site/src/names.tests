@@ -160,3 +160,13 @@ test "however a moment is reached, only typing a name or taking that back rename
     wait(6s)
   }
 }
+
+test "a draft whose name was left alone follows a renaming that's taken back" {
+  tab = open_tab("/")
+  load_sheets(tab, Work.sample(:morning).source, name: "Mine")
+  tab.click("Load plans")
+  tab.press_in("Name of this moment", "escape")
+  tab.click("Undo")
+  tab.click("Load plans")
+  expect tab.value("Name of this moment") == "Weekday morning"
+}

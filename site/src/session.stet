@@ -12,7 +12,11 @@ import ./saving
 import ./scores { Scores }
 import ./work { Source, Work, toggled }
 
-var history = History<Work>.new(100)
+// What Undo or Redo goes to. If opening the moment renamed it, `former_title` is the name it had.
+data Visit { work: Work, former_title: Text? }
+
+var history = History<Visit>.new(100)
+var former_title: Text? = none
 var chosen: Size? = none
 
 // The moments that have had a step of Undo since they were last forgotten.
@@ -90,12 +94,14 @@ pub fn write_note(chain: Size, note: Text) {
   change_to(next)
 }
 
-// A moment that has been open before keeps the decisions about it. Returns false if the page has to
-// stay where it is.
-pub fn open(next: Work) -> ignorable Bool {
+// A moment that has been open before keeps its work, and its name unless she has typed a new one.
+// Returns false if the page has to stay where it is.
+pub fn open(fresh: Work, new_title: Text? = none) -> ignorable Bool {
   catch_up()
-  left = @current
-  if not commit(Work { ..(latest_on(next.source) else next), title: next.title }) { return false }
+  (left, own) = (@current, latest_on(fresh.source) else fresh)
+  next = Work { ..own, title: new_title else own.title }
+  former = if next.title == own.title { none } else { some(own.title) }
+  if not commit(next, former) { return false }
   if next.source != left.source {
     toasts.show("Opened {next.title}. Undo can bring back {left.title}.")
   }
@@ -141,39 +147,51 @@ fn bring_back(forgotten: Work) -> Bool {
 
 pub fn undo() {
   catch_up()
-  var earlier = copy @current
-  if @history.undo(edit earlier) and not revisit(earlier) { @history.redo(edit earlier) }
+  var visit = Visit { work: @current, former_title: @former_title }
+  left = Work { ..@current, title: @former_title else @title }
+  if @history.undo(edit visit) and not revisit(visit, left) { @history.redo(edit visit) }
 }
 
 pub fn redo() {
   catch_up()
-  var later = copy @current
-  if @history.redo(edit later) and not revisit(later) { @history.undo(edit later) }
+  var visit = Visit { work: @current, former_title: @former_title }
+  if @history.redo(edit visit) and not revisit(visit, @current) { @history.undo(edit visit) }
 }
 
 // Notes stay as they were last typed, and another moment opens with its latest work.
-fn revisit(step: Work) -> Bool {
-  if step.source == @source { return show(Work { ..step, notes: @notes }) }
-  show(latest_on(step.source) else step)
+fn revisit(visit: Visit, left: Work) -> Bool {
+  latest = latest_on(visit.work.source) else visit.work
+  next = if latest.source == @source {
+    Work { ..visit.work, notes: latest.notes }
+  } else if visit.former_title is not none {
+    Work { ..latest, title: visit.work.title }
+  } else {
+    latest
+  }
+
+  if not show(next, left) { return false }
+  @former_title = visit.former_title
+  true
 }
 
-fn commit(next: Work) -> ignorable Bool {
+fn commit(next: Work, former: Text? = none) -> ignorable Bool {
   before = @current
   if next == before { return true }
-  if not show(next) { return false }
-  @history.record(before)
+  if not show(next, before) { return false }
+  @history.record(Visit { work: before, former_title: @former_title })
+  @former_title = former
   if next.source == before.source { @stepped.add(next.source) }
   true
 }
 
-// A moment is only replaced once it's shelved.
-fn show(next: Work) -> Bool {
+// The open moment is only replaced by another once it's shelved, as `left`.
+fn show(next: Work, left: Work) -> Bool {
   if next.source == @source {
     change_to(next)
     return true
   }
 
-  if not shelve(@draft) {
+  if not shelve(Draft { ..@draft, work: left }) {
     retry_save()
     explain_stay()
     return false

@@ -90,6 +90,12 @@ pub fn Work.sample(setting: Setting) -> Work {
   Work.on(setting.title, invent.invent(setting, setting.seed))
 }
 
+// The menu's invented moment with these sheets, if there's one.
+pub fn Work.sample_of(study: Study) -> Work? {
+  settings = Setting.all.filter(setting => setting.riders == study.city.riders.size)
+  settings.map(Work.sample).first_where(it => it.source == Source.of(study))
+}
+
 const surprise_title = "Invented moment "
 
 pub fn Work.surprise(seed: Int) -> Work {

@@ -2,15 +2,13 @@
 import test_tabs { BrowserTab, css, open_tab }
 import ./helpers { small_town }
 import ./page_helpers {
-  accepted_letters, fill, forget_in, hear, load, open_first_chain, open_title, pick, set_limit,
-  stored_works,
+  accepted_letters, fill, forget_in, hear, load, note_field, open_first_chain, open_title, pick,
+  set_limit, stored_works,
 }
 import ./words { letter }
 import ./work { Work }
 
 with test_tabs
-
-const note_field = "Note for the report"
 
 fn work_on(tab: BrowserTab) {
   tab.click("Accept chain A")
@@ -20,7 +18,7 @@ fn work_on(tab: BrowserTab) {
 }
 
 // The accepted chains, the note on chain A, and the longest delay.
-fn work_shown(tab: BrowserTab) -> (Text, Text, Text) {
+fn work_and_limit(tab: BrowserTab) -> (Text, Text, Text) {
   open_first_chain(tab)
   (accepted_letters(tab), tab.value(note_field), tab.value("Longest delay"))
 }
@@ -42,9 +40,9 @@ test "Keep it brings back the work on a moment that has been opened afresh" {
   set_time_limit(2m)
   tab = morning_opened_afresh()
   tab.click("Keep it")
-  expect work_shown(tab) == ("A", "Earlier", "60") and not says_it_is_gone(tab)
+  expect work_and_limit(tab) == ("A", "Earlier", "60") and not says_it_is_gone(tab)
   tab.reload()
-  expect work_shown(tab) == ("A", "Earlier", "60")
+  expect work_and_limit(tab) == ("A", "Earlier", "60")
   pick(tab, "Quiet night")
   tab.click(css("#moment"))
   expect tab.is_visible("1 accepted, 1 note, 1 limit")
@@ -55,7 +53,7 @@ test "Keep it leaves new work as it is, and says that the earlier work can't com
   tab = morning_opened_afresh()
   tab.click("Accept chain B")
   tab.click("Keep it")
-  expect work_shown(tab) == ("B", "", "") and says_it_is_gone(tab)
+  expect work_and_limit(tab) == ("B", "", "") and says_it_is_gone(tab)
 }
 
 type Kind = invented | renamed | loaded
@@ -134,5 +132,17 @@ test "neither Undo nor Redo erases what Keep it has brought back" {
   tab.press_in("All old", key)
   expect open_title(tab) == if steps == 0 { "Quiet night" } else { "Weekday morning" }
   pick(tab, "28 riders")
-  expect work_shown(tab) == ("A", "Earlier", "60")
+  expect work_and_limit(tab) == ("A", "Earlier", "60")
+}
+
+test "a Forget that the browser refuses says so, and has nothing to take back" {
+  tab = open_tab("/")
+  tab.click("Accept chain A")
+  pick(tab, "Quiet night")
+  tab.set_storage_full(true)
+  forget_in(tab, "Weekday morning")
+  expect tab.is_visible("This browser wouldn’t forget Weekday morning.")
+  expect not tab.is_visible("Keep it")
+  pick(tab, "28 riders")
+  expect accepted_letters(tab) == "A"
 }

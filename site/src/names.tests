@@ -3,7 +3,8 @@ import random
 import test_tabs { BrowserTab, css, open_tab, wait }
 import ./helpers { monday }
 import ./page_helpers {
-  accepted_letters, fill, load, open_first_chain, open_title, pick, stored_works,
+  accepted_letters, fill, load, note_field, open_first_chain, open_title, pick, stored_works,
+  work_shown,
 }
 import ./work { Source, Work }
 
@@ -33,19 +34,13 @@ fn kept_in_menu(tab: BrowserTab) -> List<Text> {
   items
 }
 
-// The open moment's name, its accepted chains, and the note on chain A.
-fn work_shown(tab: BrowserTab) -> (Text, Text, Text) {
-  open_first_chain(tab)
-  (open_title(tab), accepted_letters(tab), tab.value("Note for the report"))
-}
-
 test "a kept moment's sheets open under its own name, unless another is typed" {
   set_time_limit(2m)
   tab = open_tab("/")
   load(tab, "Monday", monday())
   tab.click("Accept chain A")
   open_first_chain(tab)
-  fill(tab, "Note for the report", "Mine")
+  fill(tab, note_field, "Mine")
   pick(tab, "Quiet night")
   load_sheets(tab, mondays_sheets())
   expect work_shown(tab) == ("Monday", "A", "Mine")

@@ -105,3 +105,11 @@ pub fn stored_works(tab: BrowserTab) -> List<Work> {
 }
 
 pub fn shows_unsaved(tab: BrowserTab) -> Bool { tab.is_visible("Not saved") }
+
+pub const note_field = "Note for the report"
+
+// The open moment's name, its accepted chains, and the note on chain A.
+pub fn work_shown(tab: BrowserTab) -> (Text, Text, Text) {
+  open_first_chain(tab)
+  (open_title(tab), accepted_letters(tab), tab.value(note_field))
+}

@@ -2,19 +2,12 @@
 import test_tabs { BoundingBox, BrowserTab, css, open_blank_tab, open_tab, wait }
 import ./helpers { costly_city, monday, short_town, small_town }
 import ./page_helpers {
-  accepted_letters, fill, forget_in, hear, leave_room, load, make_room, open_first_chain,
-  open_small_town, open_title, pick, set_limit, shows_unsaved, stored_works,
+  accepted_letters, fill, forget_in, hear, leave_room, load, make_room, note_field,
+  open_first_chain, open_small_town, open_title, pick, set_limit, shows_unsaved, stored_works,
+  work_shown,
 }
 
 with test_tabs
-
-const note_field = "Note for the report"
-
-// The open moment's name, its accepted chains, and the note on chain A.
-fn work_shown(tab: BrowserTab) -> (Text, Text, Text) {
-  open_first_chain(tab)
-  (open_title(tab), accepted_letters(tab), tab.value(note_field))
-}
 
 test "a reload opens the work that was saved on leaving, and not an older version" {
   set_time_limit(2m)

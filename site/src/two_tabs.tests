@@ -3,8 +3,8 @@ import random
 import test_tabs { BrowserTab, css, open_tab }
 import ./invent { Setting }
 import ./page_helpers {
-  accepted_letters, fill, forget_in, hear, leave_room, make_room, open_title, pick, shows_unsaved,
-  stored_works,
+  accepted_letters, fill, forget_in, hear, leave_room, make_room, note_field, open_title, pick,
+  shows_unsaved, stored_works,
 }
 import ./words { letter }
 import ./work { Work }
@@ -12,7 +12,6 @@ import ./work { Work }
 with test_tabs
 
 const moments: List<Setting> = [:night, :morning, :stadium]
-const note_field = "Note for the report"
 
 // It's an example in each of those moments, so it has a field for a note.
 fn open_noted_chain(tab: BrowserTab) { tab.click(css("[aria-label^='Chain D,']")) }

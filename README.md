@@ -19,13 +19,20 @@ It's written in Stet, whose pages are experimental. It has only been tried in Ch
 
 Press `?` for the keys.
 
-When you open another moment, the one that you leave stays in the menu with its decisions, limits and notes, until you choose **Forget** there. The menu counts them, as in "0 accepted, 0 notes, 1 limit", and only mentions limits if there are any. An invented moment that you haven't touched isn't kept. Sheets that you've edited are a new moment, with no decisions or limits yet, and the earlier version keeps its own. If you leave the name alone, the new one gets " (edited)" after it, once. Sheets that only differ in layout, such as a blank line, are the same moment and keep their name.
+When you open another moment, the one that you leave stays in the menu with its decisions, limits and notes, until you choose **Forget** there. The menu counts them, as in "0 accepted, 0 notes, 1 limit", and only mentions limits if there are any. An invented moment that you haven't touched isn't kept. Sheets that you've edited are a new moment, with no decisions or limits yet, and the earlier version keeps its own. If you leave the name alone, the new one gets " (edited)" after it, once. Sheets that only differ in layout, such as a blank line, are the same moment.
 
-The browser has room for about 5 MB, and the page says so if a save fails. However little room is left, your saved sheets, decisions, limits and notes are only dropped by Forget:
+A moment that's open or in the menu has its own name however you reach it, even if you leave the name blank in Load plans. Typing a different name there renames it, and one Undo takes that back, along with the opening.
+
+**Keep it** takes back a Forget, with the moment's decisions, examples, notes, limits and name, and shows them at once if you've opened it again. If you've done new work on it since, that stays, and the page says that the earlier work can't come back. A change that you've taken back isn't new work, but Keep it then clears Undo. A name that you've typed since stays, and doesn't stop the work from coming back.
+
+The browser has room for about 5 MB. For as long as a reload would show something other than what you see, the page shows **Not saved**. That's under the top bar, or in the right margin where the page scrolls, and it can't be dismissed. Every change tries again to save, and so does Forget.
+
+However little room is left, and whatever reloads and other tabs there are, a moment opens with its latest saved work, and that's only dropped by Forget:
 
 - If there's no room to keep the moment that you're leaving, by the menu, Load plans, Undo or Redo, the page stays on it, says so, and points to Forget. Forget and Export still work. Load plans keeps its draft, and **Keep draft** puts that aside while you make room.
-- If there's room for the moment that you leave but not for the next, the next opens unsaved. Forget tries again to save it.
-- A tab whose save has failed never writes over what another tab has saved since. It can still export, and saves again after a reload.
+- If there's room for the moment that you leave but not for the next, the next opens unsaved. A reload then opens the one that you left, or else Weekday morning.
+- A tab never writes over what another has saved since on the same moment. If it has no change of its own, it shows the newer work. Otherwise it stays on the moment, unsaved, and says why if you try to leave. It can still export, and saves again after a reload.
+- Any save by another tab clears Undo.
 
 A moment is three CSV sheets: the city, and then each plan.
 
@@ -54,7 +61,7 @@ A plan that uses a rider or a driver twice is refused. A plan needn't list every
 
 - The riders who count are those whom the old plan serves, even if their car doesn't change. A newly served rider is left out of both figures. Where nobody counts, there's no average.
 - Each figure is rounded to the nearest second, with a half going up. The second is green if it's lower and red if it's higher, and plain if the two read the same.
-- A stranded rider counts too, and that wait has no end. So a chain or a blend that strands someone has no second figure, and reads "Average wait 3 min 43 s → Stranded", in red. *The owner may want to look at this, since the ticket left it open.* Leaving that rider out, or counting them as 0 s, could make a stranding look like a saving.
+- A stranded rider counts too, and that wait has no end. So a chain or a blend that strands someone has no second figure, and reads "Average wait 3 min 43 s → Stranded", in red. Leaving that rider out, or counting them as 0 s, could make a stranding look like a saving.
 
 The scoreboard keeps its height, so that a flip doesn't move the map. A long figure is set smaller, and a long name or warning scrolls in its own box.
 
@@ -78,7 +85,7 @@ A chain that's over is marked in the table, and its panel names the riders and t
 
 ## The rules, and what holds them
 
-The proofs cover what's worked out from a city and its two plans. Reading your sheets, showing the answers on the page or in a download, and saving your work are only tested. So are wording and colors, except where a rule below names them.
+The proofs cover what's worked out from a city and its two plans, and what each kind of save should store. Reading your sheets, showing the answers on the page or in a download, and the use of the browser's storage are only tested. So are wording and colors, except where a rule below names them.
 
 A proof says that an answer is right, and not that one always comes. Untangling is also proved to finish, and untangling and blending never to crash. The files named below are in site/src.
 
@@ -113,6 +120,8 @@ A proof says that an answer is right, and not that one always comes. Untangling 
 
 **Each suggested example's title fits its chain.** For one, "One rider pays for the rest" is proved to go only to a chain in which just one rider waits longer. That's proved in lessons, for the suggestions that the page lists. It's only tested that any are found, that Export and the report use the same titles, and that a chain is the *biggest* saving or the *longest* ripple.
 
+**Your latest saved work on a moment is only dropped by Forget.** This much of it is proved, in kept and shelf: what's to be stored when a moment is saved, left or forgotten has every other moment's latest work and name unchanged, even if only the first of its two writes fits. A saved or left moment then has just that work, and a forgotten one has none. An invented moment that hasn't been touched may be left out. That the page stores this, and never saves an older version of the same moment, is only tested.
+
 **Checked whenever a moment is opened:** no two riders or two drivers share a name, no name is blank, and both plans use only the city's riders and drivers. The sheet reader refuses a sheet that would break these, which is proved for the plans and tested for the names.
 
 **Only tested:**
@@ -129,7 +138,10 @@ A proof says that an answer is right, and not that one always comes. Untangling 
 - That the page's list of accepted chains stays in order with no repeats, which "2 of 5 chains accepted" relies on. The page tests check it after every event.
 - The text of every figure for empty driving, the letters and the steps. For a chain that strands nobody, its summary, the line beside its title and the name of its verdict. Which chain best shows each lesson.
 - That a moment comes back with its decisions and notes, by the menu, by loading it again, or by Undo. Sheets that are still in the Load plans dialog aren't saved.
-- That saved work survives a lack of room. The tests fill Chromium's real storage to drawn levels, before each step of a session. REVIEWS.md has two ways in which work can still be lost, and one in which a moment loses its name.
+- That saved work survives a lack of room, reloads and a second tab. The tests fill Chromium's real storage to drawn levels, before each step of a session. The tabs take turns, since a browser has no lock for two saves within a few milliseconds.
+- That "Not saved" shows whenever a change is unsaved, which is checked in both tabs after each of those steps. That it stays in view, covers no control and doesn't move the map is tested at five widths.
+- That a kept moment's name only changes when you change it, in drawn sessions of picking, loading, Undo and Redo.
+- What Keep it brings back, for each way of reaching the moment again and each kind of new work.
 - The warning of riders who aren't listed, and that the page fits a phone with the longest names. The report's layout has only been looked at.
 - The drawings and the two invented methods.
 - That "Strands a rider" and "Not a saving" are red on the page, and "Not a saving" in the report. A test can't see a drawn color, so style.tests reads their classes' rules from the style sheets. It would miss a rule that recolored them by another selector.
@@ -141,13 +153,14 @@ A proof says that an answer is right, and not that one always comes. Untangling 
 | The rules | city, plan, chains, study, effect, totals, averages, delays, limits, breaches, and best with knapsack |
 | Only for proofs | promises, measures, and proofs/ |
 | Words | words, story, lessons, scores |
-| In and out | sheets, blended, report, work, shelf, and invent with dispatch |
+| In and out | sheets, blended, report, work, shelf, kept, draft, and invent with dispatch |
 | Geometry | strand, geometry, drawing, labels, board |
-| State | session, picture, commands |
+| State | session, saving, picture, commands |
 | Views | app, and the rest |
 
 The page uses Stet's look, data_table, zoomable, code_view, uploads, icons, dialog, menus, toasts, shortcuts and undo. These parts were left:
 
+- **storage.slot,** since a slot whose save has failed holds a value that isn't saved, and stops following other tabs.
 - **tabs,** since "In the city" and "Untangled" are one picture that moves, and not two panels.
 - **panes,** since the layout has to stack on a phone and nothing needs resizing.
 - **tooltips,** since the help sheet has the explanations, and a pin on the map only needs its SVG title.

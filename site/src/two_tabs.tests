@@ -76,7 +76,7 @@ const mix: List<Step> = [
 
 test "whatever the room and the other tab, saved work only gives way to Forget or to a change of it" {
   set_time_limit(5m)
-  var rng = random.new(each(3, 6, 1, 2))
+  var rng = random.new(each(3, 6, 1, 16))
   first = open_tab("/")
   for moment in moments {
     perform(first, :pick_one, moment)
@@ -92,16 +92,18 @@ test "whatever the room and the other tab, saved work only gives way to Forget o
     (tab, other, was) = (tabs[actor], tabs[1 - actor], shown[actor])
     has_room = rng.below(3) == 0
     if has_room { make_room(tab) } else { leave_room(tab, 50) }
+    titles = stored_works(tab).map(work => work.title)
+    missing = moments.filter(it => not titles.has(it.title))
     perform(tab, step, target)
     hear(other, tab)
 
     before = replace(edit saved, saved_progress(tab))
     now = look(tab, saved, if step == :reload { none } else { was })
     has_left = now.moment != was.moment
-    is_up_to_date = before[was.moment] == was.base or before[was.moment] == Progress {}
+    is_up_to_date = before[was.moment] == was.base or missing.has(was.moment)
 
     // Undo can go back to a moment that has been forgotten.
-    is_brought_back = step == :undo and has_left and before[now.moment] == Progress {}
+    is_brought_back = step == :undo and has_left and missing.has(now.moment)
     for moment in moments {
       if saved[moment] == before[moment] or (is_brought_back and moment == now.moment) { continue }
       if step == :forget and moment == target and moment != was.moment {

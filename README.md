@@ -83,6 +83,14 @@ A chain that's over is marked in the table, and its panel names the riders and t
 
 **Best blend** replaces your decisions in one step of Undo, and keeps your notes and examples. Among all mixes that strand nobody and keep your limits, it takes the one with the most riders served, then the least waiting, the least empty driving, the fewest chains, and the earliest chains, so that A and D beat B and C. All old always qualifies, and the page says so when nothing beats it. The answer is exact, and comes within two seconds.
 
+## What may trip you up
+
+- A refused file leaves the earlier sheet in its box, ready to load.
+- A plan's row with no comma counts as a rider with no car, with no warning.
+- Sheets that wait in Load plans are replaced once another moment is opened.
+- With the browser's storage blocked, a moment with work in it can't be left except by a reload, which loses that work.
+- A click on a pin can open another chain whose route passes over it. The table always opens the chain that it names.
+
 ## The rules, and what holds them
 
 The proofs cover what's worked out from a city and its two plans, and what each kind of save should store. Reading your sheets, showing the answers on the page or in a download, and the use of the browser's storage are only tested. So are wording and colors, except where a rule below names them.

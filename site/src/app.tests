@@ -1,7 +1,7 @@
 import test_tabs { becomes_true, css, open_tab, wait }
 import ./helpers { largest_city, paying_town, slow_town, small_town }
 import ./page_helpers {
-  accepted_letters, figures, listed_letters, open_on, open_small_town, set_limit,
+  accepted_letters, figures, listed_letters, load, open_on, open_small_town, set_limit,
 }
 import ./study { Study }
 
@@ -214,8 +214,7 @@ test "a file that isn't text, or is huge, is refused and leaves the sheet as it 
 test "loading the same sheets again keeps the decisions" {
   tab = open_small_town()
   tab.click("Accept chain D")
-  tab.click("Load plans")
-  tab.click("Untangle these")
+  load(tab)
   expect accepted_letters(tab) == "D"
 }
 

@@ -1,7 +1,7 @@
 import test_tabs { BrowserTab, becomes_true, css }
 import ./city { City }
 import ./helpers { average_town, driver, plan_of, rider, short_town, small_town, unserved_town }
-import ./page_helpers { accepted_letters, figures, open_on, set_limit }
+import ./page_helpers { accepted_letters, figures, open_chain, open_on, set_limit }
 import ./study { Study }
 import ./words { Tone }
 
@@ -56,8 +56,6 @@ test "two averages that read the same are plain, though the total has changed" {
   expect figures(tab)[1] == "−1 s"
   expect averages(tab, "#waiting") == ["Average wait 1 min → 1 min, plain"]
 }
-
-fn open_chain(tab: BrowserTab, letter: Str) { tab.click(css("[aria-label^='Chain {letter},']")) }
 
 test "a panel has its chain's average, accepted or not" {
   tab = open_on(average_town())

@@ -2,25 +2,19 @@
 import test_tabs { BrowserTab, css, open_tab }
 import ./helpers { small_town }
 import ./page_helpers {
-  accepted_letters, fill, forget_in, hear, load, note_field, open_first_chain, open_title, pick,
-  set_limit, stored_works,
+  accepted_letters, fill, forget_in, hear, load, note_field, open_chain, open_title, pick,
+  set_limit, stored_works, work_shown,
 }
 import ./words { letter }
-import ./work { Work }
+import ./work { Source, Work }
 
 with test_tabs
 
 fn work_on(tab: BrowserTab) {
   tab.click("Accept chain A")
-  open_first_chain(tab)
+  open_chain(tab, "A")
   fill(tab, note_field, "Earlier")
   set_limit(tab, "Longest delay", "60")
-}
-
-// The accepted chains, the note on chain A, and the longest delay.
-fn work_and_limit(tab: BrowserTab) -> (Text, Text, Text) {
-  open_first_chain(tab)
-  (accepted_letters(tab), tab.value(note_field), tab.value("Longest delay"))
 }
 
 fn says_it_is_gone(tab: BrowserTab) -> Bool {
@@ -40,9 +34,9 @@ test "Keep it brings back the work on a moment that has been opened afresh" {
   set_time_limit(2m)
   tab = morning_opened_afresh()
   tab.click("Keep it")
-  expect work_and_limit(tab) == ("A", "Earlier", "60") and not says_it_is_gone(tab)
+  expect work_shown(tab) == ("Weekday morning", "A", "Earlier", "60") and not says_it_is_gone(tab)
   tab.reload()
-  expect work_and_limit(tab) == ("A", "Earlier", "60")
+  expect work_shown(tab) == ("Weekday morning", "A", "Earlier", "60")
   pick(tab, "Quiet night")
   tab.click(css("#moment"))
   expect tab.is_visible("1 accepted, 1 note, 1 limit")
@@ -53,7 +47,7 @@ test "Keep it leaves new work as it is, and says that the earlier work can't com
   tab = morning_opened_afresh()
   tab.click("Accept chain B")
   tab.click("Keep it")
-  expect work_and_limit(tab) == ("B", "", "") and says_it_is_gone(tab)
+  expect work_shown(tab) == ("Weekday morning", "B", "", "") and says_it_is_gone(tab)
 }
 
 type Kind = invented | renamed | loaded
@@ -65,12 +59,12 @@ type Since = nothing | flip_twice | erased_note | flip | example | note | limit
 fn check_keep_it(kind: Kind, place: Place, since: Since) {
   tab = open_tab("/")
   if kind == :renamed {
-    load(tab, "Mine", Work.sample(:morning).source.study() else panic("it reads"))
+    load(tab, sheets: Work.sample(:morning).source, name: "Mine")
   }
 
-  if kind == :loaded { load(tab, "Mine", small_town()) }
+  if kind == :loaded { load(tab, sheets: Source.of(small_town()), name: "Mine") }
   work_on(tab)
-  tab.click(css("[aria-label^='Chain C,']"))
+  open_chain(tab, "C")
   tab.click("Export as an example")
   earlier = stored_works(tab)[0]
   pick(tab, "Quiet night")
@@ -80,12 +74,12 @@ fn check_keep_it(kind: Kind, place: Place, since: Since) {
   if place != :unopened {
     other = if place == :open_in_another_tab { open_tab("/") } else { tab }
     if kind == :loaded {
-      load(other, "Quiet night", small_town())
+      load(other, sheets: Source.of(small_town()), name: "Quiet night")
     } else {
       pick(other, "28 riders")
     }
 
-    open_first_chain(other)
+    open_chain(other, "A")
     match since {
       :nothing => {}
       :flip_twice => for _ in 0..2 { other.click("Accept chain B") }
@@ -132,7 +126,7 @@ test "neither Undo nor Redo erases what Keep it has brought back" {
   tab.press_in("All old", key)
   expect open_title(tab) == if steps == 0 { "Quiet night" } else { "Weekday morning" }
   pick(tab, "28 riders")
-  expect work_and_limit(tab) == ("A", "Earlier", "60")
+  expect work_shown(tab) == ("Weekday morning", "A", "Earlier", "60")
 }
 
 test "a Forget that the browser refuses says so, and has nothing to take back" {

@@ -1,6 +1,6 @@
-import test_tabs { BrowserTab, css, open_tab }
+import test_tabs { css, open_tab }
 import ./helpers { paying_town, slow_town }
-import ./page_helpers { figures, fill, open_on, set_limit }
+import ./page_helpers { figures, load, open_on, open_title, set_limit }
 
 with test_tabs
 
@@ -19,33 +19,25 @@ test "a plan that leaves riders out gets a warning, and can still be loaded" {
   expect figures(tab)[0] == "1 of 3"
 }
 
-// Changes these fields and loads the result, and returns the name that it opens under.
-fn load_with(tab: BrowserTab, fields: [(Text, Text)]) -> Text {
-  tab.click("Load plans")
-  for (field, text) in fields { fill(tab, field, text) }
-  tab.click("Untangle these")
-  tab.texts(css("#moment"))[0]
-}
-
 test "changed sheets under the same name are marked as edited, once, and have no limits" {
   set_time_limit(2m)
   tab = open_tab("/")
   set_limit(tab, "Longest delay", "60")
-  sheets = Source.of(paying_town(ben: "123e4567-e89b-12d3-a456-426614174000"))
-  expect load_with(tab, [
-    ("City", sheets.city),
-    ("Old plan", sheets.old_plan),
-    ("New plan", sheets.new_plan),
-  ]) == "Weekday morning (edited)"
+  load(tab, sheets: Source.of(paying_town(ben: "123e4567-e89b-12d3-a456-426614174000")))
+  expect open_title(tab) == "Weekday morning (edited)"
   expect tab.is_visible("Opened Weekday morning (edited). Undo can bring back Weekday morning.")
   expect tab.value("Longest delay") == ""
-  expect load_with(tab, [("New plan", "rider,driver")]) == "Weekday morning (edited)"
+  load(tab, new_plan: "rider,driver")
+  expect open_title(tab) == "Weekday morning (edited)"
 }
 
 test "a name is left as it is if it's new, or if the sheets say what they did" {
   set_time_limit(2m)
   tab = open_on(slow_town())
-  expect load_with(tab, []) == "Small town"
-  expect load_with(tab, [("New plan", "rider,driver\n\nCy,C3\nAna,C2")]) == "Small town"
-  expect load_with(tab, [("New plan", "rider,driver"), ("Name of this moment", "Mine")]) == "Mine"
+  load(tab)
+  expect open_title(tab) == "Small town"
+  load(tab, new_plan: "rider,driver\n\nCy,C3\nAna,C2")
+  expect open_title(tab) == "Small town"
+  load(tab, new_plan: "rider,driver", name: "Mine")
+  expect open_title(tab) == "Mine"
 }

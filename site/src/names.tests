@@ -3,22 +3,11 @@ import random
 import test_tabs { BrowserTab, css, open_tab, wait }
 import ./helpers { monday }
 import ./page_helpers {
-  accepted_letters, fill, load, note_field, open_first_chain, open_title, pick, stored_works,
-  work_shown,
+  accepted_letters, fill, load, note_field, open_chain, open_title, pick, stored_works, work_shown,
 }
 import ./work { Source, Work }
 
 with test_tabs
-
-// Loads these sheets, and leaves the name alone if none is given.
-fn load_sheets(tab: BrowserTab, sheets: Source, name: Str? = none) {
-  tab.click("Load plans")
-  fill(tab, "City", sheets.city)
-  fill(tab, "Old plan", sheets.old_plan)
-  fill(tab, "New plan", sheets.new_plan)
-  if name is some(text) { tab.type("Name of this moment", text) }
-  tab.click("Untangle these")
-}
 
 fn mondays_sheets() -> Source { Source.of(monday()) }
 
@@ -37,31 +26,31 @@ fn kept_in_menu(tab: BrowserTab) -> List<Text> {
 test "a kept moment's sheets open under its own name, unless another is typed" {
   set_time_limit(2m)
   tab = open_tab("/")
-  load(tab, "Monday", monday())
+  load(tab, sheets: Source.of(monday()), name: "Monday")
   tab.click("Accept chain A")
-  open_first_chain(tab)
+  open_chain(tab, "A")
   fill(tab, note_field, "Mine")
   pick(tab, "Quiet night")
-  load_sheets(tab, mondays_sheets())
-  expect work_shown(tab) == ("Monday", "A", "Mine")
+  load(tab, sheets: mondays_sheets())
+  expect work_shown(tab) == ("Monday", "A", "Mine", "")
   expect tab.is_visible("Opened Monday. Undo can bring back Quiet night.")
 
   pick(tab, "Quiet night")
-  load_sheets(tab, mondays_sheets(), name: "Tuesday")
-  expect work_shown(tab) == ("Tuesday", "A", "Mine") and kept_in_menu(tab).is_empty()
+  load(tab, sheets: mondays_sheets(), name: "Tuesday")
+  expect work_shown(tab) == ("Tuesday", "A", "Mine", "") and kept_in_menu(tab).is_empty()
   tab.click("Undo")
   expect (open_title(tab), kept_in_menu(tab)) == ("Quiet night", ["Monday 1 accepted, 1 note"])
   tab.click("Redo")
-  expect work_shown(tab) == ("Tuesday", "A", "Mine")
+  expect work_shown(tab) == ("Tuesday", "A", "Mine", "")
 }
 
 test "sheets that are changed and changed back are the first moment again" {
   set_time_limit(2m)
   tab = open_tab("/")
-  load(tab, "Monday", monday())
-  load_sheets(tab, changed_sheets())
+  load(tab, sheets: Source.of(monday()), name: "Monday")
+  load(tab, sheets: changed_sheets())
   expect open_title(tab) == "Monday (edited)"
-  load_sheets(tab, mondays_sheets())
+  load(tab, sheets: mondays_sheets())
   expect (open_title(tab), kept_in_menu(tab)) == ("Monday", ["Monday (edited) 0 accepted, 0 notes"])
 }
 
@@ -69,9 +58,7 @@ test "an invented moment opens under the name that it was given" {
   set_time_limit(2m)
   name = "For Tuesday’s meeting"
   tab = open_tab("/")
-  tab.click("Load plans")
-  fill(tab, "Name of this moment", name)
-  tab.click("Untangle these")
+  load(tab, name: name)
   tab.click("Accept chain B")
   pick(tab, "Quiet night")
   pick(tab, "Weekday morning")
@@ -103,13 +90,13 @@ test "however a moment is reached, only typing a name or taking that back rename
     match step {
       :pick_invented => pick(tab, ["28 riders", "10 riders"][to])
       :load_alone => {
-        load_sheets(tab, sheets[to])
+        load(tab, sheets: sheets[to])
         if not names.has(to) {
           names[to] = "{names[open].replace(" (edited)", "")} (edited)"
         }
       }
       :load_blank => {
-        load_sheets(tab, sheets[to], name: " ")
+        load(tab, sheets: sheets[to], name: " ")
         if not names.has(to) {
           names[to] = if names[open] == "Untitled moment" {
             "Untitled moment (edited)"
@@ -119,7 +106,7 @@ test "however a moment is reached, only typing a name or taking that back rename
         }
       }
       :load_named => {
-        load_sheets(tab, sheets[to], name: "N{at}")
+        load(tab, sheets: sheets[to], name: "N{at}")
         renaming = names.get(to).map(former => (former, "N{at}"))
         names[to] = "N{at}"
       }
@@ -158,7 +145,7 @@ test "however a moment is reached, only typing a name or taking that back rename
 
 test "a draft whose name was left alone follows a renaming that's taken back" {
   tab = open_tab("/")
-  load_sheets(tab, Work.sample(:morning).source, name: "Mine")
+  load(tab, sheets: Work.sample(:morning).source, name: "Mine")
   tab.click("Load plans")
   tab.press_in("Name of this moment", "escape")
   tab.click("Undo")

@@ -48,17 +48,23 @@ pub fn fill(tab: BrowserTab, field: Str, text: Str) {
   tab.paste(field, text)
 }
 
-pub fn load(tab: BrowserTab, name: Str, moment: Study) {
-  sheets = Source.of(moment)
+// Goes through Load plans, and leaves alone whatever isn't given.
+pub fn load(tab: BrowserTab, sheets: Source? = none, new_plan: Str? = none, name: Str? = none) {
   tab.click("Load plans")
-  fill(tab, "City", sheets.city)
-  fill(tab, "Old plan", sheets.old_plan)
-  fill(tab, "New plan", sheets.new_plan)
-  fill(tab, "Name of this moment", name)
+  if sheets is some(all) {
+    fill(tab, "City", all.city)
+    fill(tab, "Old plan", all.old_plan)
+    fill(tab, "New plan", all.new_plan)
+  }
+
+  if new_plan is some(text) { fill(tab, "New plan", text) }
+  if name is some(text) { fill(tab, "Name of this moment", text) }
   tab.click("Untangle these")
 }
 
-pub fn open_first_chain(tab: BrowserTab) { tab.click(css("[aria-label^='Chain A,']")) }
+pub fn open_chain(tab: BrowserTab, letter: Str) {
+  tab.click(css("[aria-label^='Chain {letter},']"))
+}
 
 // Chromium gives a site this many characters, for its keys and their values together.
 const quota = 5 * 1024 * 1024
@@ -108,8 +114,8 @@ pub fn shows_unsaved(tab: BrowserTab) -> Bool { tab.is_visible("Not saved") }
 
 pub const note_field = "Note for the report"
 
-// The open moment's name, its accepted chains, and the note on chain A.
-pub fn work_shown(tab: BrowserTab) -> (Text, Text, Text) {
-  open_first_chain(tab)
-  (open_title(tab), accepted_letters(tab), tab.value(note_field))
+// The open moment's name, its accepted chains, the note on chain A, and the longest delay.
+pub fn work_shown(tab: BrowserTab) -> (Text, Text, Text, Text) {
+  open_chain(tab, "A")
+  (open_title(tab), accepted_letters(tab), tab.value(note_field), tab.value("Longest delay"))
 }

@@ -2,21 +2,21 @@
 import test_tabs { BoundingBox, BrowserTab, css, open_blank_tab, open_tab, wait }
 import ./helpers { costly_city, monday, short_town, small_town }
 import ./page_helpers {
-  accepted_letters, fill, forget_in, hear, leave_room, load, make_room, note_field,
-  open_first_chain, open_small_town, open_title, pick, set_limit, shows_unsaved, stored_works,
-  work_shown,
+  accepted_letters, fill, forget_in, hear, leave_room, load, make_room, note_field, open_chain,
+  open_small_town, open_title, pick, set_limit, shows_unsaved, stored_works, work_shown,
 }
+import ./work { Source }
 
 with test_tabs
 
 test "a reload opens the work that was saved on leaving, and not an older version" {
   set_time_limit(2m)
   tab = open_tab("/")
-  open_first_chain(tab)
+  open_chain(tab, "A")
   fill(tab, note_field, "a".repeat(200))
   pick(tab, "Quiet night")
   pick(tab, "28 riders")
-  open_first_chain(tab)
+  open_chain(tab, "A")
   leave_room(tab, 20)
   fill(tab, note_field, "b".repeat(300))
   tab.click("Accept chain B")
@@ -24,12 +24,12 @@ test "a reload opens the work that was saved on leaving, and not an older versio
   expect open_title(tab) == "Rainy rush hour"
 
   tab.reload()
-  expect work_shown(tab) == ("Weekday morning", "B", "b".repeat(300))
+  expect work_shown(tab) == ("Weekday morning", "B", "b".repeat(300), "")
   pick(tab, "Quiet night")
   make_room(tab)
   tab.reload()
   pick(tab, "28 riders")
-  expect work_shown(tab) == ("Weekday morning", "B", "b".repeat(300))
+  expect work_shown(tab) == ("Weekday morning", "B", "b".repeat(300), "")
 }
 
 test "if what was open can't be read, the first moment opens with its own work" {
@@ -39,7 +39,7 @@ test "if what was open can't be read, the first moment opens with its own work" 
   pick(tab, "Quiet night")
   tab.store(:local, "work", "spoiled")
   tab.reload()
-  expect work_shown(tab) == ("Weekday morning", "B", "")
+  expect work_shown(tab) == ("Weekday morning", "B", "", "")
   tab.click("Accept chain C")
   expect tab.stored(:local, "work.unread") == "spoiled"
 }
@@ -47,9 +47,9 @@ test "if what was open can't be read, the first moment opens with its own work" 
 test "a tab that opened a moment unsaved leaves the work that another has since saved on it" {
   set_time_limit(3m)
   first = open_tab("/")
-  load(first, "Spare", costly_city(size: 101))
-  load(first, "Big", costly_city(size: 100))
-  load(first, "Small", monday())
+  load(first, sheets: Source.of(costly_city(size: 101)), name: "Spare")
+  load(first, sheets: Source.of(costly_city(size: 100)), name: "Big")
+  load(first, sheets: Source.of(monday()), name: "Small")
   pick(first, "Big")
   pick(first, "Small")
   leave_room(first, 2000)
@@ -59,7 +59,7 @@ test "a tab that opened a moment unsaved leaves the work that another has since 
   forget_in(second, "Spare")
   pick(second, "Big")
   second.click("Accept chain A")
-  open_first_chain(second)
+  open_chain(second, "A")
   second.click("Export as an example")
   fill(second, note_field, "Saved")
   pick(second, "Small")
@@ -70,7 +70,7 @@ test "a tab that opened a moment unsaved leaves the work that another has since 
   first.reload()
   pick(first, "Big")
   expect accepted_letters(first) == "A"
-  expect work_shown(first) == ("Big", "A", "Saved")
+  expect work_shown(first) == ("Big", "A", "Saved", "")
   pick(first, "Small")
   expect open_title(first) == "Small"
 }
@@ -78,9 +78,9 @@ test "a tab that opened a moment unsaved leaves the work that another has since 
 test "a tab with unsaved work on one moment leaves another's work on the next" {
   set_time_limit(2m)
   first = open_small_town()
-  load(first, "Short town", short_town())
+  load(first, sheets: Source.of(short_town()), name: "Short town")
   pick(first, "Small town")
-  open_first_chain(first)
+  open_chain(first, "A")
   leave_room(first, 50)
   fill(first, note_field, "a".repeat(200))
   make_room(first)
@@ -93,15 +93,15 @@ test "a tab with unsaved work on one moment leaves another's work on the next" {
 
   first.click("Accept chain D")
   first.reload()
-  expect work_shown(first) == ("Small town", "D", "a".repeat(200))
+  expect work_shown(first) == ("Small town", "D", "a".repeat(200), "")
   pick(first, "Short town")
-  expect work_shown(first) == ("Short town", "B", "")
+  expect work_shown(first) == ("Short town", "B", "", "")
 }
 
 test "a tab that hasn't heard of another's save doesn't write over it" {
   set_time_limit(2m)
   tab = open_small_town()
-  open_first_chain(tab)
+  open_chain(tab, "A")
   theirs = Work { ..Work.on("Small town", small_town()), accepted: [2] }
   tab.store(:local, open_key, json.encode(theirs), is_heard: false)
   match each("flip", "note", "leave") {
@@ -151,11 +151,11 @@ test "work that an earlier page saved opens whole, under its name" {
   tab.store(:local, "shelf", `{"works":[` + left.join(",") + "]}")
   tab.store(:local, "work", earlier_save("Monday", "Ana,C2", "0", "Newer"))
   tab.visit("/")
-  expect work_shown(tab) == ("Monday", "A", "Newer") and tab.value("Longest delay") == "60"
+  expect work_shown(tab) == ("Monday", "A", "Newer", "60")
   pick(tab, "Dropped")
-  expect work_shown(tab) == ("Dropped", "A", "Left") and tab.value("Longest delay") == "60"
+  expect work_shown(tab) == ("Dropped", "A", "Left", "60")
   pick(tab, "Monday")
-  expect work_shown(tab) == ("Monday", "A", "Newer")
+  expect work_shown(tab) == ("Monday", "A", "Newer", "60")
 }
 
 test "a sign shows for as long as a change is unsaved, whatever is dismissed" {
@@ -170,7 +170,7 @@ test "a sign shows for as long as a change is unsaved, whatever is dismissed" {
   expect shows_unsaved(tab) and tab.count("Dismiss") == 0
   tab.click("Accept chain C")
   expect shows_unsaved(tab)
-  open_first_chain(tab)
+  open_chain(tab, "A")
   tab.paste(note_field, "Mine")
   expect shows_unsaved(tab)
   set_limit(tab, "Longest delay", "60")
@@ -181,8 +181,7 @@ test "a sign shows for as long as a change is unsaved, whatever is dismissed" {
   tab.click("Accept chain D")
   expect not shows_unsaved(tab)
   tab.reload()
-  expect work_shown(tab) == ("Weekday morning", "ABCD", "Mine")
-  expect tab.value("Longest delay") == "60"
+  expect work_shown(tab) == ("Weekday morning", "ABCD", "Mine", "60")
 }
 
 // Where the map is on the page, however far that has scrolled.

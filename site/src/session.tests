@@ -2,8 +2,8 @@ import random
 import test_tabs { BrowserTab, becomes_true, css, open_tab }
 import ./helpers { looped_city, short_town, small_town }
 import ./page_helpers {
-  accepted_letters, forget_in, leave_room, load, make_room, open_first_chain, open_on,
-  open_small_town, open_title, pick, stored_works,
+  accepted_letters, forget_in, leave_room, load, make_room, open_chain, open_on, open_small_town,
+  open_title, pick, stored_works,
 }
 import ./words { letter }
 import ./work { Source }
@@ -71,8 +71,8 @@ fn perform(tab: BrowserTab, step: Step, note: Str) {
   match step {
     :flip => tab.click("Accept chain A")
     :write => tab.type("Note for the report", note)
-    :load_small => load(tab, "Small town", small_town())
-    :load_short => load(tab, "Short town", short_town())
+    :load_small => load(tab, sheets: Source.of(small_town()), name: "Small town")
+    :load_short => load(tab, sheets: Source.of(short_town()), name: "Short town")
     :pick_night => pick(tab, "10 riders")
     :undo => tab.press_in("Take new", "ctrl+z")
     :redo => tab.press_in("Take new", "ctrl+shift+z")
@@ -87,14 +87,14 @@ test "however a moment is reached, it has its last note, and only a flip or Undo
   rng.shuffle(edit steps)
 
   tab = open_small_town()
-  open_first_chain(tab)
+  open_chain(tab, "A")
   var name = "Small town", last_note = Map<Text, Text>(), last_blend = Map<Text, Text>()
   for at, step in steps {
     perform(tab, step, "{at}")
     if step == :write { last_note[name] = "{at}" }
 
     name = tab.texts(css("#moment"))[0]
-    open_first_chain(tab)
+    open_chain(tab, "A")
     expect tab.value("Note for the report") == (last_note.get(name) else "")
     if step is not :flip | :undo | :redo {
       expect accepted_letters(tab) == (last_blend.get(name) else "")
@@ -128,11 +128,11 @@ fn refusals(tab: BrowserTab) -> Int { tab.count(css("[data-kind=error]", showing
 test "an Undo or a Redo that's refused for lack of room can be made later" {
   set_time_limit(2m)
   tab = open_small_town()
-  load(tab, "Short town", short_town())
+  load(tab, sheets: Source.of(short_town()), name: "Short town")
   for (button, from, to) in [
     ("Undo", "Short town", "Small town"), ("Redo", "Small town", "Short town"),
   ] {
-    open_first_chain(tab)
+    open_chain(tab, "A")
     tab.paste("Note for the report", "x".repeat(200))
     leave_room(tab, 50)
     tab.click(button)
@@ -148,9 +148,9 @@ test "an Undo or a Redo that's refused for lack of room can be made later" {
 test "with no room, Load plans keeps its draft, Export works, and Forget makes room" {
   set_time_limit(2m)
   tab = open_on(looped_city(40, 20))
-  load(tab, "Short town", short_town())
+  load(tab, sheets: Source.of(short_town()), name: "Short town")
   leave_room(tab, 50)
-  load(tab, "Draft", small_town())
+  load(tab, sheets: Source.of(small_town()), name: "Draft")
   expect (refusals(tab), tab.value("City")) == (1, Source.of(small_town()).city)
   tab.click("Keep draft")
   expect open_title(tab) == "Short town"
@@ -162,8 +162,7 @@ test "with no room, Load plans keeps its draft, Export works, and Forget makes r
   tab.click("Close")
 
   forget_in(tab, "Small town")
-  tab.click("Load plans")
-  tab.click("Untangle these")
+  load(tab)
   expect stored_work(tab, "Draft") == Work.on("Draft", small_town())
   expect stored_work(tab, "Short town") is not none and stored_work(tab, "Small town") is none
 }
@@ -171,7 +170,7 @@ test "with no room, Load plans keeps its draft, Export works, and Forget makes r
 test "Forget is saved though it frees too little, and Keep it says when the room has gone" {
   set_time_limit(2m)
   tab = open_small_town()
-  load(tab, "Loops", looped_city(40, 20))
+  load(tab, sheets: Source.of(looped_city(40, 20)), name: "Loops")
   leave_room(tab, 50)
   pick(tab, "Quiet night")
   forget_in(tab, "Small town")
@@ -188,9 +187,9 @@ test "Forget is saved though it frees too little, and Keep it says when the room
 test "Forget saves a note that there was no room for" {
   set_time_limit(2m)
   tab = open_small_town()
-  load(tab, "Short town", short_town())
+  load(tab, sheets: Source.of(short_town()), name: "Short town")
   leave_room(tab, 50)
-  open_first_chain(tab)
+  open_chain(tab, "A")
   tab.paste("Note for the report", "x".repeat(200))
   expect note_of(stored_work(tab, "Short town")) == ""
   forget_in(tab, "Small town")
@@ -219,7 +218,7 @@ test "however little room there is, saved work stays, and a moment is only left 
   names = ["Small town", "Short town", "Quiet night"]
   tab = open_small_town()
   for step in steps {
-    open_first_chain(tab)
+    open_chain(tab, "A")
     (left, blend, note) = (open_title(tab), accepted_letters(tab), tab.value("Note for the report"))
     before = names.map(name => stored_work(tab, name))
 
@@ -259,15 +258,15 @@ fn note_of(work: Work?) -> Text { work?.notes.get(0) else "" }
 test "a tab that couldn't save doesn't erase what another has saved since" {
   set_time_limit(2m)
   first = open_small_town()
-  open_first_chain(first)
+  open_chain(first, "A")
   leave_room(first, 0)
   first.click("Accept chain D")
   make_room(first)
 
   second = open_tab("/")
-  open_first_chain(second)
+  open_chain(second, "A")
   second.type("Note for the report", "Saved")
-  load(second, "Short town", short_town())
+  load(second, sheets: Source.of(short_town()), name: "Short town")
   second.close()
 
   perform(first, each(Step.flip, Step.write, Step.pick_night, Step.undo), "Unsaved")

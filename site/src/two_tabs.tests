@@ -3,8 +3,8 @@ import random
 import test_tabs { BrowserTab, css, open_tab }
 import ./invent { Setting }
 import ./page_helpers {
-  accepted_letters, fill, forget_in, hear, leave_room, make_room, note_field, open_title, pick,
-  shows_unsaved, stored_works,
+  accepted_letters, fill, forget_in, hear, leave_room, make_room, note_field, open_chain,
+  open_title, pick, shows_unsaved, stored_works,
 }
 import ./words { letter }
 import ./work { Work }
@@ -14,7 +14,7 @@ with test_tabs
 const moments: List<Setting> = [:night, :morning, :stadium]
 
 // It's an example in each of those moments, so it has a field for a note.
-fn open_noted_chain(tab: BrowserTab) { tab.click(css("[aria-label^='Chain D,']")) }
+const noted_chain = "D"
 
 // What has been done to a moment: its accepted chains, and the length of the note on chain D.
 data Progress { letters: Text = "", note: Int = 0 }
@@ -37,7 +37,7 @@ fn saved_progress(tab: BrowserTab) -> Map<Setting, Progress> {
 data Shown { moment: Setting, progress: Progress, base: Progress }
 
 fn look(tab: BrowserTab, saved: Map<Setting, Progress>, before: Shown?) -> Shown {
-  if tab.count(css("#chain-panel")) == 0 { open_noted_chain(tab) }
+  if tab.count(css("#chain-panel")) == 0 { open_chain(tab, noted_chain) }
   title = open_title(tab)
   moment = moments.first_where(it => it.title == title) else panic("no other is opened")
   progress = Progress { letters: accepted_letters(tab), note: tab.value(note_field).size }
@@ -80,7 +80,7 @@ test "whatever the room and the other tab, saved work only gives way to Forget o
   first = open_tab("/")
   for moment in moments {
     perform(first, :pick_one, moment)
-    open_noted_chain(first)
+    open_chain(first, noted_chain)
     fill(first, note_field, "x".repeat(300))
   }
 

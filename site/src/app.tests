@@ -1,7 +1,8 @@
 import test_tabs { becomes_true, css, open_tab, wait }
 import ./helpers { largest_city, paying_town, slow_town, small_town }
 import ./page_helpers {
-  accepted_letters, figures, listed_letters, load, open_on, open_small_town, set_limit,
+  accepted_letters, downloaded_plan, downloaded_report, figures, listed_letters, load, note_field,
+  open_on, open_small_town, open_title, pick, set_limit,
 }
 import ./study { Study }
 
@@ -176,7 +177,7 @@ test "sheets can be typed or dropped, and then replace the moment and its decisi
   expect becomes_true(5s, () => tab.is_enabled("Untangle these"))
   tab.type("Name of this moment", " ")
   tab.click("Untangle these")
-  expect tab.texts(css("#moment")) == ["Untitled moment"]
+  expect open_title(tab) == "Untitled moment"
   expect (listed_letters(tab), accepted_letters(tab), tab.count(css("#chain-panel")))
     == ("A", "", 0)
   tab.click("Accept chain A")
@@ -223,8 +224,7 @@ test "Undo takes back flips and a change of moment, and Redo repeats them" {
   tab.click("All old")
   expect tab.is_disabled("Undo")
   tab.click("Accept chain D")
-  tab.click("Small town")
-  tab.click("Invent another")
+  pick(tab, "Invent another")
   expect figures(tab)[0].ends_with("of 28")
   tab.click("Undo")
   expect (listed_letters(tab), accepted_letters(tab)) == ("ABCDE", "D")
@@ -237,8 +237,7 @@ test "Undo takes back flips and a change of moment, and Redo repeats them" {
 test "opening another moment closes the chain, though that moment has one of the same letter" {
   tab = open_small_town()
   tab.click("Chain A, Clear gain")
-  tab.click("Small town")
-  tab.click(css("[role=menuitem]", showing: "Stadium"))
+  pick(tab, "Stadium")
   expect (tab.count(css("#chain-panel")), tab.count(css("#welcome"))) == (0, 1)
 }
 
@@ -253,8 +252,7 @@ test "two tabs share the work, and neither can undo the other's" {
   expect first.is_disabled("Undo")
 
   // This moment has no chain E.
-  second.click("Small town")
-  second.click(css("[role=menuitem]", showing: "Quiet night"))
+  pick(second, "Quiet night")
   expect becomes_true(5s, () => listed_letters(first) == "ABCD")
   expect first.count(css("#chain-panel")) == 0
 }
@@ -277,16 +275,15 @@ test "a note stays with its own chain, through Undo, another moment and a reload
   tab = open_small_town()
   tab.click("Chain A, Clear gain")
   tab.click("Take new")
-  tab.type("Note for the report", "Crossed routes")
+  tab.type(note_field, "Crossed routes")
   tab.click("Chain B, Strands a rider")
-  expect tab.value("Note for the report") == ""
+  expect tab.value(note_field) == ""
   tab.click("Undo")
-  tab.click("Small town")
-  tab.click("Invent another")
+  pick(tab, "Invent another")
   tab.click("Undo")
   tab.reload()
   tab.click("Chain A, Clear gain")
-  expect (tab.value("Note for the report"), accepted_letters(tab)) == ("Crossed routes", "")
+  expect (tab.value(note_field), accepted_letters(tab)) == ("Crossed routes", "")
 }
 
 test "the downloads have the blend, the chosen examples and the notes" {
@@ -294,17 +291,14 @@ test "the downloads have the blend, the chosen examples and the notes" {
   tab.click("Accept chain B")
   tab.click("Chain D, Trade-off")
   tab.click("Export as an example")
-  tab.type("Note for the report", "Worth the detour")
+  tab.type(note_field, "Worth the detour")
   tab.click("Export")
   expect tab.is_visible("This blend strands 1 rider whom the old plan serves: Dee.")
   tab.click("Include chain A")
-  tab.click("Download the plan (CSV)")
-  tab.click("Download the report (HTML)")
-  expect becomes_true(5s, () => tab.downloads().size == 2)
-  [plan, report] = tab.downloads().map(file => file.body.utf8_lossy()) else panic("there are two")
+  (plan, html) = (downloaded_plan(tab), downloaded_report(tab))
   expect plan.contains("\nDee,,stranded,,,B,new\nEli,C4,served,40,200,B,new\n")
-  expect report.contains("Chain D: Trade-off") and report.contains("Worth the detour")
-  expect report.contains("Chain B: A false economy") and not report.contains("Chain A:")
+  expect html.contains("Chain D: Trade-off") and html.contains("Worth the detour")
+  expect html.contains("Chain B: A false economy") and not html.contains("Chain A:")
 }
 
 test "the keys step through the chains, flip one and undo that, but not while a note is typed" {
@@ -316,7 +310,7 @@ test "the keys step through the chains, flip one and undo that, but not while a 
   tab.press("f")
   expect accepted_letters(tab) == "AE"
   tab.press("ctrl+z")
-  tab.press_in("Note for the report", "f")
+  tab.press_in(note_field, "f")
   expect accepted_letters(tab) == "E"
   tab.press_in("Take new", "escape")
   expect tab.is_visible("8 differences, in 5 chains")
@@ -357,9 +351,7 @@ test "a long name is whole in the steps and the downloads, and fits a phone" {
 
   tab.click("Export")
   expect not tab.overflows_horizontally(css("dialog"))
-  tab.click("Download the plan (CSV)")
-  tab.click("Download the report (HTML)")
-  expect becomes_true(5s, () => tab.downloads().count(file => file.text().contains(name)) == 2)
+  expect downloaded_plan(tab).contains(name) and downloaded_report(tab).contains(name)
   tab.click("Close")
 
   tab.click("Load plans")
@@ -401,6 +393,5 @@ test "the largest city can be opened, blended, untangled and exported" {
   wait(2s)
   expect tab.count(css(".backing")) == 250
   tab.click("Export")
-  tab.click("Download the report (HTML)")
-  expect becomes_true(5s, () => tab.downloads().size == 1)
+  expect downloaded_report(tab).contains("accepts 249 of 250 chains")
 }

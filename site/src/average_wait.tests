@@ -1,7 +1,9 @@
-import test_tabs { BrowserTab, becomes_true, css }
+import test_tabs { BrowserTab, css }
 import ./city { City }
 import ./helpers { average_town, driver, plan_of, rider, short_town, small_town, unserved_town }
-import ./page_helpers { accepted_letters, figures, open_chain, open_on, set_limit }
+import ./page_helpers {
+  accepted_letters, downloaded_report, figures, open_chain, open_on, set_limit,
+}
 import ./study { Study }
 import ./words { Tone }
 
@@ -83,9 +85,7 @@ test "a stranding chain's panel has no second figure, though its other rider wai
 // The averages in the downloaded report, in the same form.
 fn reported_averages(tab: BrowserTab) -> List<Text> {
   tab.click("Export")
-  tab.click("Download the report (HTML)")
-  expect becomes_true(5s, () => tab.downloads().size == 1)
-  tab.downloads()[0].text().split_text("<p class='average'>").list()[1..].map(line => {
+  downloaded_report(tab).split_text("<p class='average'>").list()[1..].map(line => {
     (start, some(rest)) = line.cut_text("<span class='") else panic("the second figure has a color")
     (tone, some(after)) = rest.cut_text("'>") else panic("its tag ends")
     "{start}{after.cut('<').0}, {tone}"

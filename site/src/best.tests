@@ -3,7 +3,9 @@ import test_tabs { css }
 import ./city { City, Seconds }
 import ./helpers { costly_city, driver, hardest_city, paying_town, plan_of, rider }
 import ./limits { Meters }
-import ./page_helpers { accepted_letters, figures, open_on, set_limit, warnings, worst_delay }
+import ./page_helpers {
+  accepted_letters, figures, note_field, open_on, set_limit, warnings, worst_delay,
+}
 import ./totals { Totals }
 import ./words
 
@@ -68,11 +70,11 @@ test "Best blend is one step of Undo, and keeps the notes and examples" with tes
   tab.click("All new")
   tab.click("Chain G, No net change")
   tab.click("Export as an example")
-  tab.type("Note for the report", "No different")
+  tab.type(note_field, "No different")
   tab.click("Best blend")
   expect (accepted_letters(tab), figures(tab)) == ("ABCDE", ["9 of 9", "−12 min", "+2.4 km"])
   expect tab.texts(css(".chains [aria-pressed=true]")) == ["Best blend"]
-  expect tab.value("Note for the report") == "No different"
+  expect tab.value(note_field) == "No different"
 
   set_limit(tab, "Longest delay", "119")
   expect (accepted_letters(tab), warnings(tab)) == ("ABCDE", ["Over your limits: A"])

@@ -1,9 +1,9 @@
 import format { Flat }
-import test_tabs { BrowserTab, becomes_true, css }
+import test_tabs { BrowserTab, css }
 import ./city { Seconds }
 import ./helpers { Wish, paying_town, study_from }
 import ./limits { Meters }
-import ./page_helpers { accepted_letters, open_on, set_limit, warnings }
+import ./page_helpers { accepted_letters, downloaded_report, open_on, set_limit, warnings }
 import ./report { report }
 import ./work { Work }
 
@@ -84,8 +84,7 @@ test "a chain that's over is marked and explained, and the blend warns of it" wi
 
   tab.click("Export")
   expect warnings(tab) == ["Over your limits: A", "Over your limits: A"]
-  tab.click("Download the report (HTML)")
-  expect becomes_true(5s, () => tab.downloads().any(it => it.text().contains("limits: A</p>")))
+  expect downloaded_report(tab).contains("limits: A</p>")
   tab.click("Close")
 
   tab.click("Keep old")

@@ -1,7 +1,7 @@
-import test_tabs { becomes_true, css, wait }
+import test_tabs { css, wait }
 import ./city { City }
 import ./helpers { driver, paying_town, plan_of, rider, short_town }
-import ./page_helpers { open_on }
+import ./page_helpers { downloaded_plan, downloaded_report, open_on }
 import ./study { Study }
 
 with test_tabs
@@ -47,10 +47,7 @@ test "a long name is shortened on the maps, and nowhere else" {
   expect tab.texts(css("#chain-0 .caption")) == ["C2", "Ana", "C1", short, "C3"]
 
   tab.click("Export")
-  tab.click("Download the plan (CSV)")
-  tab.click("Download the report (HTML)")
-  expect becomes_true(5s, () => tab.downloads().size == 2)
-  [plan, report] = tab.downloads().map(file => file.text()) else panic("there are two")
+  (plan, report) = (downloaded_plan(tab), downloaded_report(tab))
   expect plan.contains("\n{name},C3,") and not plan.contains(short)
   expect report.contains(">{short}</text>") and report.contains("C1 takes {name} from C3.")
 }

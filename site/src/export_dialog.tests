@@ -1,6 +1,6 @@
-import test_tabs { becomes_true, css }
+import test_tabs { css }
 import ./helpers { short_town }
-import ./page_helpers { open_on }
+import ./page_helpers { downloaded_plan, downloaded_report, open_on }
 import ./work { Work }
 
 with test_tabs
@@ -41,11 +41,8 @@ test "both downloads are of the blend on the screen, to the last byte" {
   tab.click("Accept chain D")
   tab.click("Undo")
   tab.click("Export")
-  tab.click("Download the plan (CSV)")
-  tab.click("Download the report (HTML)")
-  expect becomes_true(5s, () => tab.downloads().size == 2)
 
   work = Work { ..Work.on("Small town", town), accepted: [0, 2, 3, 4] }
-  expect tab.downloads().map(file => file.body.utf8_lossy())
-    == ["\u{feff}{blended.as_csv(town, work.accepted)}", report(work, town)]
+  expect downloaded_plan(tab) == "\u{feff}{blended.as_csv(town, work.accepted)}"
+  expect downloaded_report(tab) == report(work, town)
 }

@@ -6,14 +6,14 @@ with test_tabs
 
 fn entries(tab: BrowserTab) -> List<Text> { Limit.all.map(limit => tab.value(limit.label)) }
 
-fn refusals(tab: BrowserTab) -> List<Text> { tab.texts(css(".limits p:not(:empty)")) }
+fn refused_entries(tab: BrowserTab) -> List<Text> { tab.texts(css(".limits p:not(:empty)")) }
 
 test "a wrong entry is refused beside its field, and the earlier limit stays" {
   tab = open_on(paying_town())
   expect entries(tab) == ["", "", ""]
   for entry in ["−1", "-1", "1.5", "7201", "soon"] {
     set_limit(tab, "Longest delay", "119")
-    expect refusals(tab).is_empty()
+    expect refused_entries(tab).is_empty()
     set_limit(tab, "Longest delay", entry)
     expect tab.texts(css("#limit-delay p")) == ["Not changed. Enter whole seconds, 0 to 7200."]
     expect entries(tab) == ["119", "", ""]
@@ -35,7 +35,7 @@ test "each moment has its own limits, even an invented one with nothing else cha
   set_limit(tab, "Longest delay", "119")
   set_limit(tab, "Extra empty driving", "lots")
   pick(tab, "Quiet night")
-  expect entries(tab) == ["", "", ""] and refusals(tab).is_empty()
+  expect entries(tab) == ["", "", ""] and refused_entries(tab).is_empty()
   set_limit(tab, "Longest wait", "300")
   for _ in 0..2 {
     pick(tab, "Small town")
@@ -68,7 +68,7 @@ test "a limit flips nothing, and follows Undo and Redo" {
   set_limit(tab, "Longest delay", "soon")
   expect (entries(tab), accepted_letters(tab)) == (["0", "", "2.0"], "A")
   tab.click("Undo")
-  expect entries(tab) == ["", "", "2.0"] and refusals(tab).is_empty()
+  expect entries(tab) == ["", "", "2.0"] and refused_entries(tab).is_empty()
   tab.click("Undo")
   expect (entries(tab), accepted_letters(tab)) == (["", "", ""], "A")
   tab.click("Redo")

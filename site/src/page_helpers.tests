@@ -6,6 +6,8 @@ import ./shelf { Shelf }
 import ./study { Study }
 import ./work { Source, Work }
 
+pub const note_field = "Note for the report"
+
 pub fn open_on(study: Study) -> BrowserTab {
   tab = open_blank_tab()
   tab.store(:local, "work", json.encode(Work.on("Small town", study)))
@@ -66,6 +68,18 @@ pub fn open_chain(tab: BrowserTab, letter: Str) {
   tab.click(css("[aria-label^='Chain {letter},']"))
 }
 
+// Both of these need Export to be open.
+pub fn downloaded_plan(tab: BrowserTab) -> Text { download(tab, "Download the plan (CSV)") }
+pub fn downloaded_report(tab: BrowserTab) -> Text { download(tab, "Download the report (HTML)") }
+
+// Presses the button, and returns the one file that comes of it, with any byte-order mark.
+fn download(tab: BrowserTab, button: Str) -> Text {
+  earlier = tab.downloads().size
+  tab.click(button)
+  expect becomes_true(5s, () => tab.downloads().size == earlier + 1)
+  tab.downloads()[earlier].body.utf8_lossy()
+}
+
 // Chromium gives a site this many characters, for its keys and their values together.
 const quota = 5 * 1024 * 1024
 
@@ -111,8 +125,6 @@ pub fn stored_works(tab: BrowserTab) -> List<Work> {
 }
 
 pub fn shows_unsaved(tab: BrowserTab) -> Bool { tab.is_visible("Not saved") }
-
-pub const note_field = "Note for the report"
 
 // The open moment's name, its accepted chains, the note on chain A, and the longest delay.
 pub fn work_shown(tab: BrowserTab) -> (Text, Text, Text, Text) {

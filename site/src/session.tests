@@ -2,8 +2,8 @@ import random
 import test_tabs { BrowserTab, becomes_true, css, open_tab }
 import ./helpers { looped_city, short_town, small_town }
 import ./page_helpers {
-  accepted_letters, forget_in, leave_room, load, make_room, open_chain, open_on, open_small_town,
-  open_title, pick, stored_works,
+  accepted_letters, downloaded_plan, downloaded_report, forget_in, leave_room, load, make_room,
+  note_field, open_chain, open_on, open_small_town, open_title, pick, stored_works,
 }
 import ./words { letter }
 import ./work { Source }
@@ -14,11 +14,11 @@ test "an invented moment is as it was left, after a look at another" {
   tab = open_tab("/")
   tab.click("Chain A, Clear gain")
   tab.click("Take new")
-  tab.type("Note for the report", "Crossed routes")
+  tab.type(note_field, "Crossed routes")
   pick(tab, "Quiet night")
   pick(tab, "28 riders")
   tab.click("Chain A, Clear gain")
-  expect (accepted_letters(tab), tab.value("Note for the report")) == ("A", "Crossed routes")
+  expect (accepted_letters(tab), tab.value(note_field)) == ("A", "Crossed routes")
 }
 
 test "a loaded moment can be had back after a look at another and a reload" {
@@ -35,11 +35,11 @@ test "Undo to an earlier visit keeps a note from a later one" {
   pick(tab, "Quiet night")
   pick(tab, "Small town")
   tab.click("Chain A, Clear gain")
-  tab.type("Note for the report", "Later")
+  tab.type(note_field, "Later")
   tab.click("Undo")
   tab.click("Undo")
   tab.click("Chain A, Clear gain")
-  expect (tab.texts(css("#moment"))[0], tab.value("Note for the report")) == ("Small town", "Later")
+  expect (open_title(tab), tab.value(note_field)) == ("Small town", "Later")
 }
 
 test "work that one tab replaces is in the other's menu" {
@@ -48,16 +48,15 @@ test "work that one tab replaces is in the other's menu" {
   second = open_tab("/")
   pick(second, "Quiet night")
   second.close()
-  expect becomes_true(5s, () => first.texts(css("#moment")) == ["Quiet night"])
+  expect becomes_true(5s, () => open_title(first) == "Quiet night")
   pick(first, "1 accepted, 0 notes")
-  expect (first.texts(css("#moment"))[0], accepted_letters(first)) == ("Small town", "D")
+  expect (open_title(first), accepted_letters(first)) == ("Small town", "D")
 }
 
 test "earlier work can be forgotten, and that can be taken back" {
   tab = open_small_town()
   pick(tab, "Quiet night")
-  pick(tab, "Forget")
-  tab.click(css("[role=menuitem]", showing: "Forget Small town"))
+  forget_in(tab, "Small town")
   is_kept = each(true, false)
   if is_kept { tab.click("Keep it") }
   tab.reload()
@@ -70,7 +69,7 @@ type Step = flip | write | load_small | load_short | pick_night | undo | redo | 
 fn perform(tab: BrowserTab, step: Step, note: Str) {
   match step {
     :flip => tab.click("Accept chain A")
-    :write => tab.type("Note for the report", note)
+    :write => tab.type(note_field, note)
     :load_small => load(tab, sheets: Source.of(small_town()), name: "Small town")
     :load_short => load(tab, sheets: Source.of(short_town()), name: "Short town")
     :pick_night => pick(tab, "10 riders")
@@ -93,9 +92,9 @@ test "however a moment is reached, it has its last note, and only a flip or Undo
     perform(tab, step, "{at}")
     if step == :write { last_note[name] = "{at}" }
 
-    name = tab.texts(css("#moment"))[0]
+    name = open_title(tab)
     open_chain(tab, "A")
-    expect tab.value("Note for the report") == (last_note.get(name) else "")
+    expect tab.value(note_field) == (last_note.get(name) else "")
     if step is not :flip | :undo | :redo {
       expect accepted_letters(tab) == (last_blend.get(name) else "")
     }
@@ -123,7 +122,9 @@ test "the page stays on a moment that there's no room to keep, until there is" {
   expect accepted_letters(tab) == "A"
 }
 
-fn refusals(tab: BrowserTab) -> Int { tab.count(css("[data-kind=error]", showing: "Forget")) }
+fn no_room_notices(tab: BrowserTab) -> Int {
+  tab.count(css("[data-kind=error]", showing: "Forget"))
+}
 
 test "an Undo or a Redo that's refused for lack of room can be made later" {
   set_time_limit(2m)
@@ -133,15 +134,15 @@ test "an Undo or a Redo that's refused for lack of room can be made later" {
     ("Undo", "Short town", "Small town"), ("Redo", "Small town", "Short town"),
   ] {
     open_chain(tab, "A")
-    tab.paste("Note for the report", "x".repeat(200))
+    tab.paste(note_field, "x".repeat(200))
     leave_room(tab, 50)
     tab.click(button)
     tab.click(button)
     pick(tab, "Quiet night")
-    expect (open_title(tab), refusals(tab), tab.count(css("#chain-panel"))) == (from, 1, 1)
+    expect (open_title(tab), no_room_notices(tab), tab.count(css("#chain-panel"))) == (from, 1, 1)
     make_room(tab)
     tab.click(button)
-    expect (open_title(tab), refusals(tab)) == (to, 0) and tab.is_disabled(button)
+    expect (open_title(tab), no_room_notices(tab)) == (to, 0) and tab.is_disabled(button)
   }
 }
 
@@ -151,14 +152,12 @@ test "with no room, Load plans keeps its draft, Export works, and Forget makes r
   load(tab, sheets: Source.of(short_town()), name: "Short town")
   leave_room(tab, 50)
   load(tab, sheets: Source.of(small_town()), name: "Draft")
-  expect (refusals(tab), tab.value("City")) == (1, Source.of(small_town()).city)
+  expect (no_room_notices(tab), tab.value("City")) == (1, Source.of(small_town()).city)
   tab.click("Keep draft")
   expect open_title(tab) == "Short town"
 
   tab.click("Export")
-  tab.click("Download the plan (CSV)")
-  tab.click("Download the report (HTML)")
-  expect becomes_true(5s, () => tab.downloads().count(it => it.text().contains("Hope")) == 2)
+  expect downloaded_plan(tab).contains("Hope") and downloaded_report(tab).contains("Hope")
   tab.click("Close")
 
   forget_in(tab, "Small town")
@@ -190,7 +189,7 @@ test "Forget saves a note that there was no room for" {
   load(tab, sheets: Source.of(short_town()), name: "Short town")
   leave_room(tab, 50)
   open_chain(tab, "A")
-  tab.paste("Note for the report", "x".repeat(200))
+  tab.paste(note_field, "x".repeat(200))
   expect note_of(stored_work(tab, "Short town")) == ""
   forget_in(tab, "Small town")
   expect note_of(stored_work(tab, "Short town")) == "x".repeat(200)
@@ -219,13 +218,13 @@ test "however little room there is, saved work stays, and a moment is only left 
   tab = open_small_town()
   for step in steps {
     open_chain(tab, "A")
-    (left, blend, note) = (open_title(tab), accepted_letters(tab), tab.value("Note for the report"))
+    (left, blend, note) = (open_title(tab), accepted_letters(tab), tab.value(note_field))
     before = names.map(name => stored_work(tab, name))
 
     // Each of these moments takes from 600 to 1,000 characters.
     leave_room(tab, [50, 50, 50, 200, 700, 1100][rng.below(6)])
     if step == :write {
-      tab.paste("Note for the report", "and so on ".repeat(7))
+      tab.paste(note_field, "and so on ".repeat(7))
     } else {
       perform(tab, step, "")
     }
@@ -265,7 +264,7 @@ test "a tab that couldn't save doesn't erase what another has saved since" {
 
   second = open_tab("/")
   open_chain(second, "A")
-  second.type("Note for the report", "Saved")
+  second.type(note_field, "Saved")
   load(second, sheets: Source.of(short_town()), name: "Short town")
   second.close()
 

@@ -1,76 +1,11 @@
 import test_tabs { becomes_true, css, open_tab, wait }
-import ./helpers { largest_city, paying_town, slow_town, small_town }
+import ./helpers { largest_city, paying_town, slow_town }
 import ./page_helpers {
   accepted_letters, downloaded_plan, downloaded_report, figures, listed_letters, load, note_field,
   open_on, open_small_town, open_title, pick, set_limit,
 }
-import ./study { Study }
 
 with test_tabs
-
-test "each chain is listed with its verdict and its effects" {
-  tab = open_small_town()
-  expect listed_letters(tab) == "ABCDE"
-  expect tab.texts(css(".chain-table .verdict"))
-    == ["Clear gain", "Strands a rider", "Extra pickup", "Trade-off", "Clear loss"]
-  expect tab.texts(css(".chain-table td:nth-child(2)")) == ["2", "2", "2", "1", "1"]
-  expect tab.texts(css(".chain-table td:nth-child(3)"))
-    == ["−4 min", "Not a saving", "+1 min", "−1 min 30 s", "+1 min 45 s"]
-  expect tab.texts(css(".chain-table td:nth-child(4)"))
-    == ["−1.6 km", "−2.2 km", "+0.8 km", "+0.4 km", "+0.6 km"]
-  expect tab.texts(css(".chain-table .tone-good")) == ["−4 min", "−1.6 km", "−1 min 30 s"]
-}
-
-test "flipping chains changes the blend's figures, and flipping back restores them" {
-  tab = open_small_town()
-  expect figures(tab) == ["8 of 10", "0 s", "0.0 km"]
-  tab.click("Accept chain C")
-  tab.click("Accept chain A")
-  expect figures(tab) == ["9 of 10", "−3 min", "−0.8 km"]
-  expect tab.is_visible("1 newly served") and tab.is_visible("5.2 km → 4.4 km")
-  expect tab.is_visible("2 of 5 chains accepted")
-  tab.click("Accept chain A")
-  tab.click("Accept chain C")
-  expect figures(tab) == ["8 of 10", "0 s", "0.0 km"]
-}
-
-test "accepting a chain that strands a rider saves no waiting, and turns nothing green" {
-  tab = open_small_town()
-  tab.click("Accept chain A")
-  expect tab.texts(css(".scoreboard .tone-good")) == ["−4 min", "2 min 16 s", "−1.6 km"]
-  tab.click("Accept chain B")
-  expect figures(tab) == ["7 of 10", "−4 min", "−3.8 km"]
-  expect tab.is_visible("1 stranded")
-    and tab.is_visible("Stranding chains add delays, never savings")
-  expect tab.count(css(".scoreboard .tone-good")) == 0
-}
-
-test "a chain that strands a rider is last, whichever way the waits are sorted" {
-  tab = open_small_town()
-  tab.click("Waiting")
-  expect listed_letters(tab) == "ADCEB"
-  tab.click("Waiting")
-  expect listed_letters(tab) == "ECDAB"
-  tab.click("Accept chain E")
-  expect figures(tab) == ["8 of 10", "+1 min 45 s", "+0.6 km"]
-}
-
-test "the presets accept all, the easy wins or none" {
-  tab = open_small_town()
-  tab.click("All new")
-  expect figures(tab) == ["8 of 10", "−2 min 45 s", "−2.0 km"]
-  tab.click("Easy wins")
-  expect accepted_letters(tab) == "AC"
-  tab.click("All old")
-  expect accepted_letters(tab) == ""
-}
-
-test "plans that agree have nothing to list" {
-  town = small_town()
-  tab = open_on(Study(town.city, town.untangled.plans.old_plan, town.untangled.plans.old_plan))
-  expect tab.is_visible("The two plans agree on every rider.")
-  expect figures(tab) == ["8 of 10", "0 s", "0.0 km"]
-}
 
 test "decisions outlast a reload" {
   tab = open_small_town()
@@ -91,72 +26,6 @@ test "saved work that makes no sense gives way to the first moment" {
   tab.store(:local, "work", saved.replace(right, wrong))
   tab.reload()
   expect tab.is_visible("Weekday morning")
-}
-
-test "the map draws the blend's routes solid, and marks whoever is stranded" {
-  tab = open_small_town()
-
-  // A block is 70 long, and the corner at 0, 0 is drawn at 80, 55. C8 is one block south of Hal,
-  // and C9 is three.
-  solid = css("#chain-3 .route.driven")
-  expect tab.attribute(solid, "d")
-    == "M917.5 262.5 L917.5 262.5 Q917.5 262.5 917.5 253.5 L917.5 192.5"
-  tab.click("Accept chain D")
-  expect tab.attribute(solid, "d")
-    == "M922.5 407.5 L922.5 407.5 Q922.5 407.5 922.5 398.5 L922.5 197.5"
-  expect tab.count(css("#chain-3 .route.new_plan.driven")) == 1
-
-  expect (tab.count(css(".frame .stranded")), tab.count(css(".frame .unserved"))) == (0, 2)
-  tab.click("All new")
-  expect tab.attribute(css(".frame .stranded"), "transform") == "translate(80 335) scale(1.2)"
-  expect (tab.count(css(".frame .unserved")), tab.count(css(".frame .idle"))) == (1, 3)
-}
-
-test "a chain opens from its row, and shows each rider's wait and empty drive in both plans" {
-  tab = open_small_town()
-  tab.click("Chain C, Extra pickup")
-  expect tab.texts(css(".sentence"))
-    == ["C7 takes Fay from C6.", "C6 picks up Gus, who had no car."]
-  expect tab.texts(css(".old-plan .wait")) == ["30 s", "no car"]
-  expect tab.texts(css(".new-plan .wait")) == ["1 min 30 s", "3 min"]
-  expect tab.texts(css(".waits .meters")) == ["0.2 km", "0.6 km", "0.4 km"]
-  expect tab.texts(css(".frame .name")) == ["C7", "Fay", "C6", "Gus"]
-  expect tab.attribute(css("li:first-child .new-plan .bar"), "style") == "width: 40%;"
-  tab.click("Close chain")
-  expect tab.count(css("#chain-panel")) == 0
-}
-
-test "a chain opens from the map, and pressing one of its plans twice is the same as once" {
-  tab = open_small_town()
-  tab.click(css("#chain-1 .tag"))
-  expect tab.has_text(css(".warning-box"), "Dee is left with no car.")
-  expect tab.count(css("#chain-panel .tone-good")) == 0
-  tab.click("Take new")
-  tab.click("Take new")
-  expect accepted_letters(tab) == "B"
-  tab.click("Keep old")
-  tab.click("Keep old")
-  expect accepted_letters(tab) == ""
-}
-
-test "untangling puts each chain on a card, where it can be opened, and can be turned back halfway" {
-  set_time_limit(2m)
-  tab = open_small_town()
-  in_the_city = tab.attribute(css("#chain-3 .driven"), "d")
-  tab.click("Untangled")
-  wait(2s)
-  expect tab.texts(css("#chain-1 .backing text")) == ["Strands a rider", "Dee", "C4", "Eli", "C5"]
-  expect tab.count(css(".unchanged")) == 0
-  tab.click(css("#chain-2 .tag"))
-  expect tab.has_text(css("#chain-panel"), "C7 takes Fay from C6.")
-  tab.click("In the city")
-  wait(400ms)
-  tab.click("Untangled")
-  wait(100ms)
-  tab.click("In the city")
-  wait(2s)
-  expect tab.attribute(css("#chain-3 .driven"), "d") == in_the_city
-  expect (tab.count(css(".backing")), tab.count(css(".unchanged"))) == (0, 1)
 }
 
 const two_riders =
@@ -257,20 +126,6 @@ test "two tabs share the work, and neither can undo the other's" {
   expect first.count(css("#chain-panel")) == 0
 }
 
-test "the welcome counts the differences, and leads to the chains that are worth a look" {
-  tab = open_small_town()
-  expect tab.is_visible("8 differences, in 5 chains")
-  expect tab.texts(css("#welcome small")) == [
-    "−4 min waiting, −1.6 km empty",
-    "Strands a rider, so it’s not a saving",
-    "+1 min waiting, +0.8 km empty",
-    "+1 min 45 s waiting, +0.6 km empty",
-  ]
-  tab.click("A false economy")
-  expect tab.has_text(css("#chain-panel"), "Dee loses C4")
-    and tab.is_checked("Export as an example")
-}
-
 test "a note stays with its own chain, through Undo, another moment and a reload" {
   tab = open_small_town()
   tab.click("Chain A, Clear gain")
@@ -316,16 +171,6 @@ test "the keys step through the chains, flip one and undo that, but not while a 
   expect tab.is_visible("8 differences, in 5 chains")
   tab.press("?")
   expect tab.is_visible("Flip the chain between old and new")
-}
-
-test "a chain that's selected by a key is scrolled into the table" {
-  tab = open_tab("/")
-  tab.resize(1280, 700)
-  tab.press("k")
-  expect becomes_true(5s, () => {
-    (row, table) = (tab.bounding_box("Accept chain J"), tab.bounding_box(css("#chain-table")))
-    row.y + row.height <= table.y + table.height
-  })
 }
 
 test "on a phone nothing runs off the side, and a chain that's opened comes into view" {

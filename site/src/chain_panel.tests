@@ -1,6 +1,6 @@
 import test_tabs { css }
 import ./helpers { short_town }
-import ./page_helpers { open_on }
+import ./page_helpers { accepted_letters, open_on, open_small_town }
 
 with test_tabs
 
@@ -21,4 +21,31 @@ test "each stranding chain's panel warns of its own rider, accepted or not" {
   tab.click("Chain A, Clear gain")
   expect tab.texts(css(".summary")) == ["Waiting is down 6 min, and empty driving is down 2.4 km."]
   expect tab.count(css(".warning-box, li.stranded")) == 0
+}
+
+test "a chain opens from its row, and shows each rider's wait and empty drive in both plans" {
+  tab = open_small_town()
+  tab.click("Chain C, Extra pickup")
+  expect tab.texts(css(".sentence"))
+    == ["C7 takes Fay from C6.", "C6 picks up Gus, who had no car."]
+  expect tab.texts(css(".old-plan .wait")) == ["30 s", "no car"]
+  expect tab.texts(css(".new-plan .wait")) == ["1 min 30 s", "3 min"]
+  expect tab.texts(css(".waits .meters")) == ["0.2 km", "0.6 km", "0.4 km"]
+  expect tab.texts(css(".frame .name")) == ["C7", "Fay", "C6", "Gus"]
+  expect tab.attribute(css("li:first-child .new-plan .bar"), "style") == "width: 40%;"
+  tab.click("Close chain")
+  expect tab.count(css("#chain-panel")) == 0
+}
+
+test "a chain opens from the map, and pressing one of its plans twice is the same as once" {
+  tab = open_small_town()
+  tab.click(css("#chain-1 .tag"))
+  expect tab.has_text(css(".warning-box"), "Dee is left with no car.")
+  expect tab.count(css("#chain-panel .tone-good")) == 0
+  tab.click("Take new")
+  tab.click("Take new")
+  expect accepted_letters(tab) == "B"
+  tab.click("Keep old")
+  tab.click("Keep old")
+  expect accepted_letters(tab) == ""
 }

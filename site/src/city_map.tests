@@ -1,7 +1,7 @@
 import test_tabs { css, wait }
 import ./city { City }
 import ./helpers { driver, paying_town, plan_of, rider, short_town }
-import ./page_helpers { downloaded_plan, downloaded_report, open_on }
+import ./page_helpers { downloaded_plan, downloaded_report, open_on, open_small_town }
 import ./study { Study }
 
 with test_tabs
@@ -50,4 +50,43 @@ test "a long name is shortened on the maps, and nowhere else" {
   (plan, report) = (downloaded_plan(tab), downloaded_report(tab))
   expect plan.contains("\n{name},C3,") and not plan.contains(short)
   expect report.contains(">{short}</text>") and report.contains("C1 takes {name} from C3.")
+}
+
+test "the map draws the blend's routes solid, and marks whoever is stranded" {
+  tab = open_small_town()
+
+  // A block is 70 long, and the corner at 0, 0 is drawn at 80, 55. C8 is one block south of Hal,
+  // and C9 is three.
+  solid = css("#chain-3 .route.driven")
+  expect tab.attribute(solid, "d")
+    == "M917.5 262.5 L917.5 262.5 Q917.5 262.5 917.5 253.5 L917.5 192.5"
+  tab.click("Accept chain D")
+  expect tab.attribute(solid, "d")
+    == "M922.5 407.5 L922.5 407.5 Q922.5 407.5 922.5 398.5 L922.5 197.5"
+  expect tab.count(css("#chain-3 .route.new_plan.driven")) == 1
+
+  expect (tab.count(css(".frame .stranded")), tab.count(css(".frame .unserved"))) == (0, 2)
+  tab.click("All new")
+  expect tab.attribute(css(".frame .stranded"), "transform") == "translate(80 335) scale(1.2)"
+  expect (tab.count(css(".frame .unserved")), tab.count(css(".frame .idle"))) == (1, 3)
+}
+
+test "untangling puts each chain on a card, where it can be opened, and can be turned back halfway" {
+  set_time_limit(2m)
+  tab = open_small_town()
+  in_the_city = tab.attribute(css("#chain-3 .driven"), "d")
+  tab.click("Untangled")
+  wait(2s)
+  expect tab.texts(css("#chain-1 .backing text")) == ["Strands a rider", "Dee", "C4", "Eli", "C5"]
+  expect tab.count(css(".unchanged")) == 0
+  tab.click(css("#chain-2 .tag"))
+  expect tab.has_text(css("#chain-panel"), "C7 takes Fay from C6.")
+  tab.click("In the city")
+  wait(400ms)
+  tab.click("Untangled")
+  wait(100ms)
+  tab.click("In the city")
+  wait(2s)
+  expect tab.attribute(css("#chain-3 .driven"), "d") == in_the_city
+  expect (tab.count(css(".backing")), tab.count(css(".unchanged"))) == (0, 1)
 }

@@ -3,7 +3,7 @@ import ./city { City }
 import ./helpers {
   average_town, costly_city, driver, paying_town, plan_of, rider, short_town, slow_town,
 }
-import ./page_helpers { figures, listed_letters, open_on, set_limit, worst_delay }
+import ./page_helpers { figures, listed_letters, open_on, open_small_town, set_limit, worst_delay }
 import ./study { Study }
 import ./words
 
@@ -170,4 +170,28 @@ test "an average of over an hour can be read on a phone, and doesn't move the ma
   tab.click("Best blend")
   expect tab.texts(css("#waiting .average")) == ["Average wait 77 min 12 s → 34 min 28 s"]
   expect map_places(tab, [320, 390]) == before
+}
+
+test "flipping chains changes the blend's figures, and flipping back restores them" {
+  tab = open_small_town()
+  expect figures(tab) == ["8 of 10", "0 s", "0.0 km"]
+  tab.click("Accept chain C")
+  tab.click("Accept chain A")
+  expect figures(tab) == ["9 of 10", "−3 min", "−0.8 km"]
+  expect tab.is_visible("1 newly served") and tab.is_visible("5.2 km → 4.4 km")
+  expect tab.is_visible("2 of 5 chains accepted")
+  tab.click("Accept chain A")
+  tab.click("Accept chain C")
+  expect figures(tab) == ["8 of 10", "0 s", "0.0 km"]
+}
+
+test "accepting a chain that strands a rider saves no waiting, and turns nothing green" {
+  tab = open_small_town()
+  tab.click("Accept chain A")
+  expect tab.texts(css(".scoreboard .tone-good")) == ["−4 min", "2 min 16 s", "−1.6 km"]
+  tab.click("Accept chain B")
+  expect figures(tab) == ["7 of 10", "−4 min", "−3.8 km"]
+  expect tab.is_visible("1 stranded")
+    and tab.is_visible("Stranding chains add delays, never savings")
+  expect tab.count(css(".scoreboard .tone-good")) == 0
 }

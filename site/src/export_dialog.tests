@@ -1,6 +1,6 @@
 import test_tabs { css }
 import ./helpers { short_town }
-import ./page_helpers { downloaded_plan, downloaded_report, open_on }
+import ./page_helpers { downloaded_plan, downloaded_report, note_field, open_on, open_small_town }
 import ./work { Work }
 
 with test_tabs
@@ -45,4 +45,19 @@ test "both downloads are of the blend on the screen, to the last byte" {
   work = Work { ..Work.on("Small town", town), accepted: [0, 2, 3, 4] }
   expect downloaded_plan(tab) == "\u{feff}{blended.as_csv(town, work.accepted)}"
   expect downloaded_report(tab) == report(work, town)
+}
+
+test "the downloads have the blend, the chosen examples and the notes" {
+  tab = open_small_town()
+  tab.click("Accept chain B")
+  tab.click("Chain D, Trade-off")
+  tab.click("Export as an example")
+  tab.type(note_field, "Worth the detour")
+  tab.click("Export")
+  expect tab.is_visible("This blend strands 1 rider whom the old plan serves: Dee.")
+  tab.click("Include chain A")
+  (plan, html) = (downloaded_plan(tab), downloaded_report(tab))
+  expect plan.contains("\nDee,,stranded,,,B,new\nEli,C4,served,40,200,B,new\n")
+  expect html.contains("Chain D: Trade-off") and html.contains("Worth the detour")
+  expect html.contains("Chain B: A false economy") and not html.contains("Chain A:")
 }

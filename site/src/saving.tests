@@ -221,3 +221,24 @@ test "the sign and its notice go when the change is taken back" {
   tab.click("Undo")
   expect not shows_unsaved(tab) and not tab.is_visible(notice)
 }
+
+test "decisions outlast a reload" {
+  tab = open_small_town()
+  tab.click("Accept chain D")
+  tab.reload()
+  expect accepted_letters(tab) == "D"
+}
+
+test "saved work that makes no sense gives way to the first moment" {
+  set_time_limit(2m)
+  tab = open_small_town()
+  saved = tab.stored(:local, "work") else panic("the town was saved")
+  (right, wrong) = each(
+    (`"accepted":[]`, `"accepted":[5]`),
+    (`"accepted":[]`, `"accepted":[1,1]`),
+    ("Ana,C1", "Ana,C2"),
+  )
+  tab.store(:local, "work", saved.replace(right, wrong))
+  tab.reload()
+  expect tab.is_visible("Weekday morning")
+}

@@ -30,18 +30,6 @@ test "a loaded moment can be had back after a look at another and a reload" {
   expect accepted_letters(tab) == "D"
 }
 
-test "Undo to an earlier visit keeps a note from a later one" {
-  tab = open_small_town()
-  pick(tab, "Quiet night")
-  pick(tab, "Small town")
-  tab.click("Chain A, Clear gain")
-  tab.type(note_field, "Later")
-  tab.click("Undo")
-  tab.click("Undo")
-  tab.click("Chain A, Clear gain")
-  expect (open_title(tab), tab.value(note_field)) == ("Small town", "Later")
-}
-
 test "work that one tab replaces is in the other's menu" {
   first = open_small_town()
   first.click("Accept chain D")
@@ -271,4 +259,19 @@ test "a tab that couldn't save doesn't erase what another has saved since" {
   perform(first, each(Step.flip, Step.write, Step.pick_night, Step.undo), "Unsaved")
   expect note_of(stored_work(first, "Small town")) == "Saved"
   expect stored_work(first, "Short town") is not none
+}
+
+test "a note stays with its own chain, through Undo, another moment and a reload" {
+  tab = open_small_town()
+  tab.click("Chain A, Clear gain")
+  tab.click("Take new")
+  tab.type(note_field, "Crossed routes")
+  tab.click("Chain B, Strands a rider")
+  expect tab.value(note_field) == ""
+  tab.click("Undo")
+  pick(tab, "Invent another")
+  tab.click("Undo")
+  tab.reload()
+  tab.click("Chain A, Clear gain")
+  expect (tab.value(note_field), accepted_letters(tab)) == ("Crossed routes", "")
 }

@@ -2,27 +2,10 @@
 import test_tabs { becomes_true, css, open_tab, wait }
 import ./helpers { largest_city, paying_town, slow_town }
 import ./page_helpers {
-  accepted_letters, downloaded_plan, downloaded_report, figures, listed_letters, open_on,
-  open_small_town, pick, set_limit,
+  downloaded_plan, downloaded_report, figures, open_on, open_small_town, set_limit,
 }
 
 with test_tabs
-
-test "two tabs share the work, and neither can undo the other's" {
-  first = open_small_town()
-  second = open_tab("/")
-  first.click("Accept chain A")
-  first.click("Chain E, Clear loss")
-  expect becomes_true(5s, () => accepted_letters(second) == "A")
-  second.click("Accept chain C")
-  expect becomes_true(5s, () => accepted_letters(first) == "AC")
-  expect first.is_disabled("Undo")
-
-  // This moment has no chain E.
-  pick(second, "Quiet night")
-  expect becomes_true(5s, () => listed_letters(first) == "ABCD")
-  expect first.count(css("#chain-panel")) == 0
-}
 
 test "on a phone nothing runs off the side, and a chain that's opened comes into view" {
   tab = open_tab("/")

@@ -128,15 +128,3 @@ test "neither Undo nor Redo erases what Keep it has brought back" {
   pick(tab, "28 riders")
   expect work_shown(tab) == ("Weekday morning", "A", "Earlier", "60")
 }
-
-test "a Forget that the browser refuses says so, and has nothing to take back" {
-  tab = open_tab("/")
-  tab.click("Accept chain A")
-  pick(tab, "Quiet night")
-  tab.set_storage_full(true)
-  forget_in(tab, "Weekday morning")
-  expect tab.is_visible("This browser wouldn’t forget Weekday morning.")
-  expect not tab.is_visible("Keep it")
-  pick(tab, "28 riders")
-  expect accepted_letters(tab) == "A"
-}

@@ -131,3 +131,10 @@ pub fn work_shown(tab: BrowserTab) -> (Text, Text, Text, Text) {
   open_chain(tab, "A")
   (open_title(tab), accepted_letters(tab), tab.value(note_field), tab.value("Longest delay"))
 }
+
+// The work that a new tab would find under this title.
+pub fn stored_work(tab: BrowserTab, name: Str) -> Work? {
+  stored_works(tab).first_where(it => it.title == name and not it.is_as_invented())
+}
+
+pub fn note_of(work: Work?) -> Text { work?.notes.get(0) else "" }

@@ -1,15 +1,141 @@
-// Two tabs take drawn steps, with a drawn amount of room before each.
+// Two tabs share what's saved, and neither may write over the other's work.
+import json
 import random
-import test_tabs { BrowserTab, css, open_tab }
+import test_tabs { BrowserTab, becomes_true, css, open_tab }
+import ./helpers { costly_city, monday, short_town, small_town }
 import ./invent { Setting }
 import ./page_helpers {
-  accepted_letters, fill, forget_in, hear, leave_room, make_room, note_field, open_chain,
-  open_title, pick, shows_unsaved, stored_works,
+  accepted_letters, fill, forget_in, hear, leave_room, listed_letters, load, make_room, note_field,
+  note_of, open_chain, open_small_town, open_title, pick, shows_unsaved, stored_work, stored_works,
+  work_shown,
 }
+import ./saving { open_key }
+import ./town_steps { TownStep, take_step }
 import ./words { letter }
-import ./work { Work }
+import ./work { Source, Work }
 
 with test_tabs
+
+test "two tabs share the work, and neither can undo the other's" {
+  first = open_small_town()
+  second = open_tab("/")
+  first.click("Accept chain A")
+  first.click("Chain E, Clear loss")
+  expect becomes_true(5s, () => accepted_letters(second) == "A")
+  second.click("Accept chain C")
+  expect becomes_true(5s, () => accepted_letters(first) == "AC")
+  expect first.is_disabled("Undo")
+
+  // This moment has no chain E.
+  pick(second, "Quiet night")
+  expect becomes_true(5s, () => listed_letters(first) == "ABCD")
+  expect first.count(css("#chain-panel")) == 0
+}
+
+test "work that one tab replaces is in the other's menu" {
+  first = open_small_town()
+  first.click("Accept chain D")
+  second = open_tab("/")
+  pick(second, "Quiet night")
+  second.close()
+  expect becomes_true(5s, () => open_title(first) == "Quiet night")
+  pick(first, "1 accepted, 0 notes")
+  expect (open_title(first), accepted_letters(first)) == ("Small town", "D")
+}
+
+test "a tab that hasn't heard of another's save doesn't write over it" {
+  set_time_limit(2m)
+  tab = open_small_town()
+  open_chain(tab, "A")
+  theirs = Work { ..Work.on("Small town", small_town()), accepted: [2] }
+  tab.store(:local, open_key, json.encode(theirs), is_heard: false)
+  match each("flip", "note", "leave") {
+    "flip" => tab.click("Accept chain D")
+    "note" => tab.paste(note_field, "Mine")
+    else => pick(tab, "Quiet night")
+  }
+
+  expect stored_works(tab).filter(it => it.source == theirs.source) == [theirs]
+}
+
+test "a tab that couldn't save doesn't erase what another has saved since" {
+  set_time_limit(2m)
+  first = open_small_town()
+  open_chain(first, "A")
+  leave_room(first, 0)
+  first.click("Accept chain D")
+  make_room(first)
+
+  second = open_tab("/")
+  open_chain(second, "A")
+  second.type(note_field, "Saved")
+  load(second, sheets: Source.of(short_town()), name: "Short town")
+  second.close()
+
+  take_step(
+    first,
+    each(TownStep.flip, TownStep.write, TownStep.pick_night, TownStep.undo),
+    "Unsaved",
+  )
+  expect note_of(stored_work(first, "Small town")) == "Saved"
+  expect stored_work(first, "Short town") is not none
+}
+
+test "a tab that opened a moment unsaved leaves the work that another has since saved on it" {
+  set_time_limit(3m)
+  first = open_tab("/")
+  load(first, sheets: Source.of(costly_city(size: 101)), name: "Spare")
+  load(first, sheets: Source.of(costly_city(size: 100)), name: "Big")
+  load(first, sheets: Source.of(monday()), name: "Small")
+  pick(first, "Big")
+  pick(first, "Small")
+  leave_room(first, 2000)
+  pick(first, "Big")
+
+  second = open_tab("/")
+  forget_in(second, "Spare")
+  pick(second, "Big")
+  second.click("Accept chain A")
+  open_chain(second, "A")
+  second.click("Export as an example")
+  fill(second, note_field, "Saved")
+  pick(second, "Small")
+  hear(first, second)
+  second.close()
+
+  pick(first, "Quiet night")
+  first.reload()
+  pick(first, "Big")
+  expect accepted_letters(first) == "A"
+  expect work_shown(first) == ("Big", "A", "Saved", "")
+  pick(first, "Small")
+  expect open_title(first) == "Small"
+}
+
+test "a tab with unsaved work on one moment leaves another's work on the next" {
+  set_time_limit(2m)
+  first = open_small_town()
+  load(first, sheets: Source.of(short_town()), name: "Short town")
+  pick(first, "Small town")
+  open_chain(first, "A")
+  leave_room(first, 50)
+  fill(first, note_field, "a".repeat(200))
+  make_room(first)
+
+  second = open_tab("/")
+  pick(second, "Short town")
+  second.click("Accept chain B")
+  hear(first, second)
+  second.close()
+
+  first.click("Accept chain D")
+  first.reload()
+  expect work_shown(first) == ("Small town", "D", "a".repeat(200), "")
+  pick(first, "Short town")
+  expect work_shown(first) == ("Short town", "B", "", "")
+}
+
+// The rest of this file is one drawn session.
 
 const moments: List<Setting> = [:night, :morning, :stadium]
 

@@ -135,7 +135,8 @@ test "a tab with unsaved work on one moment leaves another's work on the next" {
   expect work_shown(first) == ("Short town", "B", "", "")
 }
 
-// The rest of this file is one drawn session.
+// The rest of this file is one test, in which two tabs take drawn steps with a drawn amount of
+// room.
 
 const moments: List<Setting> = [:night, :morning, :stadium]
 
@@ -162,6 +163,7 @@ fn saved_progress(tab: BrowserTab) -> Map<Setting, Progress> {
 // `base` is what was saved of the moment when the tab last showed just that.
 data Shown { moment: Setting, progress: Progress, base: Progress }
 
+// Reads what the tab shows, and checks its sign. `before` is what it last showed, unless it's new.
 fn look(tab: BrowserTab, saved: Map<Setting, Progress>, before: Shown?) -> Shown {
   if tab.count(css("#chain-panel")) == 0 { open_chain(tab, noted_chain) }
   title = open_title(tab)
@@ -195,23 +197,101 @@ fn perform(tab: BrowserTab, step: Step, moment: Setting) {
   }
 }
 
+// A step is drawn from these, so one that's repeated comes more often.
 const mix: List<Step> = [
   :flip, :flip, :lengthen, :lengthen, :lengthen, :clear, :pick_one, :pick_one, :pick_one, :pick_one,
   :forget, :undo, :reload,
 ]
 
-test "whatever the room and the other tab, saved work only gives way to Forget or to a change of it" {
-  set_time_limit(5m)
-  var rng = random.new(each(3, 6, 1, 16))
-  first = open_tab("/")
+// One step, with what its tab showed and what was saved, before it and after.
+data Turn {
+  step: Step,
+  target: Setting,
+  has_room: Bool,
+  was: Shown,
+  now: Shown,
+  saved_before: Map<Setting, Progress>,
+  saved_after: Map<Setting, Progress>,
+
+  // The moments that weren't in storage at all, which isn't the same as being saved blank.
+  missing: List<Setting>,
+}
+
+fn Turn.has_left(self) -> Bool { @now.moment != @was.moment }
+
+// Whether the tab began the step with no newer work from the other tab in its way.
+fn Turn.was_up_to_date(self) -> Bool {
+  @saved_before[@was.moment] == @was.base or @missing.has(@was.moment)
+}
+
+// Undo can go back to a moment that has been forgotten.
+fn Turn.brought_back(self, moment: Setting) -> Bool {
+  @step == :undo and @has_left() and moment == @now.moment and @missing.has(moment)
+}
+
+// Saved work is only dropped by Forget, and only changed by a tab that had its latest version open.
+fn Turn.check_saved_work_stays(self) {
   for moment in moments {
-    perform(first, :pick_one, moment)
-    open_chain(first, noted_chain)
-    fill(first, note_field, "x".repeat(300))
+    if @saved_after[moment] == @saved_before[moment] or @brought_back(moment) { continue }
+    if @step == :forget and moment == @target and moment != @was.moment {
+      expect @saved_after[moment] == Progress {}
+    } else {
+      expect moment == @was.moment and @was_up_to_date()
+      expect @saved_after[moment] == if @has_left() { @was.progress } else { @now.progress }
+    }
+  }
+}
+
+fn Turn.check_latest_work_opens(self) {
+  if (@has_left() or @step == :reload) and not @brought_back(@now.moment) {
+    expect @now.progress == @saved_after[@now.moment]
+  }
+}
+
+fn Turn.check_changes_are_saved_on_leaving(self) {
+  if @has_left() and @step != :reload and @was.progress != @was.base {
+    expect @saved_after[@was.moment] == @was.progress
+  }
+}
+
+// A page that refused every step would pass the other checks.
+fn Turn.check_room_is_used(self) {
+  if not @has_room or not @was_up_to_date() { return }
+  if @step == :flip { expect @now.progress == @saved_after[@now.moment] }
+  if @step == :pick_one { expect @now.moment == @target }
+}
+
+// Every moment starts with a note, so that each has work to lose.
+fn open_with_notes() -> BrowserTab {
+  tab = open_tab("/")
+  for moment in moments {
+    perform(tab, :pick_one, moment)
+    open_chain(tab, noted_chain)
+    fill(tab, note_field, "x".repeat(300))
   }
 
-  tabs = [first, open_tab("/")]
-  var saved = saved_progress(first)
+  tab
+}
+
+// A session is slow, so there are few, and three are kept for what they have caught. Any change to
+// `mix` or to the order of the draws gives these seeds other sessions.
+const seeds = [
+  // The page once left a moment whose change it hadn't saved, and didn't show "Not saved".
+  3,
+  // It once put an older version of a moment in place of the saved one.
+  6,
+  // This is an ordinary session, which has caught nothing yet.
+  1,
+  // One tab takes back every decision while the other has an unsaved note. That blank save is newer
+  // work too, and mustn't be taken for a Forget.
+  16,
+]
+
+test "whatever the room and the other tab, saved work only gives way to Forget or to a change of it" {
+  set_time_limit(5m)
+  var rng = random.new(each(seeds))
+  tabs = [open_with_notes(), open_tab("/")]
+  var saved = saved_progress(tabs[0])
   var shown = tabs.map(tab => look(tab, saved, none))
   for _ in 0..40 {
     (actor, step, target) = (rng.below(2), mix[rng.below(mix.size)], moments[rng.below(3)])
@@ -220,38 +300,17 @@ test "whatever the room and the other tab, saved work only gives way to Forget o
     if has_room { make_room(tab) } else { leave_room(tab, 50) }
     titles = stored_works(tab).map(work => work.title)
     missing = moments.filter(it => not titles.has(it.title))
+
     perform(tab, step, target)
     hear(other, tab)
-
-    before = replace(edit saved, saved_progress(tab))
+    saved_before = replace(edit saved, saved_progress(tab))
     now = look(tab, saved, if step == :reload { none } else { was })
-    has_left = now.moment != was.moment
-    is_up_to_date = before[was.moment] == was.base or missing.has(was.moment)
 
-    // Undo can go back to a moment that has been forgotten.
-    is_brought_back = step == :undo and has_left and missing.has(now.moment)
-    for moment in moments {
-      if saved[moment] == before[moment] or (is_brought_back and moment == now.moment) { continue }
-      if step == :forget and moment == target and moment != was.moment {
-        expect saved[moment] == Progress {}
-      } else {
-        expect moment == was.moment and is_up_to_date
-        expect saved[moment] == if has_left { was.progress } else { now.progress }
-      }
-    }
-
-    // A moment opens with its latest saved work, and is only left once its changes are saved.
-    if (has_left or step == :reload) and not is_brought_back {
-      expect now.progress == saved[now.moment]
-    }
-
-    if has_left and step != :reload and was.progress != was.base {
-      expect saved[was.moment] == was.progress
-    }
-
-    // With room, only another tab's newer work stands in the way.
-    if has_room and is_up_to_date and step == :flip { expect now.progress == saved[now.moment] }
-    if has_room and is_up_to_date and step == :pick_one { expect now.moment == target }
+    turn = Turn { step, target, has_room, was, now, saved_before, saved_after: saved, missing }
+    turn.check_saved_work_stays()
+    turn.check_latest_work_opens()
+    turn.check_changes_are_saved_on_leaving()
+    turn.check_room_is_used()
 
     shown[actor] = now
     shown[1 - actor] = look(other, saved, shown[1 - actor])

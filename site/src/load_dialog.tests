@@ -1,7 +1,7 @@
-import test_tabs { becomes_true, css, open_tab }
-import ./helpers { paying_town, slow_town }
+import test_tabs { becomes_true, css }
+import ./helpers { slow_town }
 import ./page_helpers {
-  accepted_letters, figures, listed_letters, load, open_on, open_small_town, open_title, set_limit,
+  accepted_letters, figures, listed_letters, load, open_on, open_small_town, open_title,
 }
 
 with test_tabs
@@ -19,29 +19,6 @@ test "a plan that leaves riders out gets a warning, and can still be loaded" {
   expect tab.texts(css(".sheet .tone-bad:not(.tone-good)")) == [warning]
   tab.click("Untangle these")
   expect figures(tab)[0] == "1 of 3"
-}
-
-test "changed sheets under the same name are marked as edited, once, and have no limits" {
-  set_time_limit(2m)
-  tab = open_tab("/")
-  set_limit(tab, "Longest delay", "60")
-  load(tab, sheets: Source.of(paying_town(ben: "123e4567-e89b-12d3-a456-426614174000")))
-  expect open_title(tab) == "Weekday morning (edited)"
-  expect tab.is_visible("Opened Weekday morning (edited). Undo can bring back Weekday morning.")
-  expect tab.value("Longest delay") == ""
-  load(tab, new_plan: "rider,driver")
-  expect open_title(tab) == "Weekday morning (edited)"
-}
-
-test "a name is left as it is if it's new, or if the sheets say what they did" {
-  set_time_limit(2m)
-  tab = open_on(slow_town())
-  load(tab)
-  expect open_title(tab) == "Small town"
-  load(tab, new_plan: "rider,driver\n\nCy,C3\nAna,C2")
-  expect open_title(tab) == "Small town"
-  load(tab, new_plan: "rider,driver", name: "Mine")
-  expect open_title(tab) == "Mine"
 }
 
 const two_riders =

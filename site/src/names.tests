@@ -1,9 +1,10 @@
 // A moment's name only changes when the analyst changes it.
 import random
 import test_tabs { BrowserTab, css, open_tab, wait }
-import ./helpers { monday }
+import ./helpers { monday, paying_town, slow_town }
 import ./page_helpers {
-  accepted_letters, fill, load, note_field, open_chain, open_title, pick, stored_works, work_shown,
+  accepted_letters, fill, load, note_field, open_chain, open_on, open_title, pick, set_limit,
+  stored_works, work_shown,
 }
 import ./work { Source, Work }
 
@@ -21,6 +22,29 @@ fn kept_in_menu(tab: BrowserTab) -> List<Text> {
   items = tab.texts(css("[role=menuitem]", showing: "accepted"))
   tab.press("escape")
   items
+}
+
+test "changed sheets under the same name are marked as edited, once, and have no limits" {
+  set_time_limit(2m)
+  tab = open_tab("/")
+  set_limit(tab, "Longest delay", "60")
+  load(tab, sheets: Source.of(paying_town(ben: "123e4567-e89b-12d3-a456-426614174000")))
+  expect open_title(tab) == "Weekday morning (edited)"
+  expect tab.is_visible("Opened Weekday morning (edited). Undo can bring back Weekday morning.")
+  expect tab.value("Longest delay") == ""
+  load(tab, new_plan: "rider,driver")
+  expect open_title(tab) == "Weekday morning (edited)"
+}
+
+test "a name is left as it is if it's new, or if the sheets say what they did" {
+  set_time_limit(2m)
+  tab = open_on(slow_town())
+  load(tab)
+  expect open_title(tab) == "Small town"
+  load(tab, new_plan: "rider,driver\n\nCy,C3\nAna,C2")
+  expect open_title(tab) == "Small town"
+  load(tab, new_plan: "rider,driver", name: "Mine")
+  expect open_title(tab) == "Mine"
 }
 
 test "a kept moment's sheets open under its own name, unless another is typed" {

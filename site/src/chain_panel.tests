@@ -1,6 +1,7 @@
-import test_tabs { css }
+import test_tabs { css, open_tab }
 import ./helpers { short_town }
-import ./page_helpers { accepted_letters, open_on, open_small_town }
+import ./page_helpers { accepted_letters, load, open_chain, open_on, open_small_town, worst_delay }
+import ./work { Source }
 
 with test_tabs
 
@@ -48,4 +49,22 @@ test "a chain opens from the map, and pressing one of its plans twice is the sam
   tab.click("Keep old")
   tab.click("Keep old")
   expect accepted_letters(tab) == ""
+}
+
+test "of two riders who tie, the summary names the chain's first, and the scoreboard the city's" {
+  set_time_limit(2m)
+  tab = open_tab("/")
+  sheets = Source {
+    city: "kind,name,x,y\nrider,Ana,0,0\nrider,Ben,10,0\nrider,Cy,20,0\n"
+      + "driver,C1,0,5\ndriver,C2,6,0\ndriver,C3,15,0\ndriver,C4,20,1",
+    old_plan: "rider,driver\nAna,C1\nBen,C2\nCy,C3",
+    new_plan: "rider,driver\nAna,C2\nBen,C3\nCy,C4",
+  }
+
+  load(tab, sheets: sheets)
+  tab.click("Accept chain A")
+  open_chain(tab, "A")
+  summary = tab.texts(css(".summary"))[0]
+  expect summary.ends_with("But Ben waits 30 s longer, and 1 other is delayed too.")
+  expect worst_delay(tab) == ["+30 s", "Ana"]
 }

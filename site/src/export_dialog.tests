@@ -1,6 +1,9 @@
-import test_tabs { css }
+import test_tabs { css, open_tab }
 import ./helpers { short_town }
-import ./page_helpers { downloaded_plan, downloaded_report, note_field, open_on, open_small_town }
+import ./page_helpers {
+  downloaded_plan, downloaded_report, fill, kept_in_menu, note_field, open_chain, open_on,
+  open_small_town, pick,
+}
 import ./work { Work }
 
 with test_tabs
@@ -60,4 +63,22 @@ test "the downloads have the blend, the chosen examples and the notes" {
   expect plan.contains("\nDee,,stranded,,,B,new\nEli,C4,served,40,200,B,new\n")
   expect html.contains("Chain D: Trade-off") and html.contains("Worth the detour")
   expect html.contains("Chain B: A false economy") and not html.contains("Chain A:")
+}
+
+test "a note on a chain that isn't an example is kept and counted, but isn't in the report" {
+  set_time_limit(2m)
+  tab = open_tab("/")
+  open_chain(tab, "A")
+  fill(tab, note_field, "Crossed routes")
+  tab.click("Export as an example")
+  tab.click("Export")
+  expect not downloaded_report(tab).contains("Crossed routes")
+  tab.click("Close")
+
+  pick(tab, "Quiet night")
+  expect kept_in_menu(tab) == ["Weekday morning 0 accepted, 1 note"]
+  pick(tab, "28 riders")
+  open_chain(tab, "A")
+  tab.click("Export as an example")
+  expect tab.value(note_field) == "Crossed routes"
 }

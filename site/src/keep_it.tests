@@ -50,6 +50,18 @@ test "Keep it leaves new work as it is, and says that the earlier work can't com
   expect work_shown(tab) == ("Weekday morning", "B", "", "") and says_it_is_gone(tab)
 }
 
+test "a name typed since Forget stays when the work comes back, and can't be undone" {
+  set_time_limit(2m)
+  tab = open_tab("/")
+  tab.click("Accept chain A")
+  pick(tab, "Quiet night")
+  forget_in(tab, "Weekday morning")
+  pick(tab, "Weekday morning")
+  load(tab, name: "Mine")
+  tab.click("Keep it")
+  expect (open_title(tab), accepted_letters(tab)) == ("Mine", "A") and tab.is_disabled("Undo")
+}
+
 type Kind = invented | renamed | loaded
 type Place = unopened | open | left | left_and_undone | open_in_another_tab
 type Since = nothing | flip_twice | erased_note | flip | example | note | limit

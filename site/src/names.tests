@@ -1,10 +1,10 @@
 // A moment's name only changes when the analyst changes it.
 import random
-import test_tabs { BrowserTab, css, open_tab, wait }
+import test_tabs { open_tab, wait }
 import ./helpers { monday, paying_town, slow_town }
 import ./page_helpers {
-  accepted_letters, fill, load, note_field, open_chain, open_on, open_title, pick, set_limit,
-  stored_works, work_shown,
+  accepted_letters, fill, kept_in_menu, load, note_field, open_chain, open_on, open_title, pick,
+  set_limit, stored_works, work_shown,
 }
 import ./work { Source, Work }
 
@@ -14,14 +14,6 @@ fn mondays_sheets() -> Source { Source.of(monday()) }
 
 fn changed_sheets() -> Source {
   Source { ..mondays_sheets(), new_plan: "rider,driver\nAna,\n" }
-}
-
-// Each moment that's kept in the menu, with how far it has got.
-fn kept_in_menu(tab: BrowserTab) -> List<Text> {
-  tab.click(css("#moment"))
-  items = tab.texts(css("[role=menuitem]", showing: "accepted"))
-  tab.press("escape")
-  items
 }
 
 test "changed sheets under the same name are marked as edited, once, and have no limits" {
@@ -89,6 +81,17 @@ test "an invented moment opens under the name that it was given" {
   expect (open_title(tab), accepted_letters(tab)) == (name, "B")
   tab.click("Undo")
   expect (open_title(tab), kept_in_menu(tab)) == ("Quiet night", ["{name} 1 accepted, 0 notes"])
+}
+
+test "renaming the open moment is one step of Undo, and opens nothing" {
+  tab = open_tab("/")
+  load(tab, name: "  Mine ")
+  expect open_title(tab) == "Mine" and stored_works(tab)[0].title == "Mine"
+  expect not tab.screen().contains("Opened")
+  tab.click("Undo")
+  expect open_title(tab) == "Weekday morning" and tab.is_disabled("Undo")
+  tab.click("Redo")
+  expect open_title(tab) == "Mine"
 }
 
 type Step = pick_invented | load_alone | load_blank | load_named | undo | redo

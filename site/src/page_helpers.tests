@@ -138,3 +138,11 @@ pub fn stored_work(tab: BrowserTab, name: Str) -> Work? {
 }
 
 pub fn note_of(work: Work?) -> Text { work?.notes.get(0) else "" }
+
+// Each moment that's kept in the menu, with how far it has got.
+pub fn kept_in_menu(tab: BrowserTab) -> List<Text> {
+  tab.click(css("#moment"))
+  items = tab.texts(css("[role=menuitem]", showing: "accepted"))
+  tab.press("escape")
+  items
+}

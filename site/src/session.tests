@@ -1,7 +1,7 @@
 import random
-import test_tabs { css, open_tab }
+import test_tabs { open_tab }
 import ./page_helpers {
-  accepted_letters, forget_in, note_field, open_chain, open_small_town, open_title, pick,
+  accepted_letters, note_field, open_chain, open_small_town, open_title, pick,
 }
 import ./town_steps { TownStep, take_step }
 
@@ -25,17 +25,6 @@ test "a loaded moment can be had back after a look at another and a reload" {
   tab.reload()
   pick(tab, "Small town")
   expect accepted_letters(tab) == "D"
-}
-
-test "earlier work can be forgotten, and that can be taken back" {
-  tab = open_small_town()
-  pick(tab, "Quiet night")
-  forget_in(tab, "Small town")
-  is_kept = each(true, false)
-  if is_kept { tab.click("Keep it") }
-  tab.reload()
-  tab.click(css("#moment"))
-  expect tab.count(css("[role=menuitem]", showing: "Small town")) == Int(is_kept)
 }
 
 test "however a moment is reached, it has its last note, and only a flip or Undo changes its blend" {

@@ -5,9 +5,9 @@ import test_tabs { BrowserTab, becomes_true, css, open_tab }
 import ./helpers { costly_city, monday, short_town, small_town }
 import ./invent { Setting }
 import ./page_helpers {
-  accepted_letters, fill, forget_in, hear, leave_room, listed_letters, load, make_room, note_field,
-  note_of, open_chain, open_small_town, open_title, pick, shows_unsaved, stored_work, stored_works,
-  work_shown,
+  accepted_letters, fill, forget_in, hear, kept_in_menu, leave_room, listed_letters, load,
+  make_room, note_field, note_of, open_chain, open_small_town, open_title, pick, shows_unsaved,
+  stored_work, stored_works, work_shown,
 }
 import ./saving { open_key }
 import ./town_steps { TownStep, take_step }
@@ -133,6 +133,47 @@ test "a tab with unsaved work on one moment leaves another's work on the next" {
   expect work_shown(first) == ("Small town", "D", "a".repeat(200), "")
   pick(first, "Short town")
   expect work_shown(first) == ("Short town", "B", "", "")
+}
+
+test "a tab says why it can't leave: first for lack of room, and then for another's newer work" {
+  set_time_limit(2m)
+  first = open_tab("/")
+  leave_room(first, 0)
+  first.click("Accept chain A")
+  pick(first, "Quiet night")
+  expect open_title(first) == "Weekday morning"
+  expect first.is_visible(
+    "There’s no room to keep Weekday morning in this browser, so it’s still open. "
+      + "The menu has no earlier moment to Forget, but you can Export this one."
+  )
+
+  make_room(first)
+  second = open_tab("/")
+  second.click("Accept chain B")
+  hear(first, second)
+  pick(first, "Quiet night")
+  expect (open_title(first), accepted_letters(first)) == ("Weekday morning", "A")
+  expect shows_unsaved(first)
+  expect first.is_visible(
+    "Weekday morning isn’t saved, and another tab has saved since. "
+      + "Export it if you need it, and reload."
+  )
+
+  first.reload()
+  expect accepted_letters(first) == "B"
+}
+
+test "a Forget in another tab leaves the open moment as it is, and clears Undo" {
+  set_time_limit(2m)
+  first = open_tab("/")
+  first.click("Accept chain A")
+  pick(first, "Quiet night")
+  first.click("Accept chain B")
+  second = open_tab("/")
+  forget_in(second, "Weekday morning")
+  expect becomes_true(5s, () => first.is_disabled("Undo"))
+  expect (open_title(first), accepted_letters(first)) == ("Quiet night", "B")
+  expect kept_in_menu(first).is_empty()
 }
 
 // The rest of this file is one test, in which two tabs take drawn steps with a drawn amount of

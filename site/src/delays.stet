@@ -45,7 +45,8 @@ pub fn Worst.of_blend(study: Study, accepted: [Size]) -> Worst {
   worst_among(study, study.untangled.blend(accepted), study.riders())
 }
 
-// A chain's riders aren't in the city's order, so a tie goes by their numbers.
+// A chain's riders aren't in the city's order, so a tie goes by their numbers. A chain's summary
+// breaks a tie differently, in `story.hidden_delay`.
 fn worst_among(study: Study, plan: Plan, riders: [Size]) -> Worst {
   claim is_worst(result, study, plan, riders)
 

@@ -1,4 +1,5 @@
 // Tells a chain in plain sentences.
+import ./delays { Worst }
 import ./effect { Effect }
 import ./measures { chain_delays, chain_wait, loses_car, riders_of, strands_a_rider }
 import ./strand { is_loop, stops_of }
@@ -63,12 +64,14 @@ pub fn hidden_delay(study: Study, chain: Size) -> Delay? {
   }
 
   if (try Effect.of(study, chain).wait_change) > 0 { return none }
+  :delayed(_, seconds) = Worst.of_chain(study, chain) else return none
+
+  // Of riders who tie, `Worst` names the first in the city's order. A summary is read with the
+  // chain's steps, and names the first of those.
   swaps = study.swaps(chain)
-  worst = try swaps.max_by(swap => swap.wait_change() else 0)
-  seconds = try worst.wait_change()
-  if seconds <= 0 { return none }
+  first = swaps.first_where(swap => swap.wait_change() == seconds) else panic("it's this chain's")
   delayed = swaps.count(swap => (swap.wait_change() else 0) > 0)
-  Delay { rider: worst.rider, seconds, others: delayed - 1 }
+  Delay { rider: first.rider, seconds, others: delayed - 1 }
 }
 
 fn compared(change: Int, amount: Str) -> Text {

@@ -66,9 +66,7 @@ test "a total that shows no delay is followed by who waits longer" (wishes: List
       else => ", and {delayed - 1} others are delayed too."
     }
 
-    expect swaps.any(swap => {
-      swap.wait_change() == longest
-        and admission == "But R{swap.rider} waits {duration(longest)} longer{rest}"
-    })
+    tied = swaps.filter(swap => swap.wait_change() == longest)
+    expect admission == "But R{tied[0].rider} waits {duration(longest)} longer{rest}"
   }
 }

@@ -1,6 +1,7 @@
 // The analyst's own limits, and how they're typed.
 import json { Json }
 import ./city { Seconds }
+import ./words { kilometers }
 
 pub type Meters = Int where 0 <= it <= 1_000_000 and it % 100 == 0
 
@@ -15,17 +16,23 @@ pub table Limit | label: Str            | unit: Str | advice: Str {
   driving       | "Extra empty driving" | "km"      | "Enter 0 to 1000, with at most one decimal."
 }
 
-// What the limit's field shows, which is blank for no limit.
-pub fn Limits.entry(self, limit: Limit) -> Text {
+// That limit in seconds or meters, if it's set.
+fn Limits.amount(self, limit: Limit) -> Int? {
   match limit {
-    :delay => @delay.map(it => "{it}") else ""
-    :wait => @wait.map(it => "{it}") else ""
-    :driving => @driving.map(it => "{it / 1000}.{it % 1000 / 100}") else ""
+    :delay => @delay
+    :wait => @wait
+    :driving => @driving
   }
 }
 
+// What the limit's field shows, which is blank for no limit.
+pub fn Limits.entry(self, limit: Limit) -> Text {
+  amount = @amount(limit) else return ""
+  if limit == :driving { kilometers(amount) } else { "{amount}" }
+}
+
 // How many of them are set.
-pub fn Limits.count(self) -> Size { Limit.all.count(limit => not @entry(limit).is_empty()) }
+pub fn Limits.count(self) -> Size { Limit.all.count(limit => @amount(limit) is not none) }
 
 // These limits with one of them as it's typed, or none if that's refused.
 pub fn Limits.with_entry(self, limit: Limit, typed: Str) -> Limits? {
@@ -53,7 +60,7 @@ fn read_km(entry: Str) -> Meters? {
 pub fn Limits.sentence(self) -> Text {
   if self == Limits {} { return "No limits are set." }
   parts = Limit.all.map(limit => {
-    amount = if @entry(limit).is_empty() { "no limit" } else { "{@entry(limit)} {limit.unit}" }
+    amount = if @amount(limit) is none { "no limit" } else { "{@entry(limit)} {limit.unit}" }
     "{limit.label}: {amount}."
   })
 

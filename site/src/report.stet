@@ -59,7 +59,10 @@ fn overview(work: Work, study: Study) -> Html {
   }
 
   warning: Html = match blended.stranding_warning(study, work.accepted) {
-    some(text) => "<p class='warning'>{text} Stranding chains add delays, never savings.</p>"
+    some(text) => {
+      caveat = scores.waiting_caveat else panic("a blend that strands someone has the caveat")
+      "<p class='warning'>{text} {caveat}.</p>"
+    }
     none => ""
   }
 

@@ -119,8 +119,10 @@ pub spec fn written_duration(whole: Int) -> [u8] {
   signed_decimal(minutes) + " min ".bytes + signed_decimal(seconds) + " s".bytes
 }
 
-// Every distance is a whole number of blocks, so one decimal place is exact.
-pub fn distance(meters: Int) -> Text { "{meters / 1000}.{meters % 1000 / 100} km" }
+pub fn distance(meters: Int) -> Text { "{kilometers(meters)} km" }
+
+// Every distance and every limit is a multiple of 100 m, so one decimal place is exact.
+pub fn kilometers(meters: Int) -> Text { "{meters / 1000}.{meters % 1000 / 100}" }
 
 fn signed(change: Int, amount: Str) -> Text {
   if change < 0 { "−{amount}" } else if change > 0 { "+{amount}" } else { amount }

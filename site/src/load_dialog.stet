@@ -4,7 +4,8 @@ import uploads
 import extra/code_view { CodeField }
 import widgets/dialog
 import ./session
-import ./work { Check, Source, Work, edited, untitled }
+import ./sheet_checks { Check, Checks }
+import ./work { Source, Work, edited, untitled }
 
 // Five hundred riders and drivers take a tenth of this.
 const largest_file = 500_000
@@ -18,7 +19,7 @@ pub view LoadButton() {
   var origin: Source? = none
   var origin_title = ""
   var was_refused = false
-  live checks = @draft.check()
+  live checks = Checks.of(@draft)
 
   fn open() {
     if @origin != session.source or @title == @origin_title { @title = session.title }

@@ -10,7 +10,8 @@ import ./lessons
 import ./limits { Limits }
 import ./saving
 import ./scores { Scores }
-import ./work { Source, Work, toggled }
+import ./study { toggled }
+import ./work { Source, Work }
 
 // What Undo or Redo goes to. If opening the moment renamed it, `former_title` is the name it had.
 data Visit { work: Work, former_title: Text? }
@@ -37,7 +38,7 @@ live draft = @unsaved else Draft.of(@saved)
 pub live current = @draft.work
 pub live title = @current.title
 pub live source = @current.source
-pub live study = @source.study() else panic("only a source that reads is ever kept")
+pub live study = @source.kept_study()
 pub live accepted = @current.accepted
 pub live examples = @current.examples
 pub live notes = @current.notes

@@ -58,6 +58,17 @@ pub fn Study.chains_among(self, named: [Size]) -> List<Size> {
   found
 }
 
+// Returns the chains in order, with this one added or taken away.
+pub fn toggled(chains: [Size], chain: Size) -> List<Size> {
+  claim every other: Size { result.has(other) == (chains.has(other) != (other == chain)) }
+
+  if chains.has(chain) {
+    chains.filter(it => it != chain)
+  } else {
+    (chains.list() + [chain]).sorted()
+  }
+}
+
 pub spec fn is_ascending(chains: [Size]) -> Bool {
   every later in 0..chains.size {
     every earlier in 0..later { chains[earlier] < chains[later] }

@@ -66,7 +66,15 @@ view MomentMenu() {
 view EarlierWork(prefix: Str = "", on.pick: Work) {
   for work in session.earlier_work key work.source {
     <menus.MenuItem on.click={on.pick(work)}>
-      "{prefix}{work.title}"<small class="muted end">{work.progress()}</small>
+      "{prefix}{work.title}"<small class="muted end">{progress(work)}</small>
     </menus.MenuItem>
   }
+}
+
+// How far the analyst has got, which tells apart two moments of one name.
+fn progress(work: Work) -> Text {
+  notes = work.notes.count((_, note) => not note.is_blank())
+  limit_count = work.limits.value.count()
+  limits_set = if limit_count > 0 { ", {limit_count.with_noun("limit", "limits")}" } else { "" }
+  "{work.accepted.size} accepted, {notes.with_noun("note", "notes")}{limits_set}"
 }

@@ -1,11 +1,10 @@
 // What the analyst has loaded and decided. This is what the browser keeps between visits.
 import format { Flat }
 import json { Json }
-import ./city { City }
 import ./invent { Setting }
 import ./lessons
 import ./limits { Limits }
-import ./sheets { Mistake }
+import ./sheets
 import ./study { Study, is_ascending }
 
 // A moment, as the CSV text of its city and of each plan.
@@ -28,44 +27,9 @@ pub fn Source.study(self) -> Study? {
   }
 }
 
-// What reading one sheet found.
-pub type Check = passes(finding: Text, warning: Text?) | refused(Mistake) | needs_city
-
-pub data Checks { city: Check, old_plan: Check, new_plan: Check }
-
-pub fn Checks.all_pass(self) -> Bool { @old_plan is :passes(_, _) and @new_plan is :passes(_, _) }
-
-pub fn Source.check(self) -> Checks {
-  city = sheets.read_city(@city) catch mistake {
-    return Checks { city: :refused(mistake), old_plan: :needs_city, new_plan: :needs_city }
-  }
-
-  riders = city.riders.size.with_noun("rider", "riders")
-  drivers = city.drivers.size.with_noun("driver", "drivers")
-  Checks {
-    city: :passes("{riders} and {drivers}", none),
-    old_plan: check_plan(@old_plan, city),
-    new_plan: check_plan(@new_plan, city),
-  }
-}
-
-fn check_plan(text: Str, city: City) -> Check {
-  {
-    served = sheets.read_plan(text, city).drivers.count(driver => driver is not none)
-    warning = unlisted_warning(sheets.unlisted_riders(text, city))
-    Check.passes("Serves {served} of {city.riders.size}", warning)
-  } catch mistake {
-    :refused(mistake)
-  }
-}
-
-const most_named = 5
-
-// A sheet that's cut short can hide a stranding.
-fn unlisted_warning(names: [Text]) -> Text? {
-  if names.is_empty() { return none }
-  rest = if names.size > most_named { " and {names.size - most_named} more" } else { "" }
-  "Not listed, so no car: {names[..min(names.size, most_named)].join(", ")}{rest}"
+// The study of sheets that the page has already opened or saved.
+pub fn Source.kept_study(self) -> Study {
+  @study() else panic("only a source that reads is ever kept")
 }
 
 // `examples` are the chains that the report will show, and `notes` are the analyst's words on them.
@@ -119,7 +83,7 @@ pub const edited = " (edited)"
 // What Keep it brings back, if the moment has been opened again and this is it now. That's none if
 // there's new work, which has to stay. A name that has been typed since stays too.
 pub fn Work.restoring(self, forgotten: Work) -> Work? {
-  fresh = Work.on(@title, @source.study() else panic("only a source that reads is ever kept"))
+  fresh = Work.on(@title, @source.kept_study())
   if not @does_same_as(fresh) and not @does_same_as(forgotten) { return none }
   is_named_by_page = fresh.is_as_invented() or @title == untitled or @title.ends_with(edited)
   Work { ..forgotten, title: if is_named_by_page { forgotten.title } else { @title } }
@@ -131,14 +95,6 @@ fn Work.does_same_as(self, other: Work) -> Bool {
     and (@notes.keys() + other.notes.keys()).all(
       chain => (@notes.get(chain) else "").trim() == (other.notes.get(chain) else "").trim()
     )
-}
-
-// How far the analyst has got, which tells apart two moments of one name.
-pub fn Work.progress(self) -> Text {
-  notes = @notes.count((_, note) => not note.is_blank())
-  limit_count = @limits.value.count()
-  limits_set = if limit_count > 0 { ", {limit_count.with_noun("limit", "limits")}" } else { "" }
-  "{@accepted.size} accepted, {notes.with_noun("note", "notes")}{limits_set}"
 }
 
 pub fn Work.from_saved(text: Str) -> Work? {
@@ -156,15 +112,4 @@ pub fn Work.is_about(self, study: Study) -> Bool {
   }
 
   study.chains_among(@accepted) == @accepted and study.chains_among(@examples) == @examples
-}
-
-// Returns the chains in order, with this one added or taken away.
-pub fn toggled(chains: [Size], chain: Size) -> List<Size> {
-  claim every other: Size { result.has(other) == (chains.has(other) != (other == chain)) }
-
-  if chains.has(chain) {
-    chains.filter(it => it != chain)
-  } else {
-    (chains.list() + [chain]).sorted()
-  }
 }

@@ -1,8 +1,9 @@
-// Invents a moment in a grid city, and has both dispatch methods make a plan for it.
+// The invented moments. Each is a drawn grid city, with a plan from each dispatch method.
 import random { Rng }
 import ./city { City, Corner, Driver, Rider, arrival }
 import ./dispatch
 import ./study { Study }
+import ./work { Source, Work }
 
 // `crowd` is the percentage of riders who are near one spot. Each `seed` was chosen for its
 // variety.
@@ -26,6 +27,29 @@ const names = """
   Suki Theo Ula Vera Wes Yuri Zoe Amir Bo Cora Dina Ezra Flo Gil Hope Ida Jin Kofi Lior Mae Nils
   Opal Priya Remy Sol Tariq Val Will Yan
   """
+
+// One of the moments that the menu always lists.
+pub fn sample(setting: Setting) -> Work { Work.on(setting.title, invent(setting, setting.seed)) }
+
+// The sample with these sheets, if there's one.
+pub fn sample_of(study: Study) -> Work? {
+  settings = Setting.all.filter(setting => setting.riders == study.city.riders.size)
+  settings.map(sample).first_where(it => it.source == Source.of(study))
+}
+
+const another_title = "Invented moment "
+
+// What the menu's "Invent another" opens.
+pub fn another(seed: Int) -> Work { Work.on("{another_title}{seed}", invent(:morning, seed)) }
+
+// Whether it's just what the page invented under that title, with nothing of the analyst's in it.
+pub fn is_as_invented(work: Work) -> Bool {
+  if work.title.strip_prefix(another_title) is some(number) and number.to_int() is some(seed) {
+    return work == another(seed)
+  }
+
+  Setting.all.any(setting => setting.title == work.title and work == sample(setting))
+}
 
 pub fn invent(setting: Setting, seed: Int) -> Study {
   var rng = random.new(seed)

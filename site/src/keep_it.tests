@@ -1,6 +1,7 @@
 // Taking back a Forget.
 import test_tabs { BrowserTab, css, open_tab }
 import ./helpers { small_town }
+import ./invent
 import ./page_helpers {
   accepted_letters, fill, forget_in, hear, load, note_field, open_chain, open_title, pick,
   set_limit, stored_works, work_shown,
@@ -9,6 +10,23 @@ import ./words { letter }
 import ./work { Source, Work }
 
 with test_tabs
+
+test "Keep it brings back a moment's name, unless another has been typed since" {
+  forgotten = Work { ..invent.sample(:night), title: "Mine", accepted: [1] }
+  (since, name) = each(
+    ("Quiet night", "Mine"),
+    ("Monday (edited)", "Mine"),
+    ("Untitled moment", "Mine"),
+    ("Typed", "Typed"),
+  )
+  expect restored(forgotten, Work { ..invent.sample(:night), title: since })
+    == Work { ..forgotten, title: name }
+}
+
+test "work that Undo has already brought back isn't new work" {
+  forgotten = Work { ..invent.sample(:night), accepted: [1] }
+  expect restored(forgotten, forgotten) == forgotten
+}
 
 fn work_on(tab: BrowserTab) {
   tab.click("Accept chain A")
@@ -71,7 +89,7 @@ type Since = nothing | flip_twice | erased_note | flip | example | note | limit
 fn check_keep_it(kind: Kind, place: Place, since: Since) {
   tab = open_tab("/")
   if kind == :renamed {
-    load(tab, sheets: Work.sample(:morning).source, name: "Mine")
+    load(tab, sheets: invent.sample(:morning).source, name: "Mine")
   }
 
   if kind == :loaded { load(tab, sheets: Source.of(small_town()), name: "Mine") }

@@ -2,6 +2,7 @@
 //
 // A save writes the shelf and then the open moment, and the room may run out in between. So each
 // claim is about that halfway state too.
+import ./invent { is_as_invented }
 import ./shelf { Shelf }
 import ./work { Source, Work }
 
@@ -70,7 +71,7 @@ spec fn has_work(kept: Kept, work: Work) -> Bool {
   if kept.latest(work.source) is some(latest) {
     identical(latest, work)
   } else {
-    work.is_as_invented()
+    is_as_invented(work)
   }
 }
 

@@ -3,6 +3,7 @@ import icons { Icon }
 import uploads
 import extra/code_view { CodeField }
 import widgets/dialog
+import ./invent
 import ./session
 import ./sheet_checks { Check, Checks }
 import ./work { Source, Work, edited, untitled }
@@ -39,7 +40,7 @@ pub view LoadButton() {
 
     is_typed = not @title.is_blank() and @title.trim() != @origin_title
     new_title = if is_typed { some(work.title) } else { none }
-    if session.open(Work.sample_of(study) else work, new_title) {
+    if session.open(invent.sample_of(study) else work, new_title) {
       close()
     } else {
       @was_refused = true

@@ -2,6 +2,7 @@
 import random
 import test_tabs { open_tab, wait }
 import ./helpers { monday, paying_town, slow_town }
+import ./invent
 import ./page_helpers {
   accepted_letters, fill, kept_in_menu, load, note_field, open_chain, open_on, open_title, pick,
   set_limit, stored_works, work_shown,
@@ -106,7 +107,7 @@ test "however a moment is reached, only typing a name or taking that back rename
     Step.all.flat_map(it => List.filled(if it is :load_alone | :undo { 6 } else { 3 }, it))
   rng.shuffle(edit steps)
 
-  invented = [Work.sample(:morning), Work.sample(:night)]
+  invented = [invent.sample(:morning), invent.sample(:night)]
   sheets = invented.map(it => it.source) + [mondays_sheets(), changed_sheets()]
   var names = Map.of([0, 1], at => (at, invented[at].title))
   var open = 0, done = List<Move>(), undone = List<Move>()
@@ -172,7 +173,7 @@ test "however a moment is reached, only typing a name or taking that back rename
 
 test "a draft whose name was left alone follows a renaming that's taken back" {
   tab = open_tab("/")
-  load(tab, sheets: Work.sample(:morning).source, name: "Mine")
+  load(tab, sheets: invent.sample(:morning).source, name: "Mine")
   tab.click("Load plans")
   tab.press_in("Name of this moment", "escape")
   tab.click("Undo")

@@ -2,6 +2,7 @@
 import json
 import test_tabs { BrowserTab, becomes_true, css, open_blank_tab }
 import ./helpers { small_town }
+import ./invent { is_as_invented }
 import ./shelf { Shelf }
 import ./study { Study }
 import ./work { Source, Work }
@@ -134,7 +135,7 @@ pub fn work_shown(tab: BrowserTab) -> (Text, Text, Text, Text) {
 
 // The work that a new tab would find under this title.
 pub fn stored_work(tab: BrowserTab, name: Str) -> Work? {
-  stored_works(tab).first_where(it => it.title == name and not it.is_as_invented())
+  stored_works(tab).first_where(it => it.title == name and not is_as_invented(it))
 }
 
 pub fn note_of(work: Work?) -> Text { work?.notes.get(0) else "" }

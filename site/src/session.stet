@@ -6,6 +6,8 @@ import widgets/toasts
 import ./best { best_blend }
 import ./breaches
 import ./draft { Draft }
+import ./invent
+import ./keep_it
 import ./lessons
 import ./limits { Limits }
 import ./saving
@@ -29,7 +31,7 @@ var unsaved: Draft? = none
 live open_watch = storage.watch(saving.open_key, on.outside_change: catch_up())
 live shelf_watch = storage.watch(saving.shelf_key, on.outside_change: catch_up())
 
-live first_moment = Work.sample(:morning)
+live first_moment = invent.sample(:morning)
 
 // What a reload would show.
 live saved = saving.kept.open else saving.kept.latest(@first_moment.source) else @first_moment
@@ -133,7 +135,7 @@ pub action forget(work: Work) {
 fn bring_back(forgotten: Work) -> Bool {
   catch_up()
   since = latest_on(forgotten.source) else forgotten
-  work = since.restoring(forgotten) else {
+  work = keep_it.restored(forgotten, since) else {
     why = "You’ve done new work on {since.title} since, so the earlier work can’t come back."
     toasts.show(why, kind: :warning, duration: 20s)
     return true

@@ -1,5 +1,6 @@
 // The work on each moment that the analyst has left, so that opening another loses nothing.
 import json { Json }
+import ./invent { is_as_invented }
 import ./work { Source, Work }
 
 // The latest to be left comes first.
@@ -17,7 +18,7 @@ pub fn Shelf.find(self, moment: Source) -> Work? { @works.first_where(it => it.s
 // Takes the place of any older work on the same moment. There's no need to keep an invented moment
 // that hasn't been touched.
 pub fn Shelf.put(edit self, work: Work) {
-  claim identical(@find(work.source), if work.is_as_invented() { none } else { some(work) })
+  claim identical(@find(work.source), if is_as_invented(work) { none } else { some(work) })
   claim every other: Source {
     other == work.source or identical(@find(other), old @find(other))
   }
@@ -25,7 +26,7 @@ pub fn Shelf.put(edit self, work: Work) {
   claim every other in old @works { other.source == work.source or @works.has(other) }
 
   @forget(work.source)
-  if not work.is_as_invented() { @works.insert(0, work) }
+  if not is_as_invented(work) { @works.insert(0, work) }
 }
 
 pub fn Shelf.forget(edit self, moment: Source) {

@@ -1,7 +1,7 @@
 import ./helpers { short_town, small_town }
 
 test "an invented moment is shelved just when it has something of the analyst's in it" {
-  invented = each(Work.sample(:night), Work.surprise(7))
+  invented = each(invent.sample(:night), invent.another(7))
   touched = each(
     Work { ..invented, accepted: [0] },
     Work { ..invented, examples: [] },

@@ -44,12 +44,12 @@ view MomentMenu() {
       <span>{session.title}</span><Icon name={icons.chevron_down}/>
     }
     for setting in Setting.all {
-      <menus.MenuItem on.click={session.open(Work.sample(setting))}>
+      <menus.MenuItem on.click={session.open(invent.sample(setting))}>
         {setting.title}<small class="muted end">"{setting.riders} riders"</small>
       </menus.MenuItem>
     }
     <hr/>
-    <menus.MenuItem on.click={session.open(Work.surprise(Random.below(100_000)))}>
+    <menus.MenuItem on.click={session.open(invent.another(Random.below(100_000)))}>
       "Invent another"
     </menus.MenuItem>
     if not session.earlier_work.is_empty() {

@@ -1,7 +1,6 @@
 // What the analyst has loaded and decided. This is what the browser keeps between visits.
 import format { Flat }
 import json { Json }
-import ./invent { Setting }
 import ./lessons
 import ./limits { Limits }
 import ./sheets
@@ -50,52 +49,10 @@ pub fn Work.on(title: Str, study: Study) -> Work {
   Work { title, source: Source.of(study), examples }
 }
 
-pub fn Work.sample(setting: Setting) -> Work {
-  Work.on(setting.title, invent.invent(setting, setting.seed))
-}
-
-// The menu's invented moment with these sheets, if there's one.
-pub fn Work.sample_of(study: Study) -> Work? {
-  settings = Setting.all.filter(setting => setting.riders == study.city.riders.size)
-  settings.map(Work.sample).first_where(it => it.source == Source.of(study))
-}
-
-const surprise_title = "Invented moment "
-
-pub fn Work.surprise(seed: Int) -> Work {
-  Work.on("{surprise_title}{seed}", invent.invent(:morning, seed))
-}
-
-// Whether it's just what the page invented under that title, with nothing of the analyst's in it.
-pub fn Work.is_as_invented(self) -> Bool {
-  if @title.strip_prefix(surprise_title) is some(number) and number.to_int() is some(seed) {
-    return self == Work.surprise(seed)
-  }
-
-  Setting.all.any(setting => setting.title == @title and self == Work.sample(setting))
-}
-
 // The names that the page gives to loaded sheets. " (edited)" tells changed sheets from the moment
 // whose name they still have.
 pub const untitled = "Untitled moment"
 pub const edited = " (edited)"
-
-// What Keep it brings back, if the moment has been opened again and this is it now. That's none if
-// there's new work, which has to stay. A name that has been typed since stays too.
-pub fn Work.restoring(self, forgotten: Work) -> Work? {
-  fresh = Work.on(@title, @source.kept_study())
-  if not @does_same_as(fresh) and not @does_same_as(forgotten) { return none }
-  is_named_by_page = fresh.is_as_invented() or @title == untitled or @title.ends_with(edited)
-  Work { ..forgotten, title: if is_named_by_page { forgotten.title } else { @title } }
-}
-
-// A note that has been erased is no note.
-fn Work.does_same_as(self, other: Work) -> Bool {
-  (@accepted, @examples, @limits) == (other.accepted, other.examples, other.limits)
-    and (@notes.keys() + other.notes.keys()).all(
-      chain => (@notes.get(chain) else "").trim() == (other.notes.get(chain) else "").trim()
-    )
-}
 
 pub fn Work.from_saved(text: Str) -> Work? {
   work = try json.try_decode<Work>(text)

@@ -53,20 +53,3 @@ test "work from before there were limits opens whole, and takes no more room tha
     == ("Mine", [0], [0], "See this", Limits {})
   expect json.encode(work).size <= earlier_save.size
 }
-
-test "Keep it brings back a moment's name, unless another has been typed since" {
-  forgotten = Work { ..Work.sample(:night), title: "Mine", accepted: [1] }
-  (since, name) = each(
-    ("Quiet night", "Mine"),
-    ("Monday (edited)", "Mine"),
-    ("Untitled moment", "Mine"),
-    ("Typed", "Typed"),
-  )
-  expect Work { ..Work.sample(:night), title: since }.restoring(forgotten)
-    == Work { ..forgotten, title: name }
-}
-
-test "work that Undo has already brought back isn't new work" {
-  forgotten = Work { ..Work.sample(:night), accepted: [1] }
-  expect forgotten.restoring(forgotten) == forgotten
-}

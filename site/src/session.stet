@@ -5,7 +5,6 @@ import extra/undo { History }
 import widgets/toasts
 import ./best { best_blend }
 import ./breaches
-import ./draft { Draft }
 import ./invent
 import ./keep_it
 import ./lessons
@@ -13,6 +12,7 @@ import ./limits { Limits }
 import ./saving
 import ./scores { Scores }
 import ./study { toggled }
+import ./version { Version }
 import ./work { Source, Work }
 
 // What Undo or Redo goes to. If opening the moment renamed it, `former_title` is the name it had.
@@ -26,7 +26,7 @@ var chosen: Size? = none
 var stepped = Set<Source>()
 
 // What this tab shows, for as long as a reload would show something else.
-var unsaved: Draft? = none
+var unsaved: Version? = none
 
 live open_watch = storage.watch(saving.open_key, on.outside_change: catch_up())
 live shelf_watch = storage.watch(saving.shelf_key, on.outside_change: catch_up())
@@ -35,9 +35,9 @@ live first_moment = invent.sample(:morning)
 
 // What a reload would show.
 live saved = saving.kept.open else saving.kept.latest(@first_moment.source) else @first_moment
-live draft = @unsaved else Draft.of(@saved)
+live version = @unsaved else Version.of(@saved)
 
-pub live current = @draft.work
+pub live current = @version.work
 pub live title = @current.title
 pub live source = @current.source
 pub live study = @source.kept_study()
@@ -143,7 +143,7 @@ fn bring_back(forgotten: Work) -> Bool {
 
   // Undo or Redo of those steps would erase what comes back.
   if @stepped.has(work.source) { @history.clear() }
-  if work.source != @source { return shelve(Draft { work, base: since }) }
+  if work.source != @source { return shelve(Version { work, base: since }) }
   change_to(work)
   true
 }
@@ -194,7 +194,7 @@ fn show(next: Work, left: Work) -> Bool {
     return true
   }
 
-  if not shelve(Draft { ..@draft, work: left }) {
+  if not shelve(Version { ..@version, work: left }) {
     retry_save()
     explain_stay()
     return false
@@ -202,7 +202,7 @@ fn show(next: Work, left: Work) -> Bool {
 
   explain_stay.stop()
   @chosen = none
-  save(Draft { work: next, base: saving.kept.latest(next.source) else next })
+  save(Version { work: next, base: saving.kept.latest(next.source) else next })
   true
 }
 
@@ -211,7 +211,7 @@ action explain_stay() {
   restart if running
 
   no_room = "There’s no room to keep {@title} in this browser, so it’s still open."
-  why = if @draft.is_behind(saving.kept) {
+  why = if @version.is_behind(saving.kept) {
     "{@title} isn’t saved, and another tab has saved since. Export it if you need it, and reload."
   } else if @earlier_work.is_empty() {
     "{no_room} The menu has no earlier moment to Forget, but you can Export this one."
@@ -236,12 +236,12 @@ fn catch_up() {
 
 // `next` is a new version of the open moment.
 fn change_to(next: Work) {
-  base = @draft.base
+  base = @version.base
   catch_up()
-  save(Draft { work: next, base })
+  save(Version { work: next, base })
 }
 
-fn save(next: Draft) {
+fn save(next: Version) {
   is_saved = next.work == @saved
     or (not next.is_behind(saving.kept) and saving.write(saving.kept.saving(next.work)))
   @unsaved = if is_saved { none } else { next }
@@ -252,7 +252,7 @@ fn retry_save() {
 }
 
 // Returns false if there's no room, or if another tab has newer work on that moment.
-fn shelve(left: Draft) -> Bool {
+fn shelve(left: Version) -> Bool {
   not left.is_behind(saving.kept) and saving.write(saving.kept.shelving(left.work))
 }
 

@@ -1,19 +1,0 @@
-import ./helpers { small_town }
-import ./shelf { Shelf }
-
-fn accepting(chains: List<Size>) -> Work {
-  Work { ..Work.on("Small", small_town()), accepted: chains }
-}
-
-test "a draft is behind just when other work on its moment has been saved since" {
-  draft = Draft { work: accepting([1]), base: accepting([]) }
-  expect not draft.is_behind(Kept { open: none, shelf: Shelf {} })
-  (saved, is_behind) = each((accepting([]), false), (accepting([1]), false), (accepting([2]), true))
-  expect draft.is_behind(Kept { open: saved, shelf: Shelf {} }) == is_behind
-  expect draft.is_behind(Kept { open: none, shelf: Shelf { works: [saved] } }) == is_behind
-}
-
-test "a draft with no change of its own follows what's saved" {
-  kept = Kept { open: accepting([2]), shelf: Shelf {} }
-  expect Draft.of(accepting([])).following(kept) == Draft.of(accepting([2]))
-}

@@ -1,15 +1,12 @@
 // What Keep it brings back, when a forgotten moment has been opened again.
-import ./invent { is_as_invented }
-import ./work { Work, edited, untitled }
+import ./names
+import ./work { Work }
 
-// `since` is the moment as it is now. Returns none if that has new work, which has to stay. A name
-// that has been typed since stays too.
+// `since` is the moment as it is now. Returns none if that has new work, which has to stay.
 pub fn restored(forgotten: Work, since: Work) -> Work? {
   fresh = Work.on(since.title, since.source.kept_study())
   if not have_same_work(since, fresh) and not have_same_work(since, forgotten) { return none }
-  is_named_by_page =
-    is_as_invented(fresh) or since.title == untitled or since.title.ends_with(edited)
-  Work { ..forgotten, title: if is_named_by_page { forgotten.title } else { since.title } }
+  Work { ..forgotten, title: names.after_keep_it(forgotten, fresh) }
 }
 
 // Names don't count, and a note that has been erased is no note.

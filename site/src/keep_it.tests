@@ -11,18 +11,6 @@ import ./work { Source, Work }
 
 with test_tabs
 
-test "Keep it brings back a moment's name, unless another has been typed since" {
-  forgotten = Work { ..invent.sample(:night), title: "Mine", accepted: [1] }
-  (since, name) = each(
-    ("Quiet night", "Mine"),
-    ("Monday (edited)", "Mine"),
-    ("Untitled moment", "Mine"),
-    ("Typed", "Typed"),
-  )
-  expect restored(forgotten, Work { ..invent.sample(:night), title: since })
-    == Work { ..forgotten, title: name }
-}
-
 test "work that Undo has already brought back isn't new work" {
   forgotten = Work { ..invent.sample(:night), accepted: [1] }
   expect restored(forgotten, forgotten) == forgotten

@@ -3,10 +3,10 @@ import icons { Icon }
 import uploads
 import extra/code_view { CodeField }
 import widgets/dialog
-import ./invent
+import ./names { NameField }
 import ./session
 import ./sheet_checks { Check, Checks }
-import ./work { Source, Work, edited, untitled }
+import ./work { Source }
 
 // Five hundred riders and drivers take a tenth of this.
 const largest_file = 500_000
@@ -33,18 +33,8 @@ pub view LoadButton() {
 
   fn load() {
     study = @draft.study() else return
-    var work = Work.on(if @title.is_blank() { untitled } else { @title.trim() }, study)
-    if work.source != @origin and work.title == @origin_title and not work.title.ends_with(edited) {
-      work.title += edited
-    }
-
-    is_typed = not @title.is_blank() and @title.trim() != @origin_title
-    new_title = if is_typed { some(work.title) } else { none }
-    if session.open(invent.sample_of(study) else work, new_title) {
-      close()
-    } else {
-      @was_refused = true
-    }
+    field = NameField { text: @title, offered: @origin_title, origin: @origin }
+    if session.load(study, field) { close() } else { @was_refused = true }
   }
 
   <button on.click={open()}><Icon name={icons.upload}/>"Load plans"</button>

@@ -3,6 +3,7 @@ import random
 import test_tabs { open_tab, wait }
 import ./helpers { monday, paying_town, slow_town }
 import ./invent
+import ./keep_it
 import ./page_helpers {
   accepted_letters, fill, kept_in_menu, load, note_field, open_chain, open_on, open_title, pick,
   set_limit, stored_works, work_shown,
@@ -10,6 +11,18 @@ import ./page_helpers {
 import ./work { Source, Work }
 
 with test_tabs
+
+test "Keep it brings back a moment's name, unless another has been typed since" {
+  forgotten = Work { ..invent.sample(:night), title: "Mine", accepted: [1] }
+  (since, name) = each(
+    ("Quiet night", "Mine"),
+    ("Monday (edited)", "Mine"),
+    ("Untitled moment", "Mine"),
+    ("Typed", "Typed"),
+  )
+  expect keep_it.restored(forgotten, Work { ..invent.sample(:night), title: since })
+    == Work { ..forgotten, title: name }
+}
 
 fn mondays_sheets() -> Source { Source.of(monday()) }
 

@@ -6,20 +6,19 @@ import widgets/toasts
 import ./best { best_blend }
 import ./breaches
 import ./invent
+import ./invent
 import ./keep_it
 import ./lessons
 import ./limits { Limits }
+import ./names { NameField, Visit }
 import ./saving
 import ./scores { Scores }
-import ./study { toggled }
+import ./study { Study, toggled }
 import ./version { Version }
 import ./work { Source, Work }
 
-// What Undo or Redo goes to. If opening the moment renamed it, `former_title` is the name it had.
-data Visit { work: Work, former_title: Text? }
-
 var history = History<Visit>.new(100)
-var former_title: Text? = none
+
 var chosen: Size? = none
 
 // The moments that have had a step of Undo since they were last forgotten.
@@ -55,6 +54,10 @@ pub live is_unsaved = @unsaved is not none
 pub live can_undo = @history.can_undo()
 pub live can_redo = @history.can_redo()
 
+// Where the last step led. Its work is brought up to date as it's left, since a note, Keep it and
+// another tab all change that without a step.
+var here = Visit { work: @current }
+
 // The counts of accepted chains and the presets' buttons rely on this.
 tested claim @current.is_about(@study)
 
@@ -77,17 +80,21 @@ pub fn select_neighbor(step: Int) {
 
 pub fn flip(chain: Size) { accept_only(toggled(@accepted, chain)) }
 
-pub fn accept_only(chains: [Size]) { commit(Work { ..@current, accepted: chains.list() }) }
+pub fn accept_only(chains: [Size]) {
+  commit(Visit { work: Work { ..@current, accepted: chains.list() } })
+}
 
 pub fn accept_best() {
   accept_only(@best)
   if @best.is_empty() { toasts.show("Nothing beats All old.") }
 }
 
-pub fn set_limits(next: Limits) { commit(Work { ..@current, limits: Flat(next) }) }
+pub fn set_limits(next: Limits) {
+  commit(Visit { work: Work { ..@current, limits: Flat(next) } })
+}
 
 pub fn toggle_example(chain: Size) {
-  commit(Work { ..@current, examples: toggled(@examples, chain) })
+  commit(Visit { work: Work { ..@current, examples: toggled(@examples, chain) } })
 }
 
 // Typing isn't a step for Undo, since the field has an undo of its own.
@@ -97,16 +104,23 @@ pub fn write_note(chain: Size, note: Text) {
   change_to(next)
 }
 
-// A moment that has been open before keeps its work, and its name unless she has typed a new one.
-// Returns false if the page has to stay where it is.
-pub fn open(fresh: Work, new_title: Text? = none) -> ignorable Bool {
+// A moment that has been open before keeps its work and its name.
+pub fn open(fresh: Work) {
   catch_up()
-  (left, own) = (@current, latest_on(fresh.source) else fresh)
-  next = Work { ..own, title: new_title else own.title }
-  former = if next.title == own.title { none } else { some(own.title) }
-  if not commit(next, former) { return false }
-  if next.source != left.source {
-    toasts.show("Opened {next.title}. Undo can bring back {left.title}.")
+  _ = enter(Visit { work: latest_on(fresh.source) else fresh })
+}
+
+// Returns false if the page has to stay where it is.
+pub fn load(study: Study, field: NameField) -> Bool {
+  catch_up()
+  enter(names.loaded(study, latest_on(Source.of(study)) else invent.sample_of(study), field))
+}
+
+fn enter(next: Visit) -> Bool {
+  left = @current
+  if not commit(next) { return false }
+  if next.work.source != left.source {
+    toasts.show("Opened {next.work.title}. Undo can bring back {left.title}.")
   }
 
   true
@@ -150,15 +164,15 @@ fn bring_back(forgotten: Work) -> Bool {
 
 pub fn undo() {
   catch_up()
-  var visit = Visit { work: @current, former_title: @former_title }
-  left = Work { ..@current, title: @former_title else @title }
-  if @history.undo(edit visit) and not revisit(visit, left) { @history.redo(edit visit) }
+  @here.work = @current
+  left = Work { ..@current, title: names.after_undo(@here) }
+  if @history.undo(edit @here) and not revisit(@here, left) { @history.redo(edit @here) }
 }
 
 pub fn redo() {
   catch_up()
-  var visit = Visit { work: @current, former_title: @former_title }
-  if @history.redo(edit visit) and not revisit(visit, @current) { @history.undo(edit visit) }
+  @here.work = @current
+  if @history.redo(edit @here) and not revisit(@here, @current) { @history.undo(edit @here) }
 }
 
 // Notes stay as they were last typed, and another moment opens with its latest work.
@@ -166,24 +180,20 @@ fn revisit(visit: Visit, left: Work) -> Bool {
   latest = latest_on(visit.work.source) else visit.work
   next = if latest.source == @source {
     Work { ..visit.work, notes: latest.notes }
-  } else if visit.former_title is not none {
-    Work { ..latest, title: visit.work.title }
   } else {
-    latest
+    Work { ..latest, title: names.on_return(visit, latest) }
   }
 
-  if not show(next, left) { return false }
-  @former_title = visit.former_title
-  true
+  show(next, left)
 }
 
-fn commit(next: Work, former: Text? = none) -> ignorable Bool {
+fn commit(next: Visit) -> ignorable Bool {
   before = @current
-  if next == before { return true }
-  if not show(next, before) { return false }
-  @history.record(Visit { work: before, former_title: @former_title })
-  @former_title = former
-  if next.source == before.source { @stepped.add(next.source) }
+  if next.work == before { return true }
+  if not show(next.work, before) { return false }
+  @history.record(Visit { ..@here, work: before })
+  @here = next
+  if next.work.source == before.source { @stepped.add(before.source) }
   true
 }
 

@@ -49,11 +49,6 @@ pub fn Work.on(title: Str, study: Study) -> Work {
   Work { title, source: Source.of(study), examples }
 }
 
-// The names that the page gives to loaded sheets. " (edited)" tells changed sheets from the moment
-// whose name they still have.
-pub const untitled = "Untitled moment"
-pub const edited = " (edited)"
-
 pub fn Work.from_saved(text: Str) -> Work? {
   work = try json.try_decode<Work>(text)
   if work.is_sound() { work } else { none }

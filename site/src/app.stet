@@ -7,7 +7,7 @@ import ./commands
 import ./help { Help }
 import ./limit_fields { LimitFields }
 import ./scoreboard { Scoreboard }
-import ./session
+import ./selection
 import ./top_bar { TopBar }
 import ./welcome { Welcome }
 
@@ -25,7 +25,7 @@ view Page() {
       <div class="stage"><Scoreboard/><LimitFields/><CityMap/></div>
       <div class="side">
         <ChainTable/>
-        if session.selected is some(chain) {
+        if selection.selected is some(chain) {
           <ChainPanel key={chain} chain={chain}/>
         } else {
           <Welcome/>

@@ -4,32 +4,34 @@ import ./average_wait { AverageWait }
 import ./averages { Average }
 import ./breaches
 import ./effect { Effect }
+import ./selection
 import ./session
+import ./shown
 import ./story
 import ./study { Swap, Trip }
 import ./words
 
 // Moving the focus also scrolls to the panel, which may be out of sight on a phone.
 pub fn open_panel(chain: Size) {
-  session.select(chain)
+  selection.select(chain)
   Window.focus("chain-panel")
 }
 
 pub view ChainPanel(chain: Size) {
-  effect = Effect.of(session.study, chain)
-  swaps = session.study.swaps(chain)
+  effect = Effect.of(shown.study, chain)
+  swaps = shown.study.swaps(chain)
   longest =
     swaps.map(swap => max(swap.old_trip?.wait else 0, swap.new_trip?.wait else 0)).max() else 0
 
   <section class="panel" id="chain-panel" tabindex="-1" aria-label="Chain {words.letter(chain)}">
     <Heading chain={chain} effect={effect}/>
     <p class="summary" class.warning-box={effect.stranded > 0}>
-      {story.summary(session.study, chain)}
+      {story.summary(shown.study, chain)}
     </p>
-    if Average.of_chain(session.study, chain) is some(average) {
+    if Average.of_chain(shown.study, chain) is some(average) {
       <p class="average-line"><AverageWait average={words.average_figures(average)}/></p>
     }
-    for reason in breaches.reasons(session.study, chain, session.limits) {
+    for reason in breaches.reasons(shown.study, chain, shown.limits) {
       <p class="over tone-bad">{reason}</p>
     }
     <div class="columns-key" aria-hidden="true">
@@ -40,13 +42,13 @@ pub view ChainPanel(chain: Size) {
     <ol>
       for swap in swaps { <Step swap={swap} longest={longest}/> }
     </ol>
-    if story.ending(session.study, chain) is some(ending) { <p class="ending">{ending}</p> }
+    if story.ending(shown.study, chain) is some(ending) { <p class="ending">{ending}</p> }
     <ExampleFields chain={chain}/>
   </section>
 }
 
 view ExampleFields(chain: Size) {
-  is_example = session.examples.has(chain)
+  is_example = shown.examples.has(chain)
 
   <footer>
     <label>
@@ -58,7 +60,7 @@ view ExampleFields(chain: Size) {
         aria-label="Note for the report"
         placeholder="Add a note for the report"
         maxlength="300"
-        value={session.notes.get(chain) else ""}
+        value={shown.notes.get(chain) else ""}
         on.input={session.write_note(chain, value)}
       />
     }
@@ -66,7 +68,7 @@ view ExampleFields(chain: Size) {
 }
 
 view Heading(chain: Size, effect: Effect) {
-  is_accepted = session.accepted.has(chain)
+  is_accepted = shown.accepted.has(chain)
   verdict = effect.verdict()
 
   <header>
@@ -90,7 +92,7 @@ view Heading(chain: Size, effect: Effect) {
         "Take new"
       </button>
     </div>
-    <button class="ghost icon small" aria-label="Close chain" on.click={session.select(none)}>
+    <button class="ghost icon small" aria-label="Close chain" on.click={selection.select(none)}>
       <Icon name={icons.x}/>
     </button>
   </header>
@@ -98,7 +100,7 @@ view Heading(chain: Size, effect: Effect) {
 
 view Step(swap: Swap, longest: Int) {
   <li class.stranded={swap.strands()}>
-    <span class="sentence">{story.step(session.study, swap)}</span>
+    <span class="sentence">{story.step(shown.study, swap)}</span>
     <div class="waits">
       <WaitBar plan="Old" trip={swap.old_trip} longest={longest} class="old-plan"/>
       <WaitBar plan="New" trip={swap.new_trip} longest={longest} class="new-plan"/>

@@ -7,7 +7,9 @@ import ./breaches
 import ./chain_panel { open_panel }
 import ./delays { Worst }
 import ./effect { Effect, Verdict, easy_wins }
+import ./selection
 import ./session
+import ./shown
 import ./study { Study }
 import ./words { Figure }
 
@@ -46,7 +48,7 @@ fn hidden_in(box: HTMLElement) -> Hidden {
 
 pub view ChainTable() {
   var hidden = Hidden.nowhere
-  live rows = session.study.chains().map(chain => row_of(session.study, chain))
+  live rows = shown.study.chains().map(chain => row_of(shown.study, chain))
   live columns = [
     data_table.column("chain", "Chain", width: 146, cell_class: "card-top"),
     data_table.column("riders", "Riders", width: 74, cell_class: "wide-only"),
@@ -66,26 +68,26 @@ pub view ChainTable() {
 
   // A chain that's selected on the map or by a key may be scrolled out of the table.
   task reveal_selected {
-    restart on session.selected
+    restart on selection.selected
 
-    chain = session.selected else return
+    chain = selection.selected else return
     if Window.matches_media(fills_window) { Window.reveal_row("chain-table", "{chain}") }
   }
 
   <section class="chains">
     <header>
-      <h2>"{session.accepted.size} of {@rows.size.with_noun("chain", "chains")} accepted"</h2>
+      <h2>"{shown.accepted.size} of {@rows.size.with_noun("chain", "chains")} accepted"</h2>
       <div class="segmented" role="group" aria-label="Accept">
         <Preset chains={[]}>"All old"</Preset>
-        <Preset chains={easy_wins(session.study)}>"Easy wins"</Preset>
+        <Preset chains={easy_wins(shown.study)}>"Easy wins"</Preset>
         <button
           class="small"
-          aria-pressed={session.accepted == session.best}
+          aria-pressed={shown.accepted == shown.best}
           on.click={session.accept_best()}
         >
           "Best blend"
         </button>
-        <Preset chains={session.study.chains()}>"All new"</Preset>
+        <Preset chains={shown.study.chains()}>"All new"</Preset>
       </div>
     </header>
     <data_table.Table
@@ -110,7 +112,7 @@ pub view ChainTable() {
 view Preset(chains: List<Size>, children: view()) {
   <button
     class="small"
-    aria-pressed={session.accepted == chains}
+    aria-pressed={shown.accepted == chains}
     on.click={session.accept_only(chains)}
   >
     children()
@@ -118,14 +120,14 @@ view Preset(chains: List<Size>, children: view()) {
 }
 
 view Cell(row: Row, field: Str) {
-  effect = Effect.of(session.study, row.chain)
-  is_accepted = session.accepted.has(row.chain)
+  effect = Effect.of(shown.study, row.chain)
+  is_accepted = shown.accepted.has(row.chain)
 
   match field {
     "chain" => <button
       class="plain row-link chain-name"
       aria-label="Chain {words.letter(row.chain)}, {row.verdict.label}"
-      aria-current={session.selected == row.chain}
+      aria-current={selection.selected == row.chain}
       on.click={open_panel(row.chain)}
     >
       <span class="letter" class.accepted={is_accepted}>{words.letter(row.chain)}</span>
@@ -135,10 +137,10 @@ view Cell(row: Row, field: Str) {
     "wait" => <Toned figure={words.wait_figure(effect)}/>
     "meters" => <Toned figure={words.driving_figure(effect.meters_change, effect.stranded)}/>
     "worst" => {
-      if breaches.is_over(session.study, row.chain, session.limits) {
+      if breaches.is_over(shown.study, row.chain, shown.limits) {
         <span class="over badge danger">"Over"<span class="sr-only">" your limits:"</span></span>
       }
-      <Toned figure={words.worst_figure(Worst.of_chain(session.study, row.chain))}/>
+      <Toned figure={words.worst_figure(Worst.of_chain(shown.study, row.chain))}/>
     }
     else => <input
       type="checkbox"

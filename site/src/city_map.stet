@@ -7,13 +7,14 @@ import ./effect { Effect }
 import ./geometry { Grid, height, width }
 import ./labels { labels_for }
 import ./picture
-import ./session
+import ./selection
+import ./shown
 import ./words
 
 pub view CityMap() {
   <figure class="map dark" id="map" class.untangled={picture.is_untangled}>
     <div class="frame">
-      <Zoomable key={session.source} label="Map" fills={true}><Picture/></Zoomable>
+      <Zoomable key={shown.source} label="Map" fills={true}><Picture/></Zoomable>
     </div>
     <div class="segmented modes" role="group" aria-label="Picture">
       <button
@@ -38,7 +39,7 @@ pub view CityMap() {
 view Picture() {
   <svg viewBox="0 0 {width} {height}" role="img" aria-label="Both plans’ routes, chain by chain">
     <g opacity={1.0 - picture.share}><Streets grid={picture.tangled.grid}/></g>
-    <g class.dimmed={session.selected is not none and not picture.is_untangled}>
+    <g class.dimmed={selection.selected is not none and not picture.is_untangled}>
       if picture.share < 1.0 {
         <g class="unchanged">
           <g opacity={1.0 - picture.share}>
@@ -46,12 +47,12 @@ view Picture() {
           </g>
         </g>
       }
-      for chain in session.study.chains() {
-        if session.selected != chain { <Chain chain={chain}/> }
+      for chain in shown.study.chains() {
+        if selection.selected != chain { <Chain chain={chain}/> }
       }
     </g>
     // The selected chain comes last, so that nothing is drawn over it.
-    if session.selected is some(chain) { <Chain key={chain} chain={chain}/> }
+    if selection.selected is some(chain) { <Chain key={chain} chain={chain}/> }
   </svg>
 }
 
@@ -84,7 +85,7 @@ view Streets(grid: Grid) {
     fill="url(#blocks)"
     id="streets"
     role="presentation"
-    on.click={session.select(none)}
+    on.click={selection.select(none)}
   />
 }
 
@@ -92,15 +93,15 @@ view Streets(grid: Grid) {
 view Chain(chain: Size) {
   card = picture.straight.cards[chain]
   sketch = between(picture.tangled.chains[chain], card.sketch, picture.share)
-  is_selected = session.selected == chain
+  is_selected = selection.selected == chain
 
   <g
     class="chain"
     role="presentation"
     id="chain-{chain}"
-    class.accepted={session.accepted.has(chain)}
+    class.accepted={shown.accepted.has(chain)}
     class.selected={is_selected}
-    on.click={session.select(chain)}
+    on.click={selection.select(chain)}
   >
     if picture.share == 0.0 {
       <path class="halo" d={sketch.routes.map(route => route.path()).join(" ")}/>
@@ -118,7 +119,7 @@ view Chain(chain: Size) {
 
 // A chain's card, with its verdict and its names, which appears as the chain arrives.
 view Backing(chain: Size, card: Card) {
-  verdict = Effect.of(session.study, chain).verdict()
+  verdict = Effect.of(shown.study, chain).verdict()
   size = picture.straight.scale
 
   <g class="backing" opacity={max(4.0 * picture.share - 3.0, 0.0)} font-size={13.0 * size}>

@@ -1,6 +1,7 @@
 // What the keyboard can do.
 import widgets/shortcuts { Command }
 import ./picture
+import ./selection
 import ./session
 
 pub type Action = next | previous | flip | close | untangle | undo | redo | help
@@ -22,10 +23,10 @@ pub fn close_help() { @shows_help = false }
 
 pub fn run(action: Action) {
   match action {
-    :next => session.select_neighbor(1)
-    :previous => session.select_neighbor(-1)
-    :flip => if session.selected is some(chain) { session.flip(chain) }
-    :close => session.select(none)
+    :next => selection.select_neighbor(1)
+    :previous => selection.select_neighbor(-1)
+    :flip => if selection.selected is some(chain) { session.flip(chain) }
+    :close => selection.select(none)
     :untangle => picture.show_untangled(not picture.is_untangled)
     :undo => session.undo()
     :redo => session.redo()

@@ -1,15 +1,16 @@
 // Where the analyst sets her limits.
 import ./limits { Limit }
 import ./session
+import ./shown
 
 pub view LimitFields() {
   <div class="limits" role="group" aria-label="Your limits">
-    for limit in Limit.all { <Field key={session.source} limit={limit}/> }
+    for limit in Limit.all { <Field key={shown.source} limit={limit}/> }
   </div>
 }
 
 view Field(limit: Limit) {
-  live entry = session.limits.entry(limit)
+  live entry = shown.limits.entry(limit)
   var typed = @entry
   var is_refused = false
 
@@ -21,7 +22,7 @@ view Field(limit: Limit) {
   }
 
   fn enter() {
-    next = session.limits.with_entry(limit, @typed)
+    next = shown.limits.with_entry(limit, @typed)
     @is_refused = next is none
     if next is some(limits) { session.set_limits(limits) }
     @typed = @entry

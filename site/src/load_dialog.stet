@@ -6,6 +6,7 @@ import widgets/dialog
 import ./names { NameField }
 import ./session
 import ./sheet_checks { Check, Checks }
+import ./shown
 import ./work { Source }
 
 // Five hundred riders and drivers take a tenth of this.
@@ -23,9 +24,9 @@ pub view LoadButton() {
   live checks = Checks.of(@draft)
 
   fn open() {
-    if @origin != session.source or @title == @origin_title { @title = session.title }
-    if @origin != session.source { (@draft, @origin) = (session.source, session.source) }
-    @origin_title = session.title
+    if @origin != shown.source or @title == @origin_title { @title = shown.title }
+    if @origin != shown.source { (@draft, @origin) = (shown.source, shown.source) }
+    @origin_title = shown.title
     (@is_open, @was_refused) = (true, false)
   }
 

@@ -1,7 +1,7 @@
 // What the map is showing: the city, the cards, or somewhere between the two.
 import ./board { Board }
 import ./drawing { Drawing }
-import ./session
+import ./shown
 
 const pull_ms = 1100.0
 
@@ -11,7 +11,7 @@ pub var is_untangled = false
 var progress = 0.0
 pub live share = @progress * @progress * (3.0 - 2.0 * @progress)
 
-pub live tangled = Drawing.of(session.study, session.accepted)
+pub live tangled = Drawing.of(shown.study, shown.accepted)
 pub live straight = Board.of(@tangled.chains)
 
 // Pins shrink with the blocks, but not so far that they can't be made out.

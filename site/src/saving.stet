@@ -3,7 +3,8 @@
 import json
 import ./kept { Kept }
 import ./shelf { Shelf }
-import ./work { Work }
+import ./version { Version }
+import ./work { Source, Work }
 
 pub const open_key = "work"
 pub const shelf_key = "shelf"
@@ -31,8 +32,20 @@ pub fn read_again() -> Bool {
   has_open_changed or has_shelf_changed
 }
 
+// These two return false if there's no room, or if another tab has newer work on that moment.
+pub fn write_open(version: Version) -> Bool {
+  not version.is_behind(@kept) and write(@kept.saving(version.work))
+}
+
+pub fn write_to_shelf(version: Version) -> Bool {
+  not version.is_behind(@kept) and write(@kept.shelving(version.work))
+}
+
+// Returns false if the browser refuses.
+pub fn erase(moment: Source) -> Bool { write(@kept.forgetting(moment)) }
+
 // Returns false if there's no room. The shelf goes first, as Kept's claims take it to.
-pub fn write(next: Kept) -> Bool {
+fn write(next: Kept) -> Bool {
   if next.shelf != @kept.shelf {
     text = json.encode(next.shelf)
     if not store(shelf_key, text, unread: if @shelved is none { @shelf_text } else { none }) {

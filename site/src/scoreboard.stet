@@ -1,11 +1,11 @@
 // The blended plan's figures, against the old plan's.
 import ./average_wait { AverageWait }
 import ./limits { Limits }
-import ./session
+import ./shown
 import ./words { Figure }
 
 pub view Scoreboard() {
-  scores = session.scores
+  scores = shown.scores
 
   <dl class="scoreboard" aria-live="polite">
     <div id="served">
@@ -45,9 +45,9 @@ pub view Scoreboard() {
 
   // This line is always there and of one height, so that a warning doesn't push the map down.
   <div class="standing" role="status">
-    if session.limits_warning is some(warning) {
+    if shown.limits_warning is some(warning) {
       <p class="limits-warning tone-bad" tabindex="0">{warning}</p>
-    } else if session.limits == Limits {} {
+    } else if shown.limits == Limits {} {
       <p class="muted">"No limits set"</p>
     } else {
       <p class="muted">"Within your limits"</p>

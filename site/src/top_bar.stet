@@ -5,13 +5,14 @@ import ./export_dialog { ExportButton }
 import ./invent { Setting }
 import ./load_dialog { LoadButton }
 import ./session
+import ./shown
 import ./work { Work }
 
 pub view TopBar() {
   <header class="top-bar">
     <h1><img src="/icon.svg" alt=""/>"Two Dispatch Plans Untangled"</h1>
     <MomentMenu/>
-    if session.is_unsaved { <p class="unsaved" role="status">"Not saved"</p> }
+    if shown.is_unsaved { <p class="unsaved" role="status">"Not saved"</p> }
     <div class="row end">
       <button
         class="ghost icon"
@@ -41,7 +42,7 @@ pub view TopBar() {
 view MomentMenu() {
   <menus.Menu id="moment" class="ghost" popup_label="Moments">
     view label() {
-      <span>{session.title}</span><Icon name={icons.chevron_down}/>
+      <span>{shown.title}</span><Icon name={icons.chevron_down}/>
     }
     for setting in Setting.all {
       <menus.MenuItem on.click={session.open(invent.sample(setting))}>
@@ -52,7 +53,7 @@ view MomentMenu() {
     <menus.MenuItem on.click={session.open(invent.another(Random.below(100_000)))}>
       "Invent another"
     </menus.MenuItem>
-    if not session.earlier_work.is_empty() {
+    if not shown.earlier_work.is_empty() {
       <hr/>
       <EarlierWork on.pick={session.open(value)}/>
       <menus.Submenu popup_label="Work to forget">
@@ -64,7 +65,7 @@ view MomentMenu() {
 }
 
 view EarlierWork(prefix: Str = "", on.pick: Work) {
-  for work in session.earlier_work key work.source {
+  for work in shown.earlier_work key work.source {
     <menus.MenuItem on.click={on.pick(work)}>
       "{prefix}{work.title}"<small class="muted end">{progress(work)}</small>
     </menus.MenuItem>

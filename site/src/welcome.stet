@@ -1,11 +1,11 @@
 // What's shown until a chain is selected: what a chain is, and which ones to start with.
 import ./chain_panel { open_panel }
-import ./session
+import ./shown
 import ./words
 
 pub view Welcome() {
-  changed = session.study.untangled.chains.sum(chain => chain.size)
-  chains = session.study.chains().size
+  changed = shown.study.untangled.chains.sum(chain => chain.size)
+  chains = shown.study.chains().size
 
   <section class="panel" id="welcome">
     if chains == 0 {
@@ -25,19 +25,19 @@ pub view Welcome() {
         " may go on to displace the next. No two chains share a rider or a car, so you can accept any mix of them."
       </p>
       <ul>
-        for example in session.suggestions {
+        for example in shown.suggestions {
           <li>
             <button
               class="plain"
               aria-label={example.lesson.title}
               on.click={open_panel(example.chain)}
             >
-              <span class="letter" class.accepted={session.accepted.has(example.chain)}>
+              <span class="letter" class.accepted={shown.accepted.has(example.chain)}>
                 {words.letter(example.chain)}
               </span>
               <span>
                 <b>{example.lesson.title}</b>
-                <small>{session.headings[example.chain].gist}</small>
+                <small>{shown.headings[example.chain].gist}</small>
               </span>
             </button>
           </li>

@@ -8,8 +8,12 @@ import ./help { Help }
 import ./limit_fields { LimitFields }
 import ./scoreboard { Scoreboard }
 import ./selection
+import ./session
 import ./top_bar { TopBar }
 import ./welcome { Welcome }
+
+// Nothing on the page can save without catching up with other tabs, which `perform` does first.
+claim never uses Storage.set except [session.perform]
 
 view Page() {
   var listener = shortcuts.Listener()

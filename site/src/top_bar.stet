@@ -2,6 +2,7 @@ import icons { Icon }
 import widgets/menus
 import ./commands
 import ./export_dialog { ExportButton }
+import ./history
 import ./invent { Setting }
 import ./load_dialog { LoadButton }
 import ./session
@@ -17,7 +18,7 @@ pub view TopBar() {
       <button
         class="ghost icon"
         aria-label="Undo"
-        disabled={not session.can_undo}
+        disabled={not history.can_undo}
         on.click={session.undo()}
       >
         <Icon name={icons.undo_2}/>
@@ -25,7 +26,7 @@ pub view TopBar() {
       <button
         class="ghost icon"
         aria-label="Redo"
-        disabled={not session.can_redo}
+        disabled={not history.can_redo}
         on.click={session.redo()}
       >
         <Icon name={icons.redo_2}/>

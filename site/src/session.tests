@@ -1,3 +1,4 @@
+// A moment comes back as it was left, however it is reached.
 import random
 import test_tabs { open_tab }
 import ./page_helpers {
